@@ -1,0 +1,65 @@
+// What every group of divisions would pay on its own: at the same prices, and with whichever
+// commitment suits that group best.
+import ./groups { Group, max_divisions }
+import ./tariff { Cents, Tariff }
+
+// Each row has the servers that one division runs in each hour.
+pub data Usage { hours: Size, rows: List<List<Int>> }
+  where 1 <= rows.size <= max_divisions,
+    every row in rows {
+      row.size == hours and every servers in row { servers >= 0 }
+    }
+
+pub fn Usage.everyone(self) -> Group { groups.everyone(@rows.size) }
+
+pub spec fn Usage.load_of(self, group: Group) -> [Int] {
+  range_list(0, @hours).map(hour => groups.sum_over(group, @rows.map(row => row[hour])))
+}
+
+// The servers that a group runs in each hour.
+pub fn Usage.load(self, group: Group) -> List<Int> {
+  claim result == @load_of(group)
+
+  var load = List.filled(@hours, 0)
+  for division, row in @rows {
+    if not groups.has(group, division) { continue }
+    for hour, servers in row { load[hour] += servers }
+  }
+
+  load
+}
+
+// The best contract that a group could sign for itself.
+pub data Deal { commitment: Size, cost: Cents }
+
+pub spec fn is_best_deal(deal: Deal, tariff: Tariff, load: [Int]) -> Bool {
+  deal.cost == tariff.charge(load, deal.commitment)
+    and every other: Size { deal.cost <= tariff.charge(load, other) }
+}
+
+fn best_deal(tariff: Tariff, load: [Int]) -> Deal {
+  claim is_best_deal(result, tariff, load)
+
+  commitment = tariff.best_commitment(load)
+  Deal { commitment, cost: tariff.invoice(load, commitment).total }
+}
+
+// `deals` has an item for each group, including the empty one.
+pub type Market {
+  pub readonly usage: Usage,
+  pub readonly tariff: Tariff,
+  pub readonly deals: List<Deal>,
+}
+  claim @deals.size == @usage.everyone() + 1
+  claim every group in 0..@deals.size {
+    is_best_deal(@deals[group], @tariff, @usage.load_of(group))
+  }
+
+pub fn Market.new(usage: Usage, tariff: Tariff) -> Market {
+  claim result.usage == usage and result.tariff == tariff
+
+  deals = List.filled_by(usage.everyone() + 1, group => best_deal(tariff, usage.load(group)))
+  Market { usage, tariff, deals }
+}
+
+pub fn Market.division_count(self) -> groups.DivisionCount { @usage.rows.size }
