@@ -20,13 +20,7 @@ pub spec fn Usage.load_of(self, group: Group) -> [Int] {
 pub fn Usage.load(self, group: Group) -> List<Int> {
   claim result == @load_of(group)
 
-  var load = List.filled(@hours, 0)
-  for division, row in @rows {
-    if not groups.has(group, division) { continue }
-    for hour, servers in row { load[hour] += servers }
-  }
-
-  load
+  List.filled_by(@hours, hour => groups.total(group, @rows.map(row => row[hour])))
 }
 
 // The best contract that a group could sign for itself.
