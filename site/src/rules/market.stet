@@ -12,6 +12,12 @@ pub data Usage { hours: Size, rows: List<List<Int>> }
 
 pub fn Usage.everyone(self) -> Group { groups.everyone(@rows.size) }
 
+// Whether a division runs nothing, while some other division does.
+pub spec fn Usage.is_bystander(self, division: Int) -> Bool {
+  row = @rows.get(division) else return false
+  row.all(servers => servers == 0) and @rows.any(other => other.any(servers => servers > 0))
+}
+
 pub spec fn Usage.load_of(self, group: Group) -> [Int] {
   range_list(0, @hours).map(hour => groups.sum_over(group, @rows.map(row => row[hour])))
 }

@@ -55,6 +55,14 @@ pub fn settle(market: Market, commitment: Commitment, blend: Blend) -> Settlemen
   // No division is paid to use servers at the others' expense.
   claim every bill in result.bills { bill >= 0 }
 
+  // A division that runs nothing pays nothing, unless nobody else runs anything either.
+  claim every at in 0..count {
+    if usage.is_bystander(at) { result.bills[at] == 0 }
+  }
+
+  // The part of a bill that's put down to waste is never more than the bill.
+  claim every at in 0..count { 0 <= result.unused[at] <= result.bills[at] }
+
   invoice = market.tariff.invoice(market.usage.load(market.usage.everyone()), commitment)
   bills = sharing.share(invoice.total, sharing.stakes(market), blend)
   unused = sharing.split(invoice.unused, bills)

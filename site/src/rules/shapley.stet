@@ -24,18 +24,18 @@ fn added_cost(market: Market, group: Group, division: Position) -> Cents {
   market.deals[groups.toggled(group, division)].cost - market.deals[group].cost
 }
 
-pub spec fn term(market: Market, group: Int, division: Position) -> Int {
+spec fn term(market: Market, group: Int, division: Position) -> Int {
   if not 0 <= group < market.deals.size or groups.has(group, division) { return 0 }
   joined = market.deals.get(groups.toggled(group, division)) else return 0
   added = joined.cost - market.deals[group].cost
   orders_with(groups.size(group), market.division_count()) * added
 }
 
-pub spec fn value_of(market: Market, division: Position) -> Int {
+spec fn value_of(market: Market, division: Position) -> Int {
   range_list(0, market.deals.size).sum(group => term(market, group, division))
 }
 
-pub fn value(market: Market, division: Position) -> Int {
+fn value(market: Market, division: Position) -> Int {
   require division < market.division_count()
   claim result == value_of(market, division)
 
@@ -51,35 +51,30 @@ pub fn value(market: Market, division: Position) -> Int {
   sum
 }
 
-// Divisions with identical usage have the same value.
-pub proof fn twins_are_equal(market: Market, a: Position, b: Position) {
-  require a < market.division_count() and b < market.division_count()
-  require market.usage.rows[a] == market.usage.rows[b]
-  claim value_of(market, a) == value_of(market, b)
+pub fn values(market: Market) -> List<Int> {
+  spec rows = market.usage.rows
+  claim result.size == rows.size
 
-  count = market.deals.size
-  prove every group in 0..count {
-    0 <= swapped(group, a, b) < count
-      and swapped(swapped(group, a, b), a, b) == group
-      and term(market, group, a) == term(market, swapped(group, a, b), b)
+  // Divisions with identical usage have the same value.
+  claim every a in 0..rows.size {
+    every b in 0..rows.size {
+      if rows[a] == rows[b] { result[a] == result[b] }
+    }
   } by {
-    swap_keeps_term(market, group, a, b)
+    twins_are_equal(market, a, b)
   }
 
-  sum_by_pairing(
-    count,
-    group => swapped(group, a, b),
-    group => term(market, group, a),
-    group => term(market, group, b),
-  )
-}
-
-// Joining never lowers a group's cost, so nobody's value is negative.
-pub proof fn is_never_negative(market: Market, division: Position) {
-  require division < market.division_count()
-  claim value_of(market, division) >= 0
-
-  prove every group in 0..market.deals.size { term(market, group, division) >= 0 } by {
-    term_is_never_negative(market, group, division)
+  claim every at in 0..rows.size {
+    if rows[at].all(servers => servers == 0) { result[at] == 0 }
+  } by {
+    idle_adds_nothing(market, at)
   }
+
+  claim every at in 0..rows.size {
+    if rows[at].any(servers => servers > 0) { result[at] > 0 }
+  } by {
+    busy_adds_something(market, at)
+  }
+
+  List.filled_by(market.division_count(), division => value(market, division))
 }

@@ -15,6 +15,12 @@ type Fraction = Int where it >= 0
 // The fraction of the bill that each method gives to one division.
 pub type Stake { total_use: Fraction, peak_use: Fraction, shapley: Fraction }
 
+// Whether every method gives nothing to this division, and something to another.
+pub spec fn owes_nothing(stakes: [Stake], at: Int) -> Bool {
+  stakes.get(at) == Stake { total_use: 0, peak_use: 0, shapley: 0 }
+    and stakes.any(stake => stake.total_use > 0 and stake.peak_use > 0 and stake.shapley > 0)
+}
+
 pub fn stakes(market: Market) -> List<Stake> {
   spec rows = market.usage.rows
   claim result.size == rows.size
@@ -24,18 +30,14 @@ pub fn stakes(market: Market) -> List<Stake> {
     }
   }
 
+  claim every at in 0..rows.size {
+    if market.usage.is_bystander(at) { owes_nothing(result, at) }
+  }
+
   count = market.division_count()
   totals = fractions(market.usage.rows.map(row => row.sum()))
   peaks = fractions(market.usage.rows.map(row => row.max() else 0))
-  values = fractions(List.filled_by(count, division => shapley.value(market, division)))
-  prove every a in 0..count {
-    every b in 0..count {
-      if rows[a] == rows[b] { shapley.value_of(market, a) == shapley.value_of(market, b) }
-    }
-  } by {
-    shapley.twins_are_equal(market, a, b)
-  }
-
+  values = fractions(shapley.values(market))
   List.filled_by(count, at => Stake {
     total_use: totals[at],
     peak_use: peaks[at],
@@ -43,7 +45,9 @@ pub fn stakes(market: Market) -> List<Stake> {
   })
 }
 
+// These are rounded up, so that only an amount of zero has a fraction of zero.
 fn fractions(amounts: [Int]) -> List<Int> {
+  require every amount in amounts { amount >= 0 }
   claim result.size == amounts.size
   claim every a in 0..amounts.size {
     every b in 0..amounts.size {
@@ -51,8 +55,10 @@ fn fractions(amounts: [Int]) -> List<Int> {
     }
   }
 
+  claim every at in 0..amounts.size { result[at] >= 0 and (result[at] == 0) == (amounts[at] == 0) }
+
   sum = amounts.sum()
-  amounts.map(amount => if sum == 0 { 0 } else { Int(i128(amount) * whole / sum) })
+  amounts.map(amount => if sum == 0 { 0 } else { Int((i128(amount) * whole + sum - 1) / sum) })
 }
 
 pub fn share(amount: Cents, stakes: [Stake], blend: Blend) -> List<Cents> {
@@ -63,6 +69,10 @@ pub fn share(amount: Cents, stakes: [Stake], blend: Blend) -> List<Cents> {
     every b in 0..stakes.size {
       if stakes[a] == stakes[b] { result[a] - result[b] <= 1 }
     }
+  }
+
+  claim every at in 0..stakes.size {
+    if owes_nothing(stakes, at) { result[at] == 0 }
   }
 
   split(amount, stakes.map(stake => stake.weight(blend)))
@@ -82,6 +92,14 @@ pub fn split(amount: Cents, weights: [Int]) -> List<Cents> {
     every b in 0..weights.size {
       if weights[a] == weights[b] { result[a] - result[b] <= 1 }
     }
+  }
+
+  claim if amount <= weights.sum() {
+    every at in 0..weights.size { result[at] <= weights[at] }
+  }
+
+  claim every at in 0..weights.size {
+    if weights[at] == 0 and weights.sum() > 0 { result[at] == 0 }
   }
 
   is_even = weights.sum() == 0

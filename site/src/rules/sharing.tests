@@ -19,3 +19,8 @@ test "if nobody uses anything, the commitment is shared evenly" {
 
 expect split(100, [1, 0, 2]) == [33, 0, 67]
 expect split(0, [0, 0]) == [0, 0]
+
+test "a division that runs nothing pays nothing" {
+  pair = stakes(Market(Usage { hours: 2, rows: [[0, 0], [3, 1]] }, dollar))
+  expect share(999, pair, Blend { total_use: 50, peak_use: 30, shapley: 20 }) == [0, 999]
+}

@@ -33,9 +33,10 @@ pub spec fn Tariff.charge(self, load: [Int], commitment: Int) -> Cents {
 }
 
 pub fn Tariff.invoice(self, load: [Int], commitment: Size) -> Invoice {
+  require every servers in load { servers >= 0 }
   claim result.total == @charge(load, commitment)
   claim result.total == result.used + result.unused + result.on_demand
-  claim result.total >= 0 and result.unused >= 0
+  claim 0 <= result.unused <= result.total
 
   promised = @committed.units * commitment * load.size * @repeats
   unused = @committed.units * load.sum(servers => max(commitment - servers, 0)) * @repeats

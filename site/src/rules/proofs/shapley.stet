@@ -1,5 +1,51 @@
 part of shapley
 
+// Swapping the two in every group pairs each term of one's value with an equal term of the other's.
+proof fn twins_are_equal(market: Market, a: Position, b: Position) {
+  require a < market.division_count() and b < market.division_count()
+  require market.usage.rows[a] == market.usage.rows[b]
+  claim value_of(market, a) == value_of(market, b)
+
+  count = market.deals.size
+  prove every group in 0..count {
+    0 <= swapped(group, a, b) < count
+      and swapped(swapped(group, a, b), a, b) == group
+      and term(market, group, a) == term(market, swapped(group, a, b), b)
+  } by {
+    swap_keeps_term(market, group, a, b)
+  }
+
+  sum_by_pairing(
+    count,
+    group => swapped(group, a, b),
+    group => term(market, group, a),
+    group => term(market, group, b),
+  )
+}
+
+proof fn idle_adds_nothing(market: Market, division: Position) {
+  require division < market.division_count()
+  require market.usage.rows[division].all(servers => servers == 0)
+  claim value_of(market, division) == 0
+
+  prove every group in 0..market.deals.size { term(market, group, division) == 0 } by {
+    idle_term_is_zero(market, group, division)
+  }
+}
+
+proof fn busy_adds_something(market: Market, division: Position) {
+  require division < market.division_count()
+  require market.usage.rows[division].any(servers => servers > 0)
+  claim value_of(market, division) > 0
+
+  prove every group in 0..market.deals.size { term(market, group, division) >= 0 } by {
+    term_is_never_negative(market, group, division)
+  }
+
+  first_term_is_positive(market, division)
+  prove range_list(0, market.deals.size)[0] == 0
+}
+
 // The group with `a` in place of `b`, and `b` in place of `a`.
 spec fn swapped(group: Int, a: Position, b: Position) -> Int {
   if not 0 <= group < 256 or groups.has(group, a) == groups.has(group, b) { return group }
@@ -123,6 +169,42 @@ proof fn term_is_never_negative(market: Market, group: Group, division: Position
     toggle_changes_load(market, group, division)
     less_load_costs_less(market, group, groups.toggled(group, division))
   }
+}
+
+proof fn idle_term_is_zero(market: Market, group: Group, division: Position) {
+  require division < market.division_count() and group < market.deals.size
+  require market.usage.rows[division].all(servers => servers == 0)
+  claim term(market, group, division) == 0
+
+  toggle_moves_one(group, division, market.division_count())
+  toggle_changes_load(market, group, division)
+  less_load_costs_less(market, group, groups.toggled(group, division))
+  less_load_costs_less(market, groups.toggled(group, division), group)
+}
+
+proof fn first_term_is_positive(market: Market, division: Position) {
+  require division < market.division_count()
+  require market.usage.rows[division].any(servers => servers > 0)
+  claim term(market, 0, division) > 0
+
+  alone = groups.toggled(0, division)
+  toggle_moves_one(0, division, market.division_count())
+  toggle_changes_load(market, 0, division)
+  nobody_costs_nothing(market)
+  prove market.usage.load_of(alone) == market.usage.rows[division]
+  use_is_never_free(market.tariff, market.usage.load_of(alone), market.deals[alone].commitment)
+  prove orders_with(0, market.division_count()) > 0
+}
+
+proof fn nobody_costs_nothing(market: Market) {
+  claim every hour in 0..market.usage.hours { market.usage.load_of(0)[hour] == 0 }
+  claim market.tariff.charge(market.usage.load_of(0), 0) == 0
+  claim market.deals[0].cost <= 0
+}
+
+proof fn use_is_never_free(prices: tariff.Tariff, load: [Int], commitment: Size) {
+  require load.any(servers => servers > 0)
+  claim prices.charge(load, commitment) > 0
 }
 
 proof fn sum_of_one(count: Int, chosen: Int, f: fn(Int) -> Int) {
