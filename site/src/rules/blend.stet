@@ -1,4 +1,5 @@
 // How much say each of the three methods has in the bills.
+import json { Json }
 
 pub table Method | label: Str      | meaning: Str {
   total_use      | "Total use"     | "Pay for your share of all the server-hours."
@@ -10,6 +11,8 @@ pub type Percent = Int where 0 <= it <= 100
 
 pub data Blend { total_use: Percent, peak_use: Percent, shapley: Percent }
   where total_use + peak_use + shapley == 100
+
+pub Blend is Json
 
 pub fn Blend.only(method: Method) -> Blend { Blend.led_by(method, 100, 0) }
 

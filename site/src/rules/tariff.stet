@@ -1,5 +1,7 @@
 // What the provider charges, and the commitment that makes it charge least. A load is the number of
 // servers that run in each hour.
+import json { Json }
+
 part proofs/tariff
 
 // These limits keep the largest bill well inside an Int.
@@ -18,6 +20,7 @@ pub type Commitment = Int where 0 <= it <= 800_000, "A commitment is from 0 to 8
 // The prices are for one server for one hour. One bill covers `repeats` runs of the load, as when a
 // typical day stands for a month.
 pub data Tariff { on_demand: Price, committed: Price, repeats: Repeats }
+pub Tariff is Json
 
 // The provider's bill. `used` and `unused` are the two parts of the commitment.
 pub data Invoice { used: Cents, unused: Cents, on_demand: Cents, total: Cents }
