@@ -71,12 +71,14 @@ fn Scenario.free_id(self) -> Position? {
   none
 }
 
+// allow(slow-guard): There are at most eight divisions to check.
 pub fn Scenario.add_division(edit self) {
   id = @free_id() else return
   added = Division { id, name: @free_name("New division"), usage: List.filled(@hours(), 0) }
   @divisions.push(added)
 }
 
+// allow(slow-guard): There are at most eight divisions to check.
 pub fn Scenario.duplicate(edit self, original: Position) {
   at = @position_of(original) else return
   id = @free_id() else return
@@ -85,10 +87,12 @@ pub fn Scenario.duplicate(edit self, original: Position) {
 }
 
 // The last division stays, since someone has to pay the bill.
+// allow(slow-guard): There are at most eight divisions to check.
 pub fn Scenario.remove(edit self, id: Position) {
   if @divisions.size > 1 { @divisions.retain(division => division.id != id) }
 }
 
+// allow(slow-guard): There are at most eight divisions to check.
 pub fn Scenario.rename(edit self, id: Position, typed: Str) {
   at = @position_of(id) else return
   name = unicode.trim(typed)

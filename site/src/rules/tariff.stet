@@ -6,6 +6,7 @@ part proofs/tariff
 
 // These limits keep the largest bill well inside an Int.
 pub const max_servers = 100_000
+pub const max_commitment = 800_000
 pub const max_hours = 744
 pub const max_repeats = 366
 
@@ -15,7 +16,8 @@ pub type Price = Usd where 0.01 <= it <= 500, "A price is from $0.01 to $500."
 pub type Repeats = Int where 1 <= it <= max_repeats, "The usage repeats from 1 to 366 times."
 
 // The servers that are paid for in every hour. The most is enough for eight full divisions.
-pub type Commitment = Int where 0 <= it <= 800_000, "A commitment is from 0 to 800,000 servers."
+pub type Commitment = Int
+  where 0 <= it <= max_commitment, "A commitment is from 0 to 800,000 servers."
 
 // The prices are for one server for one hour. One bill covers `repeats` runs of the load, as when a
 // typical day stands for a month.

@@ -1,0 +1,51 @@
+// A company that's small enough to work out by hand, for the page tests.
+//
+// Servers cost $1.00 on demand and $0.60 committed, and its two hours repeat ten times.
+//
+//     Group     Usage   Best commitment  Cost alone
+//     Day       30, 0   0                $300
+//     Night     0, 20   0                $200
+//     Core      10, 10  10               $120
+//     D + N     30, 20  20               $340
+//     D + C     40, 10  10               $420
+//     N + C     10, 30  10               $320
+//     Everyone  40, 30  30               $460
+//
+// So the Shapley values are $220, $120 and $120.
+import json
+import test_tabs { BrowserTab, open_tab }
+import ./rules/blend { Blend }
+import ./rules/scenario { Division, Scenario }
+import ./rules/tariff { Tariff }
+
+pub fn small_company() -> Scenario {
+  Scenario {
+    divisions: [
+      Division { id: 5, name: "Day", usage: [30, 0] },
+      Division { id: 0, name: "Night", usage: [0, 20] },
+      Division { id: 1, name: "Core", usage: [10, 10] },
+    ],
+    tariff: Tariff { on_demand: 1.00, committed: 0.60, repeats: 10 },
+    commitment: none,
+    blend: Blend.only(:total_use),
+  }
+}
+
+pub fn open_with(company: Scenario) -> BrowserTab {
+  tab = open_tab("/")
+  tab.store(:local, "scenario", json.encode(company))
+  tab
+}
+
+pub fn open_small() -> BrowserTab { open_with(small_company()) }
+
+pub fn enter(tab: BrowserTab, field: Str, text: Str) {
+  tab.type(field, text)
+  tab.press("enter")
+}
+
+// Points at a place in an element, by fractions of its width and height.
+pub fn point_within(tab: BrowserTab, selector: Str, across: F64, down: F64) {
+  box = tab.bounding_box(test_tabs.css(selector))
+  tab.point_at(test_tabs.css(selector), box.width * across, box.height * down)
+}

@@ -1,0 +1,48 @@
+// The scenario, which is saved in the browser, and all that follows from it.
+import storage
+import ./rules/examples { Example }
+import ./rules/market { Market }
+import ./rules/scenario { Scenario }
+import ./rules/settlement
+
+live store =
+  storage.slot("scenario", Example.follow_the_sun.scenario(), on.outside_change: cancel())
+
+// The scenario as it stands in the middle of a drag, which isn't saved until that ends.
+var draft: Scenario? = none
+
+pub live saved = @store.value
+pub live current = @draft else @saved
+
+// Pricing every group is the slow part. These steps keep a new blend or commitment from redoing it.
+pub live divisions = @current.divisions
+pub live tariff = @current.tariff
+live usage = @current.usage()
+pub live priced = Market(@usage, @tariff)
+
+pub live everyone = @usage.everyone()
+pub live cheapest = @priced.deals[@everyone]
+pub live commitment = @current.commitment else @cheapest.commitment
+pub live settled = settlement.settle(@priced, @commitment, @current.blend)
+
+pub fn change(make_change: fn(edit Scenario)) {
+  var changed = copy @current
+  make_change(edit changed)
+  save(changed)
+}
+
+pub fn save(changed: Scenario) {
+  @draft = none
+  if changed != @saved { @store.set(changed) }
+}
+
+// Shows a change without saving it, until `keep` or `cancel` is called.
+pub fn preview(make_change: fn(edit Scenario)) {
+  var changed = copy @current
+  make_change(edit changed)
+  @draft = changed
+}
+
+pub fn keep() { save(@current) }
+
+pub fn cancel() { @draft = none }

@@ -1,0 +1,83 @@
+// The company's usage against its commitment, which can be dragged.
+import icons { Icon }
+import ../rules/tariff
+import ../state
+import ./contract { Contract, Receipt }
+import ./load_chart { LoadChart }
+import ./plot
+import ./words
+
+pub view CommitmentSection() {
+  <section class="panel" id="commitment">
+    <hgroup>
+      <h2>"One promise, one bill"</h2>
+      <p>
+        "The company pays for everything under the line, used or not. Anything above it costs full price."
+      </p>
+    </hgroup>
+    <div class="promise">
+      <DraggableChart/>
+      <Receipt/>
+    </div>
+    <Contract/>
+  </section>
+}
+
+view DraggableChart() {
+  var is_dragging = false
+  var pointed_hour: Int? = none
+
+  live load = state.priced.usage.load(state.everyone)
+
+  // The axis goes by the saved commitment, so that it doesn't move under a drag.
+  live top = plot.axis_top(max(@load.max() else 0, state.saved.commitment else 0))
+
+  fn point(event: PointerEvent) {
+    @pointed_hour = plot.hour_at(event, @load.size)
+    servers = min(plot.servers_at(event, @top), tariff.max_commitment)
+    if @is_dragging { state.preview(it => it.commitment = servers) }
+  }
+
+  <div>
+    <LoadChart
+      group={state.everyone}
+      commitment={state.commitment}
+      top={@top}
+      label="The company's usage in each hour, against its commitment"
+      on.pointermove={point(event)}
+      on.pointerleave={@pointed_hour = none}
+    >
+      <div
+        class="grip"
+        on.pointerdown={@is_dragging = event.button == 0}
+        on.pointermove={}
+        on.pointerup={
+          @is_dragging = false
+          state.keep()
+        }
+        on.pointercancel={
+          @is_dragging = false
+          state.cancel()
+        }
+      >
+        <span><Icon name={icons.chevrons_up_down}/>{words.servers(state.commitment)}</span>
+      </div>
+    </LoadChart>
+    <p class="readout">
+      if @pointed_hour is some(hour) and @load.get(hour) is some(running) {
+        "{words.hour_name(hour, @load.size)} UTC: {describe_hour(running, state.commitment)}"
+      } else {
+        "Servers in each hour, UTC. Drag the line to try another commitment."
+      }
+    </p>
+  </div>
+}
+
+fn describe_hour(running: Int, committed: Int) -> Text {
+  gap = (running - committed).abs().with_commas()
+  if running > committed {
+    "{words.servers(running)} running, {gap} of them on demand."
+  } else {
+    "{words.servers(running)} running, {gap} paid for and unused."
+  }
+}

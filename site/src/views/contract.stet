@@ -1,0 +1,99 @@
+// The terms of the contract, and the provider's bill.
+import ../rules/tariff { Commitment }
+import ../state
+import ./words { dollars }
+
+pub view Contract() {
+  live committed: Commitment = state.commitment
+
+  fn follow_cheapest(is_following: Bool) {
+    fixed = if is_following { none } else { some(@committed) }
+    state.change(it => it.commitment = fixed)
+  }
+
+  <div class="contract">
+    <Term label="On-demand price" unit="$ a server-hour, to the cent">
+      <input
+        inputmode="decimal"
+        value={state.tariff.on_demand}
+        on.change={state.change(it => it.tariff.on_demand = value)}
+      />
+    </Term>
+    <Term label="Committed price" unit="$ a server-hour, to the cent">
+      <input
+        inputmode="decimal"
+        value={state.tariff.committed}
+        on.change={state.change(it => it.tariff.committed = value)}
+      />
+    </Term>
+    <Term
+      label="Repeats per bill"
+      unit="× {state.current.hours().with_noun("hour", "hours")} of usage"
+    >
+      <input
+        inputmode="decimal"
+        value={state.tariff.repeats}
+        on.change={state.change(it => it.tariff.repeats = value)}
+      />
+    </Term>
+    <Term label="Commitment" unit="servers, every hour">
+      <input
+        inputmode="decimal"
+        value={@committed}
+        on.change={state.change(it => it.commitment = value)}
+      />
+    </Term>
+    <label class="follow">
+      <input
+        type="checkbox"
+        role="switch"
+        checked={state.current.commitment is none}
+        on.change={follow_cheapest(checked)}
+      />
+      "Use the cheapest commitment"
+    </label>
+  </div>
+  if state.tariff.committed >= state.tariff.on_demand {
+    <p class="alert warning">
+      "The committed price isn't below the on-demand price, so there's no discount to earn."
+    </p>
+  }
+}
+
+view Term(label: Str, unit: Str, children: view()) {
+  <div class="term">
+    <label>{label} children()</label>
+    <small class="muted">{unit}</small>
+  </div>
+}
+
+pub view Receipt() {
+  live invoice = state.settled.invoice
+  live list_price = state.tariff.list_price(state.priced.usage.load(state.everyone))
+  live discount = @list_price - @invoice.total
+  live excess = @invoice.total - state.cheapest.cost
+
+  <div class="receipt">
+    <dl>
+      <div>
+        <dt><i class="swatch used"></i>"Commitment used"</dt><dd>{dollars(@invoice.used)}</dd>
+      </div>
+      <div>
+        <dt><i class="swatch unused"></i>"Commitment unused"</dt><dd>{dollars(@invoice.unused)}</dd>
+      </div>
+      <div>
+        <dt><i class="swatch on-demand"></i>"On demand"</dt><dd>{dollars(@invoice.on_demand)}</dd>
+      </div>
+      <div class="total"><dt>"Provider's bill"</dt><dd>{dollars(@invoice.total)}</dd></div>
+      <div><dt>"At full price"</dt><dd>{dollars(@list_price)}</dd></div>
+      <div class="discount" class.loss={@discount < 0}>
+        <dt>"Discount, {words.percent(@discount, @list_price)}"</dt><dd>{dollars(@discount)}</dd>
+      </div>
+    </dl>
+    if @excess > 0 {
+      <p class="loss">
+        "Committing to {words.servers(state.cheapest.commitment)} would cost {dollars(@excess)} less."
+      </p>
+    }
+  </div>
+}
