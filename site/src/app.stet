@@ -1,3 +1,4 @@
+import ./views/bills { BillsSection }
 import ./views/commitment { CommitmentSection }
 
 view Page() {
@@ -12,6 +13,7 @@ view Page() {
     </header>
     <main>
       <CommitmentSection/>
+      <BillsSection/>
     </main>
   </div>
 }

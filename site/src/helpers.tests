@@ -13,7 +13,7 @@
 //
 // So the Shapley values are $220, $120 and $120.
 import json
-import test_tabs { BrowserTab, open_tab }
+import test_tabs { BrowserTab, css, open_tab }
 import ./rules/blend { Blend }
 import ./rules/scenario { Division, Scenario }
 import ./rules/tariff { Tariff }
@@ -39,6 +39,8 @@ pub fn open_with(company: Scenario) -> BrowserTab {
 
 pub fn open_small() -> BrowserTab { open_with(small_company()) }
 
+pub fn bills(tab: BrowserTab) -> List<Text> { tab.texts(css("#bills .bill")) }
+
 pub fn enter(tab: BrowserTab, field: Str, text: Str) {
   tab.type(field, text)
   tab.press("enter")
@@ -46,6 +48,6 @@ pub fn enter(tab: BrowserTab, field: Str, text: Str) {
 
 // Points at a place in an element, by fractions of its width and height.
 pub fn point_within(tab: BrowserTab, selector: Str, across: F64, down: F64) {
-  box = tab.bounding_box(test_tabs.css(selector))
-  tab.point_at(test_tabs.css(selector), box.width * across, box.height * down)
+  box = tab.bounding_box(css(selector))
+  tab.point_at(css(selector), box.width * across, box.height * down)
 }

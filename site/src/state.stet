@@ -4,6 +4,7 @@ import ./rules/examples { Example }
 import ./rules/market { Market }
 import ./rules/scenario { Scenario }
 import ./rules/settlement
+import ./rules/statement
 
 live store =
   storage.slot("scenario", Example.follow_the_sun.scenario(), on.outside_change: cancel())
@@ -24,6 +25,7 @@ pub live everyone = @usage.everyone()
 pub live cheapest = @priced.deals[@everyone]
 pub live commitment = @current.commitment else @cheapest.commitment
 pub live settled = settlement.settle(@priced, @commitment, @current.blend)
+pub live lines = statement.lines(@divisions, @priced, @settled)
 
 pub fn change(make_change: fn(edit Scenario)) {
   var changed = copy @current

@@ -1,0 +1,52 @@
+// A line for each division, with its bill and the figures to compare that with.
+import fields
+import ./blend { Blend }
+import ./groups { Position }
+import ./market { Market }
+import ./scenario { Division }
+import ./settlement { Settlement }
+import ./sharing
+import ./tariff { Cents }
+
+// `discount` is how far the bill is below the full price. The last three are the bills that each
+// method would give by itself.
+pub data Line {
+  key id: Position,
+  name: Text,
+  full_price: Cents,
+  alone: Cents,
+  bill: Cents,
+  unused: Cents,
+  discount: Cents,
+  by_total_use: Cents,
+  by_peak_use: Cents,
+  by_shapley: Cents,
+}
+
+pub Line is fields.Fields
+
+pub fn lines(divisions: [Division], market: Market, settled: Settlement) -> List<Line> {
+  require divisions.size == settled.bills.size
+  claim result.map(line => line.bill) == settled.bills
+  claim every at, line in result { line.name == divisions[at].name }
+
+  (total, stakes) = (settled.invoice.total, sharing.stakes(market))
+  by_total_use = sharing.share(total, stakes, Blend.only(:total_use))
+  by_peak_use = sharing.share(total, stakes, Blend.only(:peak_use))
+  by_shapley = sharing.share(total, stakes, Blend.only(:shapley))
+  List.filled_by(divisions.size, at => {
+    full_price = market.tariff.list_price(market.usage.rows[at])
+    Line {
+      id: divisions[at].id,
+      name: divisions[at].name,
+      full_price,
+      alone: market.deals[groups.only(at)].cost,
+      bill: settled.bills[at],
+      unused: settled.unused[at],
+      discount: full_price - settled.bills[at],
+      by_total_use: by_total_use[at],
+      by_peak_use: by_peak_use[at],
+      by_shapley: by_shapley[at],
+    }
+  })
+}

@@ -1,0 +1,53 @@
+// The blend, and the bills that it gives.
+import extra/data_table
+import ../rules/statement { Line }
+import ../state
+import ./blender { BlendSliders }
+import ./names { Name }
+import ./words { dollars }
+
+pub view BillsSection() {
+  <section class="panel" id="bills">
+    <hgroup>
+      <h2>"Who pays what"</h2>
+      <p>"Blend three ways of sharing the provider's bill."</p>
+    </hgroup>
+    <div class="blender">
+      <div class="stack">
+        <BlendSliders/>
+      </div>
+    </div>
+    <BillsTable/>
+  </section>
+}
+
+view BillsTable() {
+  live columns = [
+    data_table.column("name", "Division"),
+    data_table.column("full_price", "At full price"),
+    data_table.column("alone", "On its own"),
+    data_table.column("bill", "Its bill"),
+    data_table.column("unused", "Of which waste"),
+    data_table.column("discount", "Its discount"),
+  ]
+  live table = data_table.table(state.lines, line => "{line.id}", @columns)
+  live total = state.lines.sum(line => line.bill)
+  live unused = state.lines.sum(line => line.unused)
+
+  <data_table.Table table={@table} label="The divisions' bills" cell={BillCell}/>
+  <p class="sum">
+    "These bills add up to " <strong>{dollars(@total)}</strong>
+    ", including {dollars(@unused)} of unused commitment."
+  </p>
+}
+
+view BillCell(line: Line, field: Text) {
+  match field {
+    "full_price" => "{dollars(line.full_price)}"
+    "alone" => "{dollars(line.alone)}"
+    "bill" => <strong class="bill" class.loss={line.bill > line.alone}>{dollars(line.bill)}</strong>
+    "unused" => "{dollars(line.unused)}"
+    "discount" => "{dollars(line.discount)}"
+    else => <Name id={line.id} name={line.name}/>
+  }
+}

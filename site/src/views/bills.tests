@@ -1,0 +1,31 @@
+import test_tabs { css }
+import ../helpers { bills, enter, open_small }
+
+with test_tabs
+
+test "the table has each division's figures, with its share of the waste" {
+  tab = open_small()
+  enter(tab, "Commitment", "35")
+
+  // By total use, the $470 and the $30 that's wasted are shared 3 : 2 : 2.
+  expect tab.texts(css("#bills td")) == [
+    "Day", "$300.00", "$300.00", "$201.43", "$12.86", "$98.57",
+    "Night", "$200.00", "$200.00", "$134.29", "$8.57", "$65.71",
+    "Core", "$200.00", "$120.00", "$134.28", "$8.57", "$65.72",
+  ]
+  expect tab.texts(css("#bills .bill.loss")) == ["$134.28"]
+  expect tab.texts(css(".sum"))
+    == ["These bills add up to $470.00, including $30.00 of unused commitment."]
+}
+
+test "the sliders blend the methods, and always add up to 100%" {
+  tab = open_small()
+  tab.type("Weight of Peak use", "100")
+  tab.press("tab")
+  expect bills(tab) == ["$230.00", "$153.33", "$76.67"]
+  tab.type("Weight of Shapley value", "40")
+  tab.press("tab")
+  tab.reload()
+  expect tab.texts(css(".method b")) == ["0%", "60%", "40%"]
+  expect bills(tab) == ["$226.00", "$140.00", "$94.00"]
+}
