@@ -1,4 +1,5 @@
 import ./views/bills { BillsSection }
+import ./views/breakaways { BreakawaysSection }
 import ./views/commitment { CommitmentSection }
 
 view Page() {
@@ -14,6 +15,7 @@ view Page() {
     <main>
       <CommitmentSection/>
       <BillsSection/>
+      <BreakawaysSection/>
     </main>
   </div>
 }

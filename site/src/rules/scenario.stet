@@ -2,7 +2,7 @@
 import json { Json }
 import unicode
 import ./blend { Blend }
-import ./groups { Position, max_divisions }
+import ./groups { Group, Position, max_divisions }
 import ./market { Usage }
 import ./tariff { Commitment, Tariff, max_hours, max_servers }
 
@@ -48,6 +48,10 @@ pub fn Scenario.is_full(self) -> Bool { @divisions.size == max_divisions }
 // The methods that take an id do nothing if that division has gone, as it may have in another tab.
 fn Scenario.position_of(self, id: Position) -> Size? {
   @divisions.find_where(division => division.id == id)
+}
+
+pub fn Scenario.group_of(self, ids: [Position]) -> Group {
+  ids.filter_map(id => @position_of(id)).sum(position => Int(groups.only(position)))
 }
 
 pub fn is_same_name(a: Str, b: Str) -> Bool { unicode.name_key(a) == unicode.name_key(b) }

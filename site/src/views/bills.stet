@@ -4,6 +4,7 @@ import ../rules/statement { Line }
 import ../state
 import ./blender { BlendSliders }
 import ./names { Name }
+import ./verdict { Verdict }
 import ./words { dollars }
 
 pub view BillsSection() {
@@ -15,6 +16,7 @@ pub view BillsSection() {
     <div class="blender">
       <div class="stack">
         <BlendSliders/>
+        <Verdict/>
       </div>
     </div>
     <BillsTable/>

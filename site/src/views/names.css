@@ -6,3 +6,5 @@
   white-space: nowrap;
   vertical-align: bottom;
 }
+
+.members { display: flex; flex-wrap: wrap; gap: 0.15rem 0.9rem; }

@@ -1,0 +1,66 @@
+import test_tabs { css }
+import ../helpers { enter, open_small, open_with }
+import ../rules/examples { Example }
+import ../rules/scenario { Scenario }
+
+with test_tabs
+
+test "a group is reported until the blend stops overcharging it" {
+  tab = open_small()
+  expect tab.texts(css("#breakaways td")) == ["Core", "$131.43", "$120.00", "$11.43"]
+  expect tab.texts(css(".verdict > *"))
+    == ["1 group would pay less alone", "Core would save $11.43."]
+
+  // Neither of these two would leave by itself.
+  tab.type("Weight of Peak use", "100")
+  expect tab.texts(css("#breakaways td .name")) == ["Day", "Night"]
+  expect tab.texts(css("#breakaways td"))[1..] == ["$383.33", "$340.00", "$43.33"]
+  expect tab.is_visible("Day + Night would save $43.33.")
+
+  tab.type("Weight of Shapley value", "100")
+  expect tab.count(css("#breakaways td")) == 0
+  expect tab.texts(css(".verdict > *"))
+    == ["No group would pay less alone", "7 possible groups were checked."]
+}
+
+test "any group can be tried on its own" {
+  tab = open_small()
+  expect tab.texts(css("#trial p")) == [
+    "Alone, it would commit to 10 servers and pay $120.00. It's billed $131.43, so leaving would save $11.43.",
+  ]
+  tab.click("Include Night")
+  expect tab.texts(css("#trial p")) == [
+    "Alone, it would commit to 10 servers and pay $320.00. It's billed $262.86, so staying saves $57.14.",
+  ]
+  expect tab.count(css("#trial polygon")) == 2
+  expect tab.attribute(css("#trial polygon.ink-1"), "points") == "0,0 0,-10 1,-10 1,-30 2,-30 2,0"
+  expect tab.texts(css("#trial .gridline")).last() == "32"
+  expect tab.attribute(css("#trial .level"), "style") == "bottom: 31.25%;"
+  tab.click("Include Night")
+  tab.click("Include Core")
+  expect tab.is_visible("Pick at least one division.")
+  tab.click("Look at Core")
+  expect tab.texts(css("#trial [aria-pressed=true]")) == ["Core"]
+}
+
+test "the whole company is reported if it has promised too much" {
+  tab = open_small()
+  enter(tab, "Commitment", "35")
+  expect tab.texts(css("#breakaways td"))
+    == ["Core", "$134.28", "$120.00", "$14.28", "The whole company", "$470.00", "$460.00", "$10.00"]
+}
+
+test "all 255 groups can be reached, and a shorter list doesn't leave an empty page" {
+  set_time_limit(120s)
+  tab = open_with(Scenario { ..Example.full_week.scenario(), commitment: 5000 })
+  expect tab.is_visible("255 groups would pay less alone")
+  var seen = Set.of(tab.texts(css("#breakaways .row-link")))
+  while tab.is_enabled("Next page") {
+    tab.click("Next page")
+    for members in tab.texts(css("#breakaways .row-link")) { seen.add(members) }
+  }
+
+  expect seen.size == 255
+  tab.click("Use the cheapest commitment")
+  expect tab.count(css("#breakaways .row-link")) > 0
+}
