@@ -2,6 +2,7 @@
 import extra/data_table
 import ../rules/statement { Line }
 import ../state
+import ./blend_map { BlendMap }
 import ./blender { BlendSliders }
 import ./names { Name }
 import ./verdict { Verdict }
@@ -14,6 +15,7 @@ pub view BillsSection() {
       <p>"Blend three ways of sharing the provider's bill."</p>
     </hgroup>
     <div class="blender">
+      <BlendMap/>
       <div class="stack">
         <BlendSliders/>
         <Verdict/>

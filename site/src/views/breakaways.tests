@@ -8,7 +8,7 @@ with test_tabs
 test "a group is reported until the blend stops overcharging it" {
   tab = open_small()
   expect tab.texts(css("#breakaways td")) == ["Core", "$131.43", "$120.00", "$11.43"]
-  expect tab.texts(css(".verdict > *"))
+  expect tab.texts(css(".verdict p > *"))
     == ["1 group would pay less alone", "Core would save $11.43."]
 
   // Neither of these two would leave by itself.
@@ -19,7 +19,7 @@ test "a group is reported until the blend stops overcharging it" {
 
   tab.type("Weight of Shapley value", "100")
   expect tab.count(css("#breakaways td")) == 0
-  expect tab.texts(css(".verdict > *"))
+  expect tab.texts(css(".verdict p > *"))
     == ["No group would pay less alone", "7 possible groups were checked."]
 }
 
