@@ -42,17 +42,25 @@ html, body { background: var(--paper); }
 
 .page {
   display: grid;
+  grid-template-columns: minmax(0, 1fr);
+  align-items: start;
   gap: 1.25rem;
   max-width: 88rem;
   margin-inline: auto;
   padding: 1.5rem clamp(0.625rem, 2vw, 2rem) 3rem;
 }
 
+@media screen and (min-width: 68rem) {
+  .page { grid-template-columns: 16.5rem minmax(0, 1fr); }
+}
+
+.page > :is(header, footer) { grid-column: 1 / -1; }
 .page > main { display: grid; grid-template-columns: minmax(0, 1fr); gap: 1.25rem; }
 
 .masthead h1 { font-size: clamp(1.875rem, 4vw, 2.625rem); line-height: 1.1; letter-spacing: -0.015em; }
 
 .panel {
+  --background: var(--card);
   container-type: inline-size;
   display: grid;
   grid-template-columns: minmax(0, 1fr);

@@ -1,6 +1,8 @@
+import widgets/toasts
 import ./views/bills { BillsSection }
 import ./views/breakaways { BreakawaysSection }
 import ./views/commitment { CommitmentSection }
+import ./views/divisions { Divisions }
 
 view Page() {
   <div class="page">
@@ -12,10 +14,12 @@ view Page() {
         </p>
       </hgroup>
     </header>
+    <Divisions/>
     <main>
       <CommitmentSection/>
       <BillsSection/>
       <BreakawaysSection/>
     </main>
+    <toasts.ToastList/>
   </div>
 }

@@ -17,7 +17,7 @@ svg { inset: 0; width: 100%; height: 100%; }
 polygon { fill: var(--ink); shape-rendering: crispEdges; }
 
 /* The hatching lies behind the usage, so it only shows where the commitment goes unused. */
-.promised { inset: auto 0 0; background: var(--hatching); }
+.promised { inset: auto 1px 1px; background: var(--hatching); }
 
 /* This veil pales whatever is bought on demand. */
 .above { inset: 0; background: var(--card); opacity: 0.5; }

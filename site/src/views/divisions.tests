@@ -1,0 +1,70 @@
+import test_tabs { css }
+import ../helpers { bills, enter, open_small }
+
+with test_tabs
+
+test "each card has its division's peak and bill" {
+  tab = open_small()
+  expect tab.texts(css(".division p > span"))
+    == ["Peak 30", "Pays $197.14", "Peak 20", "Pays $131.43", "Peak 10", "Pays $131.43"]
+}
+
+test "a duplicate pays what its twin does" {
+  tab = open_small()
+  tab.click("More for Night")
+  tab.click("Duplicate")
+
+  // The usage is now 40 and 50, which costs $580, and is shared 3 : 2 : 2 : 2.
+  expect bills(tab) == ["$193.33", "$128.89", "$128.89", "$128.89"]
+}
+
+test "new divisions pay nothing, and stop at eight" {
+  tab = open_small()
+  for _ in 0..5 { tab.click("Add a division") }
+  expect bills(tab)[2..] == ["$131.43", "$0.00", "$0.00", "$0.00", "$0.00", "$0.00"]
+  expect tab.is_disabled("8 divisions is the most")
+}
+
+test "removing divisions leaves the group on trial with its other members" {
+  tab = open_small()
+  tab.click("Include Day")
+  tab.click("More for Day")
+  tab.click("Remove")
+  expect tab.texts(css("#trial [aria-pressed=true]")) == ["Core"]
+  tab.click("More for Core")
+  tab.click("Remove")
+  expect bills(tab) == ["$200.00"]
+  tab.click("More for Night")
+  expect tab.is_disabled("Remove")
+}
+
+test "a name that's taken is turned down, with the reason" {
+  tab = open_small()
+  enter(tab, "Name of Core", "day")
+  expect tab.is_visible("Another division has that name.") and tab.value("Name of Core") == "Core"
+  enter(tab, "Name of Core", "Platform")
+  expect tab.is_visible("Platform would save $11.43.")
+}
+
+test "a stroke redraws one division, and the bills follow" {
+  tab = open_small()
+  sketch = css(".ink-0 .sketch")
+  tab.point_at(sketch, 0.5, -10.0)
+  tab.pointer_down()
+  tab.point_at(sketch, 2.5, -30.0)
+  tab.pointer_up()
+  tab.point_at(sketch, 0.5, -20.0)
+  expect tab.attribute(css(".ink-0 .sketch polygon"), "points") == "0,0 0,-10 1,-10 1,-30 2,-30 2,0"
+
+  // The usage is now 50 and 40, which costs $580, and is shared 3 : 4 : 2.
+  expect bills(tab) == ["$193.33", "$257.78", "$128.89"]
+}
+
+test "a stroke that the browser interrupts is dropped" {
+  tab = open_small()
+  before = bills(tab)
+  tab.finger_down(css(".ink-0 .sketch"), 0.5, -10.0)
+  expect bills(tab) != before
+  tab.cancel_touch()
+  expect bills(tab) == before
+}
