@@ -57,6 +57,8 @@ html, body { background: var(--paper); }
 .page > :is(header, footer) { grid-column: 1 / -1; }
 .page > main { display: grid; grid-template-columns: minmax(0, 1fr); gap: 1.25rem; }
 
+.masthead { display: flex; flex-wrap: wrap; align-items: center; justify-content: space-between; gap: 0.5rem 1rem; }
+.masthead .toolbar { --gap: 0.125rem; }
 .masthead h1 { font-size: clamp(1.875rem, 4vw, 2.625rem); line-height: 1.1; letter-spacing: -0.015em; }
 
 .panel {

@@ -1,25 +1,43 @@
+import widgets/shortcuts
 import widgets/toasts
+import widgets/tooltips
+import ./state
 import ./views/bills { BillsSection }
 import ./views/breakaways { BreakawaysSection }
 import ./views/commitment { CommitmentSection }
 import ./views/divisions { Divisions }
+import ./views/toolbar { Toolbar }
 
 view Page() {
-  <div class="page">
+  var listener = shortcuts.Listener()
+
+  <div
+    class="page"
+    on.keydown={
+      if @listener.press(event, toolbar.commands) is some(shortcut) { toolbar.run(shortcut) }
+    }
+  >
     <header class="masthead">
       <hgroup>
         <h1>"Who Earned the Discount"</h1>
         <p>
-          "Divisions that work at different hours fill each other's gaps. Share out the savings, and the waste."
+          "Divisions that work at different hours fill each other's gaps in a cloud commitment. Share out the savings, and the waste."
         </p>
       </hgroup>
+      <Toolbar/>
     </header>
     <Divisions/>
     <main>
+      if state.is_unreadable {
+        <p class="alert warning" role="alert">
+          "What was saved in this browser couldn't be read, so this is an example."
+        </p>
+      }
       <CommitmentSection/>
       <BillsSection/>
       <BreakawaysSection/>
     </main>
     <toasts.ToastList/>
+    <tooltips.Tooltips/>
   </div>
 }

@@ -1,5 +1,6 @@
 // The scenario, which is saved in the browser, and all that follows from it.
 import storage
+import extra/undo
 import ./rules/examples { Example }
 import ./rules/market { Market }
 import ./rules/scenario { Scenario }
@@ -7,10 +8,17 @@ import ./rules/settlement
 import ./rules/statement
 
 live store =
-  storage.slot("scenario", Example.follow_the_sun.scenario(), on.outside_change: cancel())
+  storage.slot("scenario", Example.follow_the_sun.scenario(), on.outside_change: start_afresh())
 
 // The scenario as it stands in the middle of a drag, which isn't saved until that ends.
 var draft: Scenario? = none
+
+var history = undo.History<Scenario>.new(max_steps: 200)
+
+pub live is_unreadable = @store.is_unreadable
+pub live is_previewing = @draft is not none
+pub live can_undo = @history.can_undo()
+pub live can_redo = @history.can_redo()
 
 pub live saved = @store.value
 pub live current = @draft else @saved
@@ -35,8 +43,12 @@ pub fn change(make_change: fn(edit Scenario)) {
 
 pub fn save(changed: Scenario) {
   @draft = none
-  if changed != @saved { @store.set(changed) }
+  if changed == @saved { return }
+  @history.record(@saved)
+  @store.set(changed)
 }
+
+pub fn begin_preview() { @draft = @current }
 
 // Shows a change without saving it, until `keep` or `cancel` is called.
 pub fn preview(make_change: fn(edit Scenario)) {
@@ -48,3 +60,21 @@ pub fn preview(make_change: fn(edit Scenario)) {
 pub fn keep() { save(@current) }
 
 pub fn cancel() { @draft = none }
+
+pub fn undo_change() {
+  cancel()
+  var restored = copy @saved
+  if @history.undo(edit restored) { @store.set(restored) }
+}
+
+pub fn redo_change() {
+  cancel()
+  var restored = copy @saved
+  if @history.redo(edit restored) { @store.set(restored) }
+}
+
+// Another tab has saved, so finishing a drag or undoing here would erase its work.
+fn start_afresh() {
+  cancel()
+  @history.clear()
+}

@@ -52,7 +52,7 @@ pub view BlendMap() {
           follow(event)
         }
       }
-      on.pointermove={if @is_dragging { follow(event) }}
+      on.pointermove={if @is_dragging and state.is_previewing { follow(event) }}
       on.pointerup={
         @is_dragging = false
         state.keep()

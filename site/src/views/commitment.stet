@@ -35,7 +35,7 @@ view DraggableChart() {
   fn point(event: PointerEvent) {
     @pointed_hour = plot.hour_at(event, @load.size)
     servers = min(plot.servers_at(event, @top), tariff.max_commitment)
-    if @is_dragging { state.preview(it => it.commitment = servers) }
+    if @is_dragging and state.is_previewing { state.preview(it => it.commitment = servers) }
   }
 
   <div>
@@ -49,7 +49,12 @@ view DraggableChart() {
     >
       <div
         class="grip"
-        on.pointerdown={@is_dragging = event.button == 0}
+        on.pointerdown={
+          if event.button == 0 {
+            @is_dragging = true
+            state.begin_preview()
+          }
+        }
         on.pointermove={}
         on.pointerup={
           @is_dragging = false

@@ -32,7 +32,7 @@ pub view Sketch(division: Division) {
       @last_drawn = none
       if event.button == 0 { draw_to(event) }
     }
-    on.pointermove={if @last_drawn is not none { draw_to(event) }}
+    on.pointermove={if @last_drawn is not none and state.is_previewing { draw_to(event) }}
     on.pointerup={
       @last_drawn = none
       state.keep()

@@ -1,0 +1,70 @@
+// The commands that act on the whole scenario.
+import icons { Icon }
+import widgets/menus
+import widgets/shortcuts { Command }
+import widgets/toasts
+import ../rules/examples { Example }
+import ../state
+
+pub type Shortcut = undo | redo | cancel_drag
+
+const editing_commands: List<Command<Shortcut>> = [
+  Command { id: :undo, label: "Undo", keys: "mod+z" },
+  Command { id: :redo, label: "Redo", keys: "mod+shift+z" },
+]
+
+const dragging_commands: List<Command<Shortcut>> = [
+  Command { id: :cancel_drag, label: "Cancel the drag", keys: "escape" },
+]
+
+pub live commands = if state.is_previewing {
+  dragging_commands + editing_commands
+} else {
+  editing_commands
+}
+
+pub fn run(shortcut: Shortcut) {
+  match shortcut {
+    :undo => state.undo_change()
+    :redo => state.redo_change()
+    :cancel_drag => state.cancel()
+  }
+}
+
+fn open_example(example: Example) {
+  state.save(example.scenario())
+  toasts.show("Opened “{example.title}”. Undo brings back what you had.")
+}
+
+pub view Toolbar() {
+  <div class="row toolbar">
+    <menus.Menu class="ghost">
+      view label() { "Examples" <Icon name={icons.chevron_down}/> }
+      for example in Example.all {
+        <menus.MenuItem on.click={open_example(example)}>{example.title}</menus.MenuItem>
+      }
+    </menus.Menu>
+    <UndoButtons/>
+  </div>
+}
+
+pub view UndoButtons() {
+  <button
+    class="ghost icon"
+    aria-label="Undo"
+    data-tip="Undo"
+    disabled={not state.can_undo}
+    on.click={state.undo_change()}
+  >
+    <Icon name={icons.undo_2}/>
+  </button>
+  <button
+    class="ghost icon"
+    aria-label="Redo"
+    data-tip="Redo"
+    disabled={not state.can_redo}
+    on.click={state.redo_change()}
+  >
+    <Icon name={icons.redo_2}/>
+  </button>
+}
