@@ -1,4 +1,3 @@
-import widgets/shortcuts
 import widgets/toasts
 import widgets/tooltips
 import ./state
@@ -9,14 +8,7 @@ import ./views/divisions { Divisions }
 import ./views/toolbar { Toolbar }
 
 view Page() {
-  var listener = shortcuts.Listener()
-
-  <div
-    class="page"
-    on.keydown={
-      if @listener.press(event, toolbar.commands) is some(shortcut) { toolbar.run(shortcut) }
-    }
-  >
+  <div class="page" on.keydown={toolbar.run_shortcut(event)}>
     <header class="masthead">
       <hgroup>
         <h1>"Who Earned the Discount"</h1>

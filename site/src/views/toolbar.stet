@@ -5,8 +5,9 @@ import widgets/shortcuts { Command }
 import widgets/toasts
 import ../rules/examples { Example }
 import ../state
+import ./usage_sheet { UsageSheet }
 
-pub type Shortcut = undo | redo | cancel_drag
+type Shortcut = undo | redo | cancel_drag
 
 const editing_commands: List<Command<Shortcut>> = [
   Command { id: :undo, label: "Undo", keys: "mod+z" },
@@ -17,13 +18,16 @@ const dragging_commands: List<Command<Shortcut>> = [
   Command { id: :cancel_drag, label: "Cancel the drag", keys: "escape" },
 ]
 
-pub live commands = if state.is_previewing {
+var listener = shortcuts.Listener()
+
+live commands = if state.is_previewing {
   dragging_commands + editing_commands
 } else {
   editing_commands
 }
 
-pub fn run(shortcut: Shortcut) {
+pub fn run_shortcut(event: KeyEvent) {
+  shortcut = @listener.press(event, @commands) else return
   match shortcut {
     :undo => state.undo_change()
     :redo => state.redo_change()
@@ -37,7 +41,19 @@ fn open_example(example: Example) {
 }
 
 pub view Toolbar() {
+  var is_editing = false
+
+  // The sheet starts over if its rows or columns change, so a half-typed cell can't land in
+  // another.
+  live shape = (state.divisions.map(division => division.id), state.current.hours())
+
+  if @is_editing {
+    <UsageSheet key={@shape} on.close={@is_editing = false}/>
+  }
   <div class="row toolbar">
+    <button class="ghost" on.click={@is_editing = true}>
+      <Icon name={icons.sheet}/>"Enter usage"
+    </button>
     <menus.Menu class="ghost">
       view label() { "Examples" <Icon name={icons.chevron_down}/> }
       for example in Example.all {

@@ -1,0 +1,84 @@
+// All the usage as a spreadsheet, to type or paste into.
+import fields
+import extra/data_table
+import extra/data_table/grid
+import widgets/dialog
+import ../rules/scenario { Servers }
+import ../state
+import ./toolbar { UndoButtons }
+import ./words
+
+// A cell that has been cleared is none, and is saved as 0.
+type Cell = Servers?
+
+// The grid edits a record's fields and not a list's items, so each position has a lettered field.
+data HourRow { hour: Int, a: Cell, b: Cell, c: Cell, d: Cell, e: Cell, f: Cell, g: Cell, h: Cell }
+HourRow is fields.Fields
+
+const letters: List<Text> = ["a", "b", "c", "d", "e", "f", "g", "h"]
+
+fn HourRow.cells(self) -> List<Cell> { [@a, @b, @c, @d, @e, @f, @g, @h] }
+
+fn row_for(hour: Int) -> HourRow {
+  cells = List.filled_by(letters.size, at => Servers.of((try state.divisions.get(at)).usage[hour]))
+  [a, b, c, d, e, f, g, h] = cells else panic("there's a cell for each letter")
+  HourRow { hour, a, b, c, d, e, f, g, h }
+}
+
+fn columns() -> List<data_table.Column> {
+  var all: List<data_table.Column> = [data_table.column("hour", "Hour, UTC", sortable: false)]
+  for position, division in state.divisions {
+    all.push(data_table.column(letters[position], division.name, sortable: false))
+  }
+
+  all
+}
+
+// Only the edited cells are written, since another tab may have changed the rest of their rows.
+fn save(edits: [grid.Edit<HourRow>]) {
+  state.change(it => {
+    for edited in edits {
+      for position, servers in edited.after.cells() {
+        if not edited.fields.has(letters[position]) { continue }
+        it.divisions[position].usage[edited.after.hour] = servers else 0
+      }
+    }
+  })
+}
+
+pub view UsageSheet(on.close) {
+  live rows = List.filled_by(state.current.hours(), hour => row_for(hour))
+  live table = data_table.table(@rows, row => "{row.hour}", columns(), is_paged: false)
+  live cursor = grid.cursor(@table, can_edit: (_, field) => field != "hour", on.edit: save(value))
+
+  <dialog.Dialog
+    class="usage-sheet"
+    aria-label="Hourly usage"
+    on.close={on.close()}
+    on.keydown={toolbar.run_shortcut(event)}
+  >
+    <hgroup>
+      <h2>"Hourly usage"</h2>
+      <p>"Type how many servers each division runs, or paste a block from a spreadsheet."</p>
+    </hgroup>
+    <grid.Grid
+      table={@table}
+      cursor={@cursor}
+      label="Servers in each hour"
+      class="pin-first"
+      style.max-height="60dvh"
+    >
+      view cell(row, field) {
+        if field == "hour" {
+          "{words.hour_name(row.hour, @rows.size)}"
+        } else {
+          "{@table.cell_text(row, field)}"
+        }
+      }
+    </grid.Grid>
+    <footer>
+      <UndoButtons/>
+      <button class="primary" on.click={on.close()}>"Done"</button>
+    </footer>
+  </dialog.Dialog>
+}

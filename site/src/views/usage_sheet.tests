@@ -1,0 +1,77 @@
+import test_tabs { css }
+import ../helpers { bills, open_small }
+
+with test_tabs
+
+fn cell(row: Int, column: Int) -> Text {
+  css("dialog tbody tr[aria-rowindex='{row + 1}'] td:nth-child({column + 1})")
+}
+
+test "a typed number changes that hour of that division" {
+  tab = open_small()
+  tab.click("Enter usage")
+  expect tab.texts(css("dialog th")) == ["Hour, UTC", "Day", "Night", "Core"]
+  expect tab.texts(css("dialog td")) == ["00:00", "30", "0", "10", "01:00", "0", "20", "10"]
+  tab.click(cell(2, 2))
+  for key in ["3", "0", "enter"] { tab.press(key) }
+  tab.click("Done")
+
+  // The usage is now a steady 40, which costs $480.
+  expect bills(tab) == ["$180.00", "$180.00", "$120.00"]
+}
+
+test "a number that's still being typed is kept by Done" {
+  tab = open_small()
+  tab.click("Enter usage")
+  tab.click(cell(2, 2))
+  for key in ["3", "0"] { tab.press(key) }
+  tab.click("Done")
+  expect bills(tab) == ["$180.00", "$180.00", "$120.00"]
+}
+
+test "a block can be pasted, cleared and undone" {
+  tab = open_small()
+  tab.click("Enter usage")
+  tab.click(cell(1, 2))
+  tab.paste(css("dialog [role=grid]"), "1\t2\n3\t4\n")
+  expect tab.texts(css("dialog td")) == ["00:00", "30", "1", "2", "01:00", "0", "3", "4"]
+  tab.click(cell(1, 1))
+  tab.press("delete")
+  expect tab.texts(cell(1, 1)) == ["0"]
+  tab.click(css("dialog [aria-label=Undo]"))
+  tab.press("ctrl+z")
+  expect tab.texts(css("dialog td")) == ["00:00", "30", "0", "10", "01:00", "0", "20", "10"]
+}
+
+test "a paste with a bad cell changes nothing" {
+  tab = open_small()
+  tab.click("Enter usage")
+  tab.click(cell(1, 1))
+  for mistake in ["-1", "2.5", "lots", "100001"] {
+    tab.paste(css("dialog [role=grid]"), "7\t{mistake}")
+    expect tab.texts(css("dialog td"))[..4] == ["00:00", "30", "0", "10"]
+  }
+}
+
+test "each of eight columns belongs to its own division" {
+  tab = open_small()
+  for _ in 0..5 { tab.click("Add a division") }
+  tab.click("Enter usage")
+  tab.click(cell(1, 1))
+  tab.paste(css("dialog [role=grid]"), "41\t42\t43\t44\t45\t46\t47\t48")
+  expect tab.texts(css("dialog td"))[1..9] == List.filled_by(8, at => "{41 + at}")
+  tab.click("Done")
+  expect tab.texts(css(".division .muted")) == List.filled_by(8, at => "Peak {41 + at}")
+}
+
+test "a half-typed cell is dropped if another tab removes its division" {
+  tab = open_small()
+  other = test_tabs.open_tab("/")
+  tab.click("Enter usage")
+  tab.click(cell(1, 1))
+  tab.press("7")
+  other.click("More for Day")
+  other.click("Remove")
+  tab.click("Done")
+  expect bills(tab) == ["$160.00", "$160.00"]
+}
