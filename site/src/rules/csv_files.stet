@@ -1,0 +1,125 @@
+// Reads and writes usage as CSV, with a column for each division and a row for each hour, and
+// writes the results.
+import csv
+import unicode
+import ./groups { max_divisions }
+import ./scenario { Division, Servers }
+import ./settlement { Breakaway }
+import ./statement { Line }
+import ./tariff { Cents, Usd, max_hours }
+
+pub type Problem =
+  | no_usage
+  | no_heading
+  | too_many_divisions
+  | too_many_hours
+  | repeated_name(Text)
+  | malformed(line: Int)
+  | wrong_width(line: Int)
+  | bad_number(line: Int, name: Text)
+
+pub fn Problem.message(self) -> Text {
+  match self {
+    :no_usage => "It needs a row of division names, and then a row for each hour."
+    :no_heading => "Its first row has to have a name for each division."
+    :too_many_divisions => "It has more than {max_divisions} divisions."
+    :too_many_hours => "It has more than {max_hours} hours, which is 31 days."
+    :repeated_name(name) => "Two of its columns are called “{name}”."
+    :malformed(line) => "Line {line} isn't valid CSV."
+    :wrong_width(line) => "Line {line} doesn't have one cell for each column."
+    :bad_number(line, name) => "On line {line}, “{name}” needs a whole number from 0 to 100000."
+  }
+}
+
+// A first column with one of these headings only labels the rows.
+const time_headings: List<Text> = [
+  "", "hour", "hours", "hour, utc", "time", "date", "datetime", "timestamp",
+]
+
+pub fn read_usage(text: Str) -> List<Division> {
+  var reader = csv.reader(text, csv.guess_separator(text))
+  headings = next_row(edit reader) else fail Problem.no_usage
+
+  // A row of numbers is far likelier to be the first hour than a row of names.
+  if headings.all(heading => heading.to_int() is not none) { fail Problem.no_heading }
+  skipped = if time_headings.has(headings[0].lower_ascii()) { 1 } else { 0 }
+  var divisions = divisions_named(headings[skipped..])
+  while next_row(edit reader) is some(cells) {
+    if cells.size != headings.size { fail Problem.wrong_width(reader.line) }
+    if divisions[0].usage.size == max_hours { fail Problem.too_many_hours }
+    for at, cell in cells[skipped..] {
+      servers = read_servers(cell) else fail Problem.bad_number(reader.line, divisions[at].name)
+      divisions[at].usage.push(servers)
+    }
+  }
+
+  if divisions[0].usage.is_empty() { fail Problem.no_usage }
+  divisions
+}
+
+// Returns the trimmed cells of the next row that has anything in it.
+fn next_row(edit reader: csv.Reader) -> List<Text>? {
+  while (reader.next() catch error { fail Problem.malformed(error.line) }) {
+    cells = reader.row.map(cell => "{unicode.trim(csv.unescape_formula(cell))}")
+    if cells.any(cell => not cell.is_empty()) { return cells }
+  }
+
+  none
+}
+
+fn divisions_named(names: [Text]) -> List<Division> {
+  if names.is_empty() { fail Problem.no_usage }
+  if names.size > max_divisions { fail Problem.too_many_divisions }
+  if names.has("") { fail Problem.no_heading }
+  for at, name in names {
+    if names[..at].any(other => scenario.is_same_name(other, name)) {
+      fail Problem.repeated_name(name)
+    }
+  }
+
+  List.filled_by(names.size, id => Division { id, name: names[id], usage: [] })
+}
+
+fn read_servers(cell: Str) -> Servers? { Servers.of(try cell.to_int()) }
+
+pub fn write_usage(divisions: [Division]) -> Text {
+  var out = csv.Writer.for_people(',')
+  out.write_cell("Hour")
+  for division in divisions { out.write_cell(division.name) }
+  for hour in 0..divisions[0].usage.size {
+    out.write_row(["{hour}"] + divisions.map(division => "{division.usage[hour]}"))
+  }
+
+  out.take_text()
+}
+
+pub fn write_bills(lines: [Line]) -> Text {
+  var out = csv.Writer.for_people(',')
+  out.write_row([
+    "Division", "Bill", "Of which waste", "At full price", "Discount", "On its own",
+    "By total use", "By peak use", "By Shapley value",
+  ])
+  for line in lines {
+    write_amounts(edit out, line.name, [
+      line.bill, line.unused, line.full_price, line.discount, line.alone,
+      line.by_total_use, line.by_peak_use, line.by_shapley,
+    ])
+  }
+
+  out.take_text()
+}
+
+pub fn write_breakaways(breakaways: [Breakaway], divisions: [Division]) -> Text {
+  var out = csv.Writer.for_people(',')
+  out.write_row(["Group", "Billed now", "On its own", "Would save"])
+  for found in breakaways {
+    members = groups.members(found.group).map(member => divisions[member].name)
+    write_amounts(edit out, members.join(" + "), [found.billed, found.alone.cost, found.saving()])
+  }
+
+  out.take_text()
+}
+
+fn write_amounts(edit out: csv.Writer, label: Str, amounts: [Cents]) {
+  out.write_row(["{label}"] + amounts.map(amount => "{Usd.units(amount)}"))
+}
