@@ -4,7 +4,9 @@ import unicode
 import ./blend { Blend }
 import ./groups { Group, Position, max_divisions }
 import ./market { Usage }
-import ./tariff { Commitment, Tariff, max_hours, max_servers }
+import ./tariff { Commitment, Tariff, max_hours, max_repeats, max_servers }
+
+const hours_in_a_month = 30 * 24
 
 pub type Servers = Int where 0 <= it <= max_servers, "must be from 0 to 100,000"
 
@@ -106,6 +108,15 @@ pub fn Scenario.rename(edit self, id: Position, typed: Str) {
   }
 
   @divisions[at].name = name
+}
+
+// The old repeats would be wrong for a different number of hours, so those are fitted to a month.
+pub fn Scenario.replace_usage(edit self, divisions: [Division]) {
+  hours_before = @hours()
+  @divisions = divisions
+  if @hours() != hours_before {
+    @tariff.repeats = (hours_in_a_month / @hours()).clamp(1, max_repeats)
+  }
 }
 
 pub data Reading { hour: Size, servers: Servers }

@@ -5,6 +5,7 @@ import widgets/shortcuts { Command }
 import widgets/toasts
 import ../rules/examples { Example }
 import ../state
+import ./files { FileButtons }
 import ./usage_sheet { UsageSheet }
 
 type Shortcut = undo | redo | cancel_drag
@@ -54,6 +55,7 @@ pub view Toolbar() {
     <button class="ghost" on.click={@is_editing = true}>
       <Icon name={icons.sheet}/>"Enter usage"
     </button>
+    <FileButtons/>
     <menus.Menu class="ghost">
       view label() { "Examples" <Icon name={icons.chevron_down}/> }
       for example in Example.all {

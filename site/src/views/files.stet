@@ -1,0 +1,56 @@
+// Opens usage from a CSV file, and downloads the usage and the results.
+import browser
+import icons { Icon }
+import uploads
+import widgets/menus
+import widgets/toasts
+import ../rules/csv_files
+import ../state
+
+// Without this mark, Excel misreads names that aren't ASCII.
+const byte_order_mark = "\u{feff}"
+
+action open_usage(file: File) {
+  queue if running
+
+  name = Files.name(file)
+  text = await Files.read_text(file) else return refuse(name, "It isn't UTF-8 text.")
+  divisions = csv_files.read_usage(text) catch problem { return refuse(name, problem.message()) }
+  state.change(it => it.replace_usage(divisions))
+  found = "{divisions.size.with_noun("division", "divisions")} and {state.current.hours().with_noun("hour", "hours")}"
+  toasts.show("Opened {found}. Repeats per bill is {state.tariff.repeats}.", kind: :success)
+}
+
+fn refuse(name: Str, reason: Str) {
+  toasts.show("{name} wasn't opened. {reason}", kind: :error, duration: 20s)
+}
+
+fn download(name: Str, text: Str) { Files.download(File([byte_order_mark + text], name)) }
+
+pub view FileButtons() {
+  <uploads.FileButton
+    class="ghost"
+    accept=".csv,.tsv,.txt"
+    multiple={false}
+    on.files={for file in value { open_usage(file) }}
+  >
+    <Icon name={icons.folder_open}/>"Open CSV"
+  </uploads.FileButton>
+  <menus.Menu class="ghost">
+    view label() { "Download" <Icon name={icons.chevron_down}/> }
+    <menus.MenuItem on.click={download("bills.csv", csv_files.write_bills(state.lines))}>
+      "The bills"
+    </menus.MenuItem>
+    <menus.MenuItem
+      on.click={download(
+        "groups.csv",
+        csv_files.write_breakaways(state.settled.breakaways, state.divisions),
+      )}
+    >
+      "The groups that would leave"
+    </menus.MenuItem>
+    <menus.MenuItem on.click={download("usage.csv", csv_files.write_usage(state.divisions))}>
+      "The usage, to edit and open again"
+    </menus.MenuItem>
+  </menus.Menu>
+}
