@@ -5,6 +5,7 @@ import ./views/bills { BillsSection }
 import ./views/breakaways { BreakawaysSection }
 import ./views/commitment { CommitmentSection }
 import ./views/divisions { Divisions }
+import ./views/earned { EarnedSection }
 import ./views/toolbar { Toolbar }
 
 view Page() {
@@ -28,6 +29,7 @@ view Page() {
       <CommitmentSection/>
       <BillsSection/>
       <BreakawaysSection/>
+      <EarnedSection/>
     </main>
     <toasts.ToastList/>
     <tooltips.Tooltips/>

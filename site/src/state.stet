@@ -33,6 +33,7 @@ pub live everyone = @usage.everyone()
 pub live cheapest = @priced.deals[@everyone]
 pub live commitment = @current.commitment else @cheapest.commitment
 pub live settled = settlement.settle(@priced, @commitment, @current.blend)
+pub live excess = @settled.invoice.total - @cheapest.cost
 pub live lines = statement.lines(@divisions, @priced, @settled)
 
 pub fn change(make_change: fn(edit Scenario)) {

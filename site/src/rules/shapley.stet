@@ -20,7 +20,7 @@ fn orders_with(ahead: Int, count: DivisionCount) -> Int {
 }
 
 // What the group's cost goes up by when the division joins it.
-fn added_cost(market: Market, group: Group, division: Position) -> Cents {
+pub fn added_cost(market: Market, group: Group, division: Position) -> Cents {
   market.deals[groups.toggled(group, division)].cost - market.deals[group].cost
 }
 

@@ -8,8 +8,9 @@ import ./settlement { Settlement }
 import ./sharing
 import ./tariff { Cents }
 
-// `discount` is how far the bill is below the full price. The last three are the bills that each
-// method would give by itself.
+// `discount` is how far the bill is below the full price. Each `by_` field is the bill that one
+// method would give by itself, and `overpayment` is how far the bill is above that of the Shapley
+// value.
 pub data Line {
   key id: Position,
   name: Text,
@@ -21,6 +22,7 @@ pub data Line {
   by_total_use: Cents,
   by_peak_use: Cents,
   by_shapley: Cents,
+  overpayment: Cents,
 }
 
 pub Line is fields.Fields
@@ -47,6 +49,7 @@ pub fn lines(divisions: [Division], market: Market, settled: Settlement) -> List
       by_total_use: by_total_use[at],
       by_peak_use: by_peak_use[at],
       by_shapley: by_shapley[at],
+      overpayment: settled.bills[at] - by_shapley[at],
     }
   })
 }

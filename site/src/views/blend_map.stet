@@ -100,7 +100,7 @@ pub view Remedy() {
     <button class="primary" on.click={state.change(it => it.blend = stable)}>
       "Keep everyone"
     </button>
-  } else if @total > state.cheapest.cost {
+  } else if state.excess > 0 {
     <button class="primary" on.click={state.change(it => it.commitment = none)}>
       "Resize the commitment"
     </button>

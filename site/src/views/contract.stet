@@ -71,7 +71,6 @@ pub view Receipt() {
   live invoice = state.settled.invoice
   live list_price = state.tariff.list_price(state.priced.usage.load(state.everyone))
   live discount = @list_price - @invoice.total
-  live excess = @invoice.total - state.cheapest.cost
 
   <div class="receipt">
     <dl>
@@ -90,9 +89,9 @@ pub view Receipt() {
         <dt>"Discount, {words.percent(@discount, @list_price)}"</dt><dd>{dollars(@discount)}</dd>
       </div>
     </dl>
-    if @excess > 0 {
+    if state.excess > 0 {
       <p class="loss">
-        "Committing to {words.servers(state.cheapest.commitment)} would cost {dollars(@excess)} less."
+        "Committing to {words.servers(state.cheapest.commitment)} would cost {dollars(state.excess)} less."
       </p>
     }
   </div>

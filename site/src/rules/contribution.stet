@@ -1,0 +1,37 @@
+// The discount that a division earns: how much less than its full price it adds by joining.
+import ./groups { Position }
+import ./market { Market }
+import ./shapley
+import ./tariff { Cents }
+
+// `by_turn` has what it earns on average if it joins first, second, and so on. `earned` is the mean
+// of those, which is its full price less its Shapley value. Each is rounded to the nearest cent.
+pub data Contribution { full_price: Cents, earned: Cents, by_turn: List<Cents> }
+
+pub fn contributions(market: Market) -> List<Contribution> {
+  values = shapley.values(market)
+  List.filled_by(values.size, division => {
+    full_price = market.tariff.list_price(market.usage.rows[division])
+    Contribution {
+      full_price,
+      earned: full_price - divide(values[division], shapley.parts_per_cent),
+      by_turn: List.filled_by(
+        values.size,
+        ahead => full_price - mean_added_cost(market, division, ahead),
+      ),
+    }
+  })
+}
+
+fn mean_added_cost(market: Market, division: Position, ahead: Int) -> Cents {
+  var costs = List<Cents>()
+  for group in 0..market.deals.size {
+    if groups.size(group) == ahead and not groups.has(group, division) {
+      costs.push(shapley.added_cost(market, group, division))
+    }
+  }
+
+  divide(costs.sum(), costs.size)
+}
+
+fn divide(amount: Int, parts: Int) -> Int { (amount + parts / 2) / parts }

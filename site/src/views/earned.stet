@@ -1,0 +1,105 @@
+// Compares each division's real contribution with what the simple methods would charge it.
+import extra/data_table
+import ../rules/contribution { Contribution }
+import ../rules/scenario { Division }
+import ../rules/statement { Line }
+import ../state
+import ./names { Name }
+import ./plot
+import ./words { dollars, percent }
+
+const ordinals = ["1st", "2nd", "3rd", "4th", "5th", "6th", "7th", "8th"]
+
+live contributions = contribution.contributions(state.priced)
+
+// These two are the scales that all the divisions' bars share.
+live deepest_discount = @contributions
+    .flat_map(it => it.by_turn.map(earned => plot.along(earned, it.full_price)))
+    .max()
+  else 0.0
+
+live widest_gap = state.lines.map(line => line.overpayment.abs()).max() else 0
+
+pub view EarnedSection() {
+  <section class="panel" id="earned">
+    <hgroup>
+      <h2>"So who earned it?"</h2>
+      <p>
+        "A division that fills others' gaps adds far less than its full price when it joins. The bars show the discount that it brings by joining first, second, and so on. The Shapley value credits it with their average."
+      </p>
+    </hgroup>
+    <ul class="contributions">
+      for position, division in state.divisions {
+        <Joining division={division} brought={@contributions[position]}/>
+      }
+    </ul>
+    <MethodsTable/>
+    if state.excess > 0 {
+      <p class="muted">
+        "The discounts are earned on the cheapest commitment. This one costs {dollars(state.excess)} more, which each method spreads in proportion to its shares."
+      </p>
+    }
+  </section>
+}
+
+view Joining(division: Division, brought: Contribution) {
+  fn height(earned: Int) -> F64 {
+    plot.along(earned, brought.full_price) * 100.0 / max(@deepest_discount, 1.0)
+  }
+
+  <li class="ink-{division.id}">
+    <Name id={division.id} name={division.name}/>
+    <p>
+      <b>{percent(brought.earned, brought.full_price)}</b>
+      <small>"earned {dollars(brought.earned)}"</small>
+    </p>
+    <div class="turns">
+      for turn, earned in brought.by_turn key turn {
+        description = "Joining {ordinals[turn]}: {percent(earned, brought.full_price)} off"
+        <div role="img" aria-label={description} data-tip={description}>
+          <i style.height="{height(earned)}%"></i>
+          <small>{turn + 1}</small>
+        </div>
+      }
+      <span class="mean" style.bottom="{height(brought.earned)}%"></span>
+    </div>
+  </li>
+}
+
+view MethodsTable() {
+  live columns = [
+    data_table.column("name", "Division"),
+    data_table.column("by_total_use", "By total use"),
+    data_table.column("by_peak_use", "By peak use"),
+    data_table.column("by_shapley", "By Shapley value"),
+    data_table.column("overpayment", "Your blend, against Shapley"),
+  ]
+  live table = data_table.table(state.lines, line => "{line.id}", @columns)
+
+  <data_table.Table table={@table} label="The bills that each method would give" cell={MethodCell}/>
+}
+
+view MethodCell(line: Line, field: Text) {
+  match field {
+    "by_total_use" => "{dollars(line.by_total_use)}"
+    "by_peak_use" => "{dollars(line.by_peak_use)}"
+    "by_shapley" => "{dollars(line.by_shapley)}"
+    "overpayment" => <Gap amount={line.overpayment}/>
+    else => <Name id={line.id} name={line.name}/>
+  }
+}
+
+view Gap(amount: Int) {
+  <span class="gap" class.loss={amount > 0} class.gain={amount < 0}>
+    <span class="track"><i style.width="{plot.along(amount.abs(), @widest_gap) / 2.0}%"></i></span>
+    <span>
+      if amount > 0 {
+        "{dollars(amount)} more"
+      } else if amount < 0 {
+        "{dollars(-amount)} less"
+      } else {
+        "The same"
+      }
+    </span>
+  </span>
+}
