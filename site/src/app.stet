@@ -6,6 +6,8 @@ import ./views/breakaways { BreakawaysSection }
 import ./views/commitment { CommitmentSection }
 import ./views/divisions { Divisions }
 import ./views/earned { EarnedSection }
+import ./views/findings { Findings }
+import ./views/small_print { SmallPrint }
 import ./views/toolbar { Toolbar }
 
 view Page() {
@@ -26,10 +28,12 @@ view Page() {
           "What was saved in this browser couldn't be read, so this is an example."
         </p>
       }
+      <Findings/>
       <CommitmentSection/>
       <BillsSection/>
       <BreakawaysSection/>
       <EarnedSection/>
+      <SmallPrint/>
     </main>
     <toasts.ToastList/>
     <tooltips.Tooltips/>

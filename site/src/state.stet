@@ -1,6 +1,7 @@
 // The scenario, which is saved in the browser, and all that follows from it.
 import storage
 import extra/undo
+import ./rules/contribution
 import ./rules/examples { Example }
 import ./rules/market { Market }
 import ./rules/scenario { Scenario }
@@ -34,6 +35,7 @@ pub live cheapest = @priced.deals[@everyone]
 pub live commitment = @current.commitment else @cheapest.commitment
 pub live settled = settlement.settle(@priced, @commitment, @current.blend)
 pub live excess = @settled.invoice.total - @cheapest.cost
+pub live contributions = contribution.contributions(@priced)
 pub live lines = statement.lines(@divisions, @priced, @settled)
 
 pub fn change(make_change: fn(edit Scenario)) {

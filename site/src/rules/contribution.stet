@@ -1,5 +1,5 @@
 // The discount that a division earns: how much less than its full price it adds by joining.
-import ./groups { Position }
+import ./groups { Group, Position }
 import ./market { Market }
 import ./shapley
 import ./tariff { Cents }
@@ -21,6 +21,22 @@ pub fn contributions(market: Market) -> List<Contribution> {
       ),
     }
   })
+}
+
+// The divisions that earned the largest part of their full price, if any earned something.
+pub fn deepest(all: [Contribution]) -> Group {
+  var leaders: Group = 0
+  for division, brought in all {
+    if brought.earned > 0 and not all.any(other => other.is_deeper_than(brought)) {
+      leaders = groups.toggled(leaders, division)
+    }
+  }
+
+  leaders
+}
+
+fn Contribution.is_deeper_than(self, other: Contribution) -> Bool {
+  i128(@earned) * other.full_price > i128(other.earned) * @full_price
 }
 
 fn mean_added_cost(market: Market, division: Position, ahead: Int) -> Cents {

@@ -10,10 +10,8 @@ import ./words { dollars, percent }
 
 const ordinals = ["1st", "2nd", "3rd", "4th", "5th", "6th", "7th", "8th"]
 
-live contributions = contribution.contributions(state.priced)
-
 // These two are the scales that all the divisions' bars share.
-live deepest_discount = @contributions
+live deepest_discount = state.contributions
     .flat_map(it => it.by_turn.map(earned => plot.along(earned, it.full_price)))
     .max()
   else 0.0
@@ -25,12 +23,12 @@ pub view EarnedSection() {
     <hgroup>
       <h2>"So who earned it?"</h2>
       <p>
-        "A division that fills others' gaps adds far less than its full price when it joins. The bars show the discount that it brings by joining first, second, and so on. The Shapley value credits it with their average."
+        "A division that fills others' gaps adds far less than its full price when it joins. The bars show the discount that it brings by joining first, second, and so on. The Shapley value credits it with their average, which is the dashed line."
       </p>
     </hgroup>
     <ul class="contributions">
       for position, division in state.divisions {
-        <Joining division={division} brought={@contributions[position]}/>
+        <Joining division={division} brought={state.contributions[position]}/>
       }
     </ul>
     <MethodsTable/>
@@ -51,7 +49,7 @@ view Joining(division: Division, brought: Contribution) {
     <Name id={division.id} name={division.name}/>
     <p>
       <b>{percent(brought.earned, brought.full_price)}</b>
-      <small>"earned {dollars(brought.earned)}"</small>
+      <small>"off, or {dollars(brought.earned)}"</small>
     </p>
     <div class="turns">
       for turn, earned in brought.by_turn key turn {

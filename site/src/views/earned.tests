@@ -6,7 +6,7 @@ with test_tabs
 test "each division's discount is the average of what it brings at each turn" {
   tab = open_small()
   expect tab.texts(css(".contributions p > *"))
-    == ["26.7%", "earned $80.00", "40.0%", "earned $80.00", "40.0%", "earned $80.00"]
+    == ["26.7%", "off, or $80.00", "40.0%", "off, or $80.00", "40.0%", "off, or $80.00"]
 
   // Night adds all of its $200 if it's first, $40 after Day or $200 after Core, and $40 if it's
   // last.

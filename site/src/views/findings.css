@@ -1,0 +1,24 @@
+.findings {
+  display: grid;
+  grid-template-columns: repeat(auto-fit, minmax(14rem, 1fr));
+  gap: 0.6rem 1rem;
+  padding: 0.9rem clamp(0.875rem, 2vw, 1.5rem);
+  border-radius: 0.875rem;
+  background: #17352e;
+}
+
+a { color: #fbf7ee; text-decoration: none; }
+a:hover b { text-decoration: underline; }
+a:focus-visible { outline-color: #fbf7ee; }
+
+/* These never wrap, so the chart below them can't jump while it's being dragged. */
+small, b { display: block; overflow: hidden; text-overflow: ellipsis; white-space: nowrap; }
+
+small { color: #b9d3ca; }
+b { font: 600 1.5rem/1.3 var(--font-heading); }
+b.gain { color: #8fe3c7; }
+b.loss { color: #ffb199; }
+
+@media print {
+  .findings { print-color-adjust: exact; }
+}
