@@ -4,6 +4,7 @@
 
 :root {
   --font-heading: "Iowan Old Style", Charter, Georgia, "Liberation Serif", serif;
+  --background: var(--card);
   --paper: light-dark(#f6f2ea, #12110f);
   --gain: light-dark(#17705a, #63cfae);
   --loss: light-dark(#b23c22, #ff9478);
@@ -62,7 +63,6 @@ html, body { background: var(--paper); }
 .masthead h1 { font-size: clamp(1.875rem, 4vw, 2.625rem); line-height: 1.1; letter-spacing: -0.015em; }
 
 .panel {
-  --background: var(--card);
   container-type: inline-size;
   display: grid;
   grid-template-columns: minmax(0, 1fr);
@@ -74,3 +74,9 @@ html, body { background: var(--paper); }
 }
 
 h2 { font: 600 1.625rem/1.15 var(--font-heading); }
+
+@media print {
+  .page { print-color-adjust: exact; }
+  .masthead .toolbar { display: none; }
+  .panel { break-inside: avoid; }
+}

@@ -64,3 +64,10 @@ test "all 255 groups can be reached, and a shorter list doesn't leave an empty p
   tab.click("Use the cheapest commitment")
   expect tab.count(css("#breakaways .row-link")) > 0
 }
+
+test "a large group is named by who it leaves out" {
+  tab = open_with(Example.follow_the_sun.scenario())
+  tab.click("Look at All but Mumbai Support")
+  expect tab.texts(css("#breakaways [aria-current] .members > *")) == ["All but", "Mumbai Support"]
+  expect tab.texts(css("#trial [aria-pressed=false]")) == ["Mumbai Support"]
+}

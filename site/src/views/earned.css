@@ -21,7 +21,7 @@ small { color: var(--muted-foreground); }
 
 .mean { position: absolute; inset-inline: 0; border-top: 1.5px dashed var(--foreground); pointer-events: none; }
 
-.gap { display: inline-flex; align-items: center; gap: 0.5rem; }
+.gap { display: inline-flex; align-items: center; gap: 0.5rem; vertical-align: middle; }
 .gap > :last-child { min-width: 7.25rem; }
 
 .track {

@@ -14,6 +14,7 @@
 .choices button[aria-pressed="false"] {
   border: 1px dashed var(--input);
   color: var(--muted-foreground);
+  background: none;
   box-shadow: none;
 }
 

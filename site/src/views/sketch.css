@@ -12,3 +12,8 @@
 }
 
 polygon { fill: var(--ink); }
+
+/* With many divisions, shorter sketches let all of the cards fit beside the results. */
+@media (min-width: 68rem) {
+  :global(ul:has(> :nth-child(7))) .sketch { height: 2.25rem; }
+}
