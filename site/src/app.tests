@@ -1,5 +1,5 @@
-import test_tabs { css, open_tab }
-import ./helpers { bills, enter, open_small, point_within }
+import test_tabs { BrowserTab, css, open_tab }
+import ./helpers { bills, enter, open_small, open_with, point_within, small_company }
 
 with test_tabs
 
@@ -72,4 +72,46 @@ test "a damaged save gives an example, and says so" {
   tab.store(:local, "scenario", saved.replace("[30,0]", each("[30]", "[-30,0]", "[30,")))
   tab.reload()
   expect bills(tab).size == 5 and tab.has_text(css("main > .alert"), "couldn't be read")
+}
+
+test "the page still works if the browser can't save" {
+  tab = open_small()
+  tab.set_storage_full(true)
+  enter(tab, "Name of Core", "Core Platform")
+  enter(tab, "Commitment", "35")
+  expect tab.is_visible("Core Platform would save $14.28.")
+}
+
+test "a company that runs nothing shares its commitment evenly" {
+  var idle = small_company()
+  for at in 0..3 { idle.divisions[at].usage = [0, 0] }
+  tab = open_with(idle)
+  expect bills(tab) == ["$0.00", "$0.00", "$0.00"]
+  enter(tab, "Commitment", "1")
+  expect bills(tab) == ["$4.00", "$4.00", "$4.00"] and tab.is_visible("7 of 7 groups")
+}
+
+test "the page fits a phone, even with a long name" {
+  tab = open_tab("/")
+  enter(tab, "Name of Nightly Batch", "Batch".repeat(30))
+  tab.resize(360, 800)
+  expect not tab.overflows_horizontally(css("html"))
+}
+
+fn cents(shown: Str) -> Int {
+  shown[1..].replace(",", "").replace(".", "").to_int() else panic("that's not an amount")
+}
+
+fn bills_add_up(tab: BrowserTab) -> Bool {
+  bills(tab).sum(bill => cents(bill))
+    == tab.texts(css(".receipt .total dd")).sum(total => cents(total))
+}
+
+test "the bills on the page add up, whatever someone does" {
+  set_time_limit(180s)
+  tab = open_small()
+  for _ in 0..15 {
+    tab.run_random_steps(6)
+    expect bills(tab).size > 0 and bills_add_up(tab)
+  }
 }
