@@ -42,8 +42,6 @@ pub fn total(group: Group, amounts: [Int]) -> Int {
 
   var sum = 0
   for division, amount in amounts {
-    invariant sum == range_list(0, division).sum(at => amount_if_member(group, amounts, at))
-
     if has(group, division) { sum += amount }
   }
 

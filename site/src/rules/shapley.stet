@@ -41,8 +41,6 @@ fn value(market: Market, division: Position) -> Int {
 
   var sum = 0
   for group in 0..market.deals.size {
-    invariant sum == range_list(0, group).sum(earlier => term(market, earlier, division))
-
     if groups.has(group, division) { continue }
     orders = orders_with(groups.size(group), market.division_count())
     sum += orders * added_cost(market, group, division)

@@ -64,7 +64,10 @@ pub fn Tariff.best_commitment(self, load: [Int]) -> Size {
 
   var low = 0, high = max(load.max() else 0, 0)
   while low < high {
+    // Going above `high` saves nothing.
     invariant 0 <= low <= high and not @is_worth_raising(load, high)
+
+    // Going below `low` costs more.
     invariant low == 0 or @is_worth_raising(load, low - 1)
 
     middle = low + (high - low) / 2

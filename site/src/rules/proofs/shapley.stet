@@ -85,7 +85,6 @@ proof fn toggle_changes_sum(group: Group, division: Position, amounts: [Int]) {
   claim groups.sum_over(groups.toggled(group, division), amounts)
     == groups.sum_over(group, amounts) + change
 
-  toggle_moves_one(group, division, 8)
   sum_differs_at(
     range_list(0, amounts.size),
     division,
@@ -119,7 +118,6 @@ proof fn less_load_costs_less(market: Market, small: Group, large: Group) {
   (less, more) = (market.usage.load_of(small), market.usage.load_of(large))
   commitment = market.deals[large].commitment
   less_load_overflows_less(less, more, commitment)
-  prove market.deals[small].cost <= market.tariff.charge(less, commitment)
   prove market.tariff.charge(less, commitment) <= market.tariff.charge(more, commitment)
 }
 
@@ -138,7 +136,6 @@ proof fn swap_keeps_cost(market: Market, group: Group, a: Position, b: Position)
   require market.usage.rows[a] == market.usage.rows[b]
   claim market.deals[swapped(group, a, b)].cost == market.deals[group].cost
 
-  swap_moves_members(group, a, b, market.division_count())
   toggle_moves_one(group, a, market.division_count())
   toggle_changes_load(market, group, a)
   toggle_changes_load(market, groups.toggled(group, a), b)
@@ -165,7 +162,6 @@ proof fn term_is_never_negative(market: Market, group: Group, division: Position
   claim term(market, group, division) >= 0
 
   if not groups.has(group, division) {
-    toggle_moves_one(group, division, market.division_count())
     toggle_changes_load(market, group, division)
     less_load_costs_less(market, group, groups.toggled(group, division))
   }
@@ -176,7 +172,6 @@ proof fn idle_term_is_zero(market: Market, group: Group, division: Position) {
   require market.usage.rows[division].all(servers => servers == 0)
   claim term(market, group, division) == 0
 
-  toggle_moves_one(group, division, market.division_count())
   toggle_changes_load(market, group, division)
   less_load_costs_less(market, group, groups.toggled(group, division))
   less_load_costs_less(market, groups.toggled(group, division), group)
@@ -188,12 +183,9 @@ proof fn first_term_is_positive(market: Market, division: Position) {
   claim term(market, 0, division) > 0
 
   alone = groups.toggled(0, division)
-  toggle_moves_one(0, division, market.division_count())
   toggle_changes_load(market, 0, division)
   nobody_costs_nothing(market)
-  prove market.usage.load_of(alone) == market.usage.rows[division]
   use_is_never_free(market.tariff, market.usage.load_of(alone), market.deals[alone].commitment)
-  prove orders_with(0, market.division_count()) > 0
 }
 
 proof fn nobody_costs_nothing(market: Market) {
