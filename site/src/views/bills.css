@@ -9,3 +9,5 @@
 
 .sum { margin: 0; text-align: end; color: var(--muted-foreground); }
 .sum strong { color: var(--foreground); }
+
+.key { margin: -0.75rem 0 0; text-align: end; }

@@ -43,6 +43,9 @@ view BillsTable() {
     "These bills add up to " <strong>{dollars(@total)}</strong>
     ", including {dollars(@unused)} of unused commitment."
   </p>
+  if state.lines.any(line => line.bill > line.alone) {
+    <p class="key loss">"A bill in red is more than that division would pay on its own."</p>
+  }
 }
 
 view BillCell(line: Line, field: Text) {

@@ -1,5 +1,5 @@
 import test_tabs { css }
-import ../helpers { bills, enter, open_small }
+import ../helpers { bills, enter, open_small, point_within }
 
 with test_tabs
 
@@ -14,6 +14,7 @@ test "the table has each division's figures, with its share of the waste" {
     "Core", "$200.00", "$120.00", "$134.28", "$8.57", "$65.72",
   ]
   expect tab.texts(css("#bills .bill.loss")) == ["$134.28"]
+  expect tab.is_visible("A bill in red is more than that division would pay on its own.")
   expect tab.texts(css(".sum"))
     == ["These bills add up to $470.00, including $30.00 of unused commitment."]
 }
@@ -28,4 +29,15 @@ test "the sliders blend the methods, and always add up to 100%" {
   tab.reload()
   expect tab.texts(css(".method b")) == ["0%", "60%", "40%"]
   expect bills(tab) == ["$226.00", "$140.00", "$94.00"]
+}
+
+test "a slider that touches 100% on its way keeps the ratio of the other two" {
+  tab = open_small()
+  slider = "[aria-label='Weight of Shapley value']"
+  point_within(tab, slider, 0.999, 0.5)
+  tab.pointer_down()
+  expect tab.texts(css(".method b")) == ["0%", "0%", "100%"]
+  point_within(tab, slider, 0.5, 0.5)
+  tab.pointer_up()
+  expect tab.texts(css(".method b")) == ["50%", "0%", "50%"]
 }

@@ -46,6 +46,7 @@ test "any group can be tried on its own" {
 test "the whole company is reported if it has promised too much" {
   tab = open_small()
   enter(tab, "Commitment", "35")
+  expect tab.is_visible("Core would save $14.28.")
   expect tab.texts(css("#breakaways td"))
     == ["Core", "$134.28", "$120.00", "$14.28", "The whole company", "$470.00", "$460.00", "$10.00"]
 }

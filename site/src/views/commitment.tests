@@ -51,6 +51,11 @@ test "the chart stacks each division on those before it, in its own color" {
     == "0,0 0,-40 1,-40 1,-30 2,-30 2,0"
   expect tab.texts(css("#commitment .gridline")) == ["0", "15", "30", "45", "60"]
   expect tab.attribute(css("#commitment .level"), "style") == "bottom: 50%;"
+
+  enter(tab, "Commitment", "45")
+  expect tab.attribute(css("#commitment .level"), "style") == "bottom: 75%;"
+  expect tab.attribute(css("#commitment .promised"), "style") == "height: 75%;"
+  expect tab.attribute(css("#commitment .above"), "style") == "bottom: 75%;"
 }
 
 test "dragging the line changes the commitment, and pointing only describes an hour" {

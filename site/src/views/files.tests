@@ -62,6 +62,13 @@ test "the downloads have what the page shows" {
     == ["Hour,Day,Night,Core", "0,30,0,10", "1,0,20,10"]
 }
 
+test "the downloaded bills follow the blend" {
+  tab = open_small()
+  tab.click("Keep everyone")
+  expect downloaded(tab, "The bills")[1]
+    == "Day,220.00,0.00,300.00,80.00,300.00,197.14,230.00,220.00"
+}
+
 test "the largest company's bills are exact in the page too" {
   set_time_limit(120s)
   tab = open_small()
