@@ -17,7 +17,7 @@ pub fn Example.scenario(self) -> Scenario {
   match self {
     :follow_the_sun => company(offices())
     :day_and_night => Scenario { ..company(shifts()), blend: Blend.only(:total_use) }
-    :overcommitted => Scenario { ..company(offices()), commitment: 430 }
+    :overcommitted => Scenario { ..company(offices()), commitment: 490 }
     :full_week => Scenario { ..company(week()), tariff: Tariff { ..monthly, repeats: 4 } }
   }
 }

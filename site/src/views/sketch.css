@@ -13,7 +13,7 @@
 
 polygon { fill: var(--ink); }
 
-/* With many divisions, shorter sketches let all of the cards fit beside the results. */
+/* With many divisions, shorter sketches let more of the cards fit beside the results. */
 @media (min-width: 68rem) {
   :global(ul:has(> :nth-child(7))) .sketch { height: 2.25rem; }
 }
