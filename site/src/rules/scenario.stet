@@ -111,6 +111,7 @@ pub fn Scenario.rename(edit self, id: Position, typed: Str) {
 }
 
 // The old repeats would be wrong for a different number of hours, so those are fitted to a month.
+// allow(slow-guard): There are at most eight divisions to check.
 pub fn Scenario.replace_usage(edit self, divisions: [Division]) {
   hours_before = @hours()
   @divisions = divisions
