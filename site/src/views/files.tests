@@ -1,5 +1,6 @@
 import test_tabs { BrowserTab, css }
-import ../helpers { bills, enter, open_small }
+import ../helpers { bills, enter, open_small, open_with, small_company }
+import ../rules/scenario { Division }
 
 with test_tabs
 
@@ -77,4 +78,82 @@ test "the largest company's bills are exact in the page too" {
   open_file(tab, "Hour,A,B,C,D,E,F,G,H" + "\n0{",99999".repeat(8)}".repeat(744))
   enter(tab, "Repeats per bill", "366")
   expect bills(tab) == List.filled(8, "$13,614,791,546,723.04")
+}
+
+fn open_whole_day() -> BrowserTab {
+  var company = small_company()
+  company.divisions = company.divisions.map(it => Division { ..it, usage: List.filled(24, 5) })
+  open_with(company)
+}
+
+fn names(tab: BrowserTab) -> List<Text> { tab.texts(css("#bills .name")) }
+
+// For usage of 10, 4, 4 and 3, 4, 4. Eight committed servers make a month's bill $4,656, which is
+// shared 18 : 11.
+const right_bills: List<Text> = ["$2,889.93", "$1,766.07"]
+
+test "a spreadsheet's times and totals aren't billed" {
+  tab = open_whole_day()
+  open_file(
+    tab,
+    each(
+      "Hour,A,B\n0,10,3\n1,4,4\n2,4,4",
+      "Hour,A,B\n0,10,3\n1,4,4\n2,4,4\nTotal,18,11",
+      "Hour,A,B,Total\n0,10,3,13\n1,4,4,8\n2,4,4,8",
+      "Date,Hour (UTC),A,B\n2027-01-01,0,10,3\n2027-01-01,1,4,4\n2027-01-01,2,4,4",
+      "A,HOUR OF DAY,B\n10,0,3\n4,1,4\n4,2,4",
+    ),
+  )
+  expect bills(tab) == right_bills
+  expect names(tab) == ["A", "B"] and tab.value("Repeats per bill") == "240"
+}
+
+test "a heading that only starts like a time or a total is a division" {
+  tab = open_whole_day()
+  open_file(tab, "Hour,Time Tracking,Total Rewards\n0,10,3\n1,4,4\n2,4,4")
+  expect bills(tab) == right_bills and names(tab) == ["Time Tracking", "Total Rewards"]
+}
+
+test "times and totals don't count toward the limits" {
+  set_time_limit(120s)
+  var text = "Date,Hour,A,B,C,D,E,F,G,H,Grand Total\n"
+  for hour in 0..744 {
+    text.add("2027-01-{(hour / 24 + 1).zero_pad(2)},{hour % 24}{",20000".repeat(8)},160000\n")
+  }
+
+  tab = open_whole_day()
+  open_file(tab, "{text}Grand Total,{",14880000".repeat(8)},119040000\n")
+  expect bills(tab) == List.filled(8, "$8,928,000.00")
+  expect tab.texts(css(".receipt .total dd")) == ["$71,424,000.00"]
+  expect tab.value("Repeats per bill") == "1"
+}
+
+test "a file with only times and totals, or a bad hour among them, changes nothing" {
+  (text, reason) = each(
+    ("Date,Hour,Total\n2027-01-01,0,5", "It has only time and total columns, and no divisions."),
+    ("Hour,A,B\nTotal,18,11", "It has only total rows, and no hours."),
+    (
+      "Hour,A,B\n0,10,3\nTotal,10,3\n1,4,x",
+      "On line 4, “B” needs a whole number from 0 to 100000.",
+    ),
+  )
+  tab = open_whole_day()
+  before = bills(tab)
+  open_file(tab, text)
+  expect bills(tab) == before and tab.is_disabled("Undo")
+  expect tab.is_visible("usage.csv wasn't opened. {reason}")
+}
+
+test "a division can't take a name that a file would leave out" {
+  tab = open_whole_day()
+  open_file(tab, "Hour,A,B\n0,10,3\n1,4,4\n2,4,4")
+  enter(tab, "Name of A", each("grand total", "Hour (UTC)"))
+  expect tab.value("Name of A") == "A"
+  expect tab.is_visible("That name is a time or total heading, which is left out of a CSV file.")
+  enter(tab, "Name of A", "Day")
+  usage = downloaded(tab, "The usage, to edit and open again")
+  for _ in 0..2 { tab.click("Undo") }
+  expect tab.is_disabled("Undo")
+  open_file(tab, usage.join("\n"))
+  expect bills(tab) == right_bills and names(tab) == ["Day", "B"]
 }
