@@ -1,3 +1,4 @@
+import sim
 import ./examples { Example }
 
 test "usage is read with or without a column of times, whatever separates the cells" {
@@ -37,4 +38,107 @@ test "what's written reads back, even with an awkward name" {
 
 test "divisions may all be named by numbers, after a heading for the hours" {
   expect read_usage("Hour,4100,4200\n0,1,2").map(division => division.name) == ["4100", "4200"]
+}
+
+// These come from the owner's rule, and share nothing with the code that they check.
+const time_words: List<Text> = [
+  "Hour", "Hours", "Hour of day", "Time", "Date", "Datetime", "Timestamp",
+]
+
+const total_words: List<Text> = ["Total", "Grand Total"]
+
+const other_words: List<Text> = [
+  "Day", "Time Tracking", "Total Rewards", "Subtotal", "(Total)", "Sales, Total", "Hour [UTC]", "A",
+]
+
+const labels: List<Text> = ["", "7", "160000", "-2,5", "#REF!", "Fri, Jan 1, 2027", "Subtotal"]
+
+// One of the words, in any of the ways of writing it that count as the same.
+fn spelling_of(words: [Text]) -> Text {
+  word = sim.one_of(words)
+  cased = sim.one_of([word, word.lower_ascii(), word.upper_ascii()])
+  ending = sim.one_of(["", " ", "\u{a0}", " (UTC)", "(", ", all", " (a, b)", " , a (b)"])
+  "{sim.one_of(["", " "])}{cased}{ending}"
+}
+
+// A spreadsheet, and the usage that it stands for, whatever is added to it.
+type Sheet { divisions: List<Division>, columns: List<SheetColumn> }
+type SheetColumn { is_time: Bool = false, cells: List<Text> }
+type Addition = time_column | total_column | total_row
+
+fn any_sheet() -> Sheet {
+  (hours, first_name) = (1 + Sim.below(3), Sim.below(8))
+  divisions = List.filled_by(sim.one_of([1, 2, 8]), id => Division {
+    id,
+    name: other_words[(first_name + id) % 8],
+    usage: List.filled_by(hours, hour => sim.one_of([hour, 7, 100_000])),
+  })
+
+  columns = divisions.map(it => SheetColumn { cells: [it.name] + it.usage.map(n => "{n}") })
+  Sheet { divisions, columns }
+}
+
+fn Sheet.height(self) -> Size { @columns[0].cells.size }
+
+fn Sheet.insert_column(edit self, at: Int, heading: Text, is_time: Bool) {
+  cells = [heading] + List.filled_by(@height() - 1, _ => sim.one_of(labels))
+  @columns.insert(at, SheetColumn { is_time, cells })
+}
+
+fn Sheet.add(edit self, addition: Addition) {
+  // A blank heading has to stay in first place.
+  first = if @columns[0].cells[0].is_blank() { 1 } else { 0 }
+  at = first + Sim.below(@columns.size + 1 - first)
+  match addition {
+    :time_column => @insert_column(at, spelling_of(time_words), is_time: true)
+    :total_column => @insert_column(at, spelling_of(total_words), is_time: false)
+    :total_row => @insert_total_row()
+  }
+}
+
+fn Sheet.insert_total_row(edit self) {
+  times = List.filled_by(@columns.size, at => at).filter(at => @columns[at].is_time)
+  if times.is_empty() { return }
+  (row, labeled) = (1 + Sim.below(@height()), sim.one_of(times))
+  for edit column in @columns { column.cells.insert(row, sim.one_of(labels)) }
+  @columns[labeled].cells[row] = spelling_of(total_words)
+}
+
+fn Sheet.text(self, separator: csv.Separator) -> Text {
+  var out = csv.Writer.for_programs(separator)
+  for row in 0..@height() { out.write_row(@columns.map(column => column.cells[row])) }
+  out.take_text()
+}
+
+test "adding times and totals to a sheet never changes its usage" (additions: List<Addition>) {
+  var sheet = any_sheet()
+  if sim.one_of([false, true]) { sheet.insert_column(0, " ", is_time: true) }
+  for addition in additions {
+    sheet.add(addition)
+    expect read_usage(sheet.text(',')) == sheet.divisions
+  }
+}
+
+type Naming = rename(Text) | rename_like_a_heading | duplicate | add
+
+test "whatever names are given, what's written reads back" (steps: List<Naming>) {
+  var company = Example.day_and_night.scenario()
+  for step in steps {
+    id = sim.one_of(company.divisions).id
+    match step {
+      :rename(name) => company.rename(id, name) catch _ { continue }
+      :rename_like_a_heading => {
+        company.rename(id, spelling_of(time_words + total_words + other_words)) catch _ { continue }
+      }
+      :duplicate => company.duplicate(id)
+      :add => company.add_division()
+    }
+
+    expect contents(read_usage(write_usage(company.divisions))) == contents(company.divisions)
+  }
+}
+
+// A file doesn't keep the ids.
+fn contents(divisions: [Division]) -> List<(Text, List<Int>)> {
+  divisions.map(division => (division.name, division.usage))
 }
