@@ -3,6 +3,7 @@
 import csv
 import unicode
 import ./groups { max_divisions }
+import ./headings
 import ./scenario { Division, Servers }
 import ./settlement { Breakaway }
 import ./statement { Line }
@@ -11,6 +12,8 @@ import ./tariff { Cents, Usd, max_hours }
 pub type Problem =
   | no_usage
   | no_heading
+  | no_divisions
+  | only_total_rows
   | too_many_divisions
   | too_many_hours
   | repeated_name(Text)
@@ -22,6 +25,8 @@ pub fn Problem.message(self) -> Text {
   match self {
     :no_usage => "It needs a row of division names, and then a row for each hour."
     :no_heading => "Its first row has to have a name for each division."
+    :no_divisions => "It has only time and total columns, and no divisions."
+    :only_total_rows => "It has only total rows, and no hours."
     :too_many_divisions => "It has more than {max_divisions} divisions."
     :too_many_hours => "It has more than {max_hours} hours, which is 31 days."
     :repeated_name(name) => "Two of its columns are called “{name}”."
@@ -31,30 +36,49 @@ pub fn Problem.message(self) -> Text {
   }
 }
 
-// A first column with one of these headings only labels the rows.
-const time_headings: List<Text> = [
-  "", "hour", "hours", "hour, utc", "time", "date", "datetime", "timestamp",
-]
-
 pub fn read_usage(text: Str) -> List<Division> {
   var reader = csv.reader(text, csv.guess_separator(text))
-  headings = next_row(edit reader) else fail Problem.no_usage
+  header = next_row(edit reader) else fail Problem.no_usage
 
   // A row of numbers is far likelier to be the first hour than a row of names.
-  if headings.all(heading => heading.to_int() is not none) { fail Problem.no_heading }
-  skipped = if time_headings.has(headings[0].lower_ascii()) { 1 } else { 0 }
-  var divisions = divisions_named(headings[skipped..])
+  if header.all(heading => heading.to_int() is not none) { fail Problem.no_heading }
+  (time_columns, division_columns) = (columns_for(:time, header), columns_for(:other, header))
+  var divisions = divisions_named(division_columns.map(column => header[column])), total_rows = 0
   while next_row(edit reader) is some(cells) {
-    if cells.size != headings.size { fail Problem.wrong_width(reader.line) }
+    if is_total_row(cells, time_columns) {
+      total_rows += 1
+      continue
+    }
+
+    if cells.size != header.size { fail Problem.wrong_width(reader.line) }
     if divisions[0].usage.size == max_hours { fail Problem.too_many_hours }
-    for at, cell in cells[skipped..] {
-      servers = read_servers(cell) else fail Problem.bad_number(reader.line, divisions[at].name)
+    for at, column in division_columns {
+      servers =
+        read_servers(cells[column]) else fail Problem.bad_number(reader.line, header[column])
       divisions[at].usage.push(servers)
     }
   }
 
-  if divisions[0].usage.is_empty() { fail Problem.no_usage }
+  if divisions[0].usage.is_empty() {
+    fail if total_rows > 0 { Problem.only_total_rows } else { Problem.no_usage }
+  }
+
   divisions
+}
+
+fn columns_for(wanted: headings.Meaning, header: [Text]) -> List<Size> {
+  var columns = List<Size>()
+  for column, heading in header {
+    meaning = if column == 0 and heading.is_empty() { :time } else { headings.meaning(heading) }
+    if meaning == wanted { columns.push(column) }
+  }
+
+  columns
+}
+
+// A total row is left out whatever else it holds, so it may even be short of cells.
+fn is_total_row(cells: [Text], time_columns: [Size]) -> Bool {
+  time_columns.any(column => column < cells.size and headings.meaning(cells[column]) == :total)
 }
 
 // Returns the trimmed cells of the next row that has anything in it.
@@ -68,7 +92,7 @@ fn next_row(edit reader: csv.Reader) -> List<Text>? {
 }
 
 fn divisions_named(names: [Text]) -> List<Division> {
-  if names.is_empty() { fail Problem.no_usage }
+  if names.is_empty() { fail Problem.no_divisions }
   if names.size > max_divisions { fail Problem.too_many_divisions }
   if names.has("") { fail Problem.no_heading }
   for at, name in names {

@@ -14,7 +14,7 @@ test "usage is read with or without a column of times, whatever separates the ce
 }
 
 expect read_usage("") fails Problem.no_usage
-expect read_usage("Hour\n1") fails Problem.no_usage
+expect read_usage("Hour\n1") fails Problem.no_divisions
 expect read_usage("A,B\n") fails Problem.no_usage
 expect read_usage("1,2\n3,4") fails Problem.no_heading
 expect read_usage("A,,B\n1,2,3") fails Problem.no_heading
@@ -25,6 +25,16 @@ expect read_usage("A,B\n1,\"2") fails Problem.malformed(2)
 expect read_usage("A" + "\n1".repeat(745)) fails Problem.too_many_hours
 expect read_usage("A" + "\n1".repeat(744))[0].usage.size == 744
 
+// Only a time column can mark a total row, and only a first heading can be blank.
+expect read_usage("A,Total\n1,Total")[0].usage == [1]
+expect read_usage("Day,A\n1,2\nTotal,2") fails Problem.bad_number(3, "Day")
+expect read_usage("Date,,A\n1,2,3") fails Problem.no_heading
+
+test "a total row needn't have a cell for each column, but an hour does" {
+  expect read_usage("Date,Hour,A\n1,0,5\n{each("Total", ",Total", "Total,,1,234")}")[0].usage == [5]
+  expect read_usage("Date,Hour,A\n1") fails Problem.wrong_width(2)
+}
+
 test "a cell that isn't a number of servers is named" {
   cell = each("", "-1", "2.5", "100001", "many")
   expect read_usage("A,B\n1,2\n3,{cell}") fails Problem.bad_number(3, "B")
@@ -32,7 +42,7 @@ test "a cell that isn't a number of servers is named" {
 
 test "what's written reads back, even with an awkward name" {
   var company = Example.day_and_night.scenario()
-  company.rename(0, each("Hour", "=SUM(A1)", "R&D, \"West\"", "a;b;c;d;e;f", "東京", "2027"))
+  company.rename(0, each("Hour 2", "=SUM(A1)", "R&D, \"West\"", "a;b;c;d;e;f", "東京", "2027"))
   expect read_usage(write_usage(company.divisions)) == company.divisions
 }
 

@@ -3,6 +3,7 @@ import json { Json }
 import unicode
 import ./blend { Blend }
 import ./groups { Group, Position, max_divisions }
+import ./headings
 import ./market { Usage }
 import ./tariff { Commitment, Tariff, max_hours, max_repeats, max_servers }
 
@@ -37,6 +38,7 @@ fn is_company(divisions: [Division]) -> Bool {
 pub table NameProblem | message: Str {
   blank               | "A division needs a name."
   taken               | "Another division has that name."
+  reserved            | "That name is a time or total heading, which is left out of a CSV file."
 }
 
 pub fn Scenario.hours(self) -> Size { @divisions[0].usage.size }
@@ -103,6 +105,7 @@ pub fn Scenario.rename(edit self, id: Position, typed: Str) {
   at = @position_of(id) else return
   name = unicode.trim(typed)
   if name.is_empty() { fail NameProblem.blank }
+  if headings.is_reserved(name) { fail NameProblem.reserved }
   if @divisions.any(other => other.id != id and is_same_name(other.name, name)) {
     fail NameProblem.taken
   }
