@@ -36,7 +36,22 @@ pub fn Problem.message(self) -> Text {
   }
 }
 
-pub fn read_usage(text: Str) -> List<Division> {
+// The columns are given by their headings, in the file's order.
+pub data LeftOut { columns: List<Text>, total_rows: Int }
+pub data UsageFile { divisions: List<Division>, left_out: LeftOut }
+
+pub fn LeftOut.sentences(self) -> List<Text> {
+  var sentences = List<Text>()
+  if not @columns.is_empty() {
+    names = @columns.map(name => if name.is_empty() { "the unnamed first one" } else { "“{name}”" })
+    sentences.push("Left out {names.size.with_noun("column", "columns")}: {names.join(", ")}.")
+  }
+
+  if @total_rows > 0 { sentences.push("Left out {@total_rows.with_noun("total row", "total rows")}.") }
+  sentences
+}
+
+pub fn read_usage(text: Str) -> UsageFile {
   var reader = csv.reader(text, csv.guess_separator(text))
   header = next_row(edit reader) else fail Problem.no_usage
 
@@ -63,7 +78,12 @@ pub fn read_usage(text: Str) -> List<Division> {
     fail if total_rows > 0 { Problem.only_total_rows } else { Problem.no_usage }
   }
 
-  divisions
+  var left_out = LeftOut { columns: [], total_rows }
+  for column, heading in header {
+    if not division_columns.has(column) { left_out.columns.push(heading) }
+  }
+
+  UsageFile { divisions, left_out }
 }
 
 fn columns_for(wanted: headings.Meaning, header: [Text]) -> List<Size> {

@@ -7,7 +7,7 @@ test "usage is read with or without a column of times, whatever separates the ce
     "\u{feff}Sales;Labs\r\n1;2\r\n3;4\r\n;\r\n",
     "\t Sales \tLabs\n0\t 1\t2\n\n1\t3\t4",
   )
-  expect read_usage(text) == [
+  expect read_usage(text).divisions == [
     Division { id: 0, name: "Sales", usage: [1, 3] },
     Division { id: 1, name: "Labs", usage: [2, 4] },
   ]
@@ -23,15 +23,15 @@ expect read_usage("A,B,C,D,E,F,G,H,I\n") fails Problem.too_many_divisions
 expect read_usage("A,B\n1,2\n3") fails Problem.wrong_width(3)
 expect read_usage("A,B\n1,\"2") fails Problem.malformed(2)
 expect read_usage("A" + "\n1".repeat(745)) fails Problem.too_many_hours
-expect read_usage("A" + "\n1".repeat(744))[0].usage.size == 744
+expect read_usage("A" + "\n1".repeat(744)).divisions[0].usage.size == 744
 
 // Only a time column can mark a total row, and only a first heading can be blank.
-expect read_usage("A,Total\n1,Total")[0].usage == [1]
+expect read_usage("A,Total\n1,Total").divisions[0].usage == [1]
 expect read_usage("Day,A\n1,2\nTotal,2") fails Problem.bad_number(3, "Day")
 expect read_usage("Date,,A\n1,2,3") fails Problem.no_heading
 
 test "a total row needn't have a cell for each column, but an hour does" {
-  expect read_usage("Date,Hour,A\n1,0,5\n{each("Total", ",Total", "Total,,1,234")}")[0].usage == [5]
+  expect read_usage("Date,Hour,A\n1,0,5\n{each("Total", ",Total", "Total,,1,234")}").divisions[0].usage == [5]
   expect read_usage("Date,Hour,A\n1") fails Problem.wrong_width(2)
 }
 
@@ -43,11 +43,11 @@ test "a cell that isn't a number of servers is named" {
 test "what's written reads back, even with an awkward name" {
   var company = Example.day_and_night.scenario()
   company.rename(0, each("Hour 2", "=SUM(A1)", "R&D, \"West\"", "a;b;c;d;e;f", "東京", "2027"))
-  expect read_usage(write_usage(company.divisions)) == company.divisions
+  expect read_usage(write_usage(company.divisions)).divisions == company.divisions
 }
 
 test "divisions may all be named by numbers, after a heading for the hours" {
-  expect read_usage("Hour,4100,4200\n0,1,2").map(division => division.name) == ["4100", "4200"]
+  expect read_usage("Hour,4100,4200\n0,1,2").divisions.map(division => division.name) == ["4100", "4200"]
 }
 
 // These come from the owner's rule, and share nothing with the code that they check.
@@ -114,6 +114,14 @@ fn Sheet.insert_total_row(edit self) {
   @columns[labeled].cells[row] = spelling_of(total_words)
 }
 
+fn Sheet.added(self) -> LeftOut {
+  header = @columns.map(column => "{unicode.trim(column.cells[0])}")
+  LeftOut {
+    columns: header.filter(heading => not other_words.has(heading)),
+    total_rows: @height() - 1 - @divisions[0].usage.size,
+  }
+}
+
 fn Sheet.text(self, separator: csv.Separator) -> Text {
   var out = csv.Writer.for_programs(separator)
   for row in 0..@height() { out.write_row(@columns.map(column => column.cells[row])) }
@@ -125,7 +133,7 @@ test "adding times and totals to a sheet never changes its usage" (additions: Li
   if sim.one_of([false, true]) { sheet.insert_column(0, " ", is_time: true) }
   for addition in additions {
     sheet.add(addition)
-    expect read_usage(sheet.text(',')) == sheet.divisions
+    expect read_usage(sheet.text(',')) == UsageFile { divisions: sheet.divisions, left_out: sheet.added() }
   }
 }
 
@@ -144,7 +152,7 @@ test "whatever names are given, what's written reads back" (steps: List<Naming>)
       :add => company.add_division()
     }
 
-    expect contents(read_usage(write_usage(company.divisions))) == contents(company.divisions)
+    expect contents(read_usage(write_usage(company.divisions)).divisions) == contents(company.divisions)
   }
 }
 

@@ -15,10 +15,11 @@ action open_usage(file: File) {
 
   name = Files.name(file)
   text = await Files.read_text(file) else return refuse(name, "It isn't UTF-8 text.")
-  divisions = csv_files.read_usage(text) catch problem { return refuse(name, problem.message()) }
-  state.change(it => it.replace_usage(divisions))
-  found = "{divisions.size.with_noun("division", "divisions")} and {state.current.hours().with_noun("hour", "hours")}"
-  toasts.show("Opened {found}. Repeats per bill is {state.tariff.repeats}.", kind: :success)
+  opened = csv_files.read_usage(text) catch problem { return refuse(name, problem.message()) }
+  state.change(it => it.replace_usage(opened.divisions))
+  found = "{opened.divisions.size.with_noun("division", "divisions")} and {state.current.hours().with_noun("hour", "hours")}"
+  summary = "Opened {found}. Repeats per bill is {state.tariff.repeats}."
+  toasts.show(([summary] + opened.left_out.sentences()).join(" "), kind: :success)
 }
 
 fn refuse(name: Str, reason: Str) {

@@ -19,7 +19,9 @@ fn downloaded(tab: BrowserTab, item: Str) -> List<Text> {
 test "a file replaces the divisions, and is repeated to make a month" {
   tab = open_small()
   open_file(tab, "Hour,East,West\n0,3,1\n1,3,1\n2,3,1\n")
-  expect tab.is_visible("Opened 2 divisions and 3 hours. Repeats per bill is 240.")
+  expect tab.is_visible(
+    "Opened 2 divisions and 3 hours. Repeats per bill is 240. Left out 1 column: “Hour”."
+  )
 
   // Four servers for 720 hours cost $1,728.
   expect bills(tab) == ["$1,296.00", "$432.00"]
@@ -108,6 +110,24 @@ test "a spreadsheet's times and totals aren't billed" {
   expect names(tab) == ["A", "B"] and tab.value("Repeats per bill") == "240"
 }
 
+test "the message says what was left out" {
+  (text, ending) = each(
+    ("A,B\n10,3\n4,4\n4,4", ""),
+    (
+      "Hour,A,B\n0,10,3\n1,4,4\n2,4,4\nTotal,18,11",
+      " Left out 1 column: “Hour”. Left out 1 total row.",
+    ),
+    ("Hour,A,B,Total\n0,10,3,13\n1,4,4,8\n2,4,4,8", " Left out 2 columns: “Hour”, “Total”."),
+    (
+      ",A,B\n0,10,3\nTotal,10,3\n1,4,4\n2,4,4\nGrand Total,18,11",
+      " Left out 1 column: the unnamed first one. Left out 2 total rows.",
+    ),
+  )
+  tab = open_whole_day()
+  open_file(tab, text)
+  expect tab.is_visible("Opened 2 divisions and 3 hours. Repeats per bill is 240.{ending}")
+}
+
 test "a heading that only starts like a time or a total is a division" {
   tab = open_whole_day()
   open_file(tab, "Hour,Time Tracking,Total Rewards\n0,10,3\n1,4,4\n2,4,4")
@@ -126,6 +146,9 @@ test "times and totals don't count toward the limits" {
   expect bills(tab) == List.filled(8, "$8,928,000.00")
   expect tab.texts(css(".receipt .total dd")) == ["$71,424,000.00"]
   expect tab.value("Repeats per bill") == "1"
+  expect tab.is_visible(
+    "Opened 8 divisions and 744 hours. Repeats per bill is 1. Left out 3 columns: “Date”, “Hour”, “Grand Total”. Left out 1 total row."
+  )
 }
 
 test "a file with only times and totals, or a bad hour among them, changes nothing" {
