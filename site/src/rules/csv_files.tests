@@ -160,3 +160,11 @@ test "whatever names are given, what's written reads back" (steps: List<Naming>)
 fn contents(divisions: [Division]) -> List<(Text, List<Int>)> {
   divisions.map(division => (division.name, division.usage))
 }
+
+test "duplicates read back, even those of a saved division that's named like a heading" (_: u8) {
+  var company = Example.day_and_night.scenario()
+  company.divisions[0].name = spelling_of(time_words + total_words)
+  for _ in 0..2 { company.duplicate(0) }
+  company.remove(0)
+  expect contents(read_usage(write_usage(company.divisions)).divisions) == contents(company.divisions)
+}

@@ -13,6 +13,14 @@ test "divisions get names and ids of their own, and there are at most eight" {
   expect company.is_full() and names(company).last() == "New division 5"
 }
 
+test "a duplicate's number goes first if it would be ignored at the end of a heading" {
+  var company = Example.day_and_night.scenario()
+  (saved, twin) = each(("Total", "Total 2"), ("Hour (UTC)", "Copy 2 of Hour (UTC)"))
+  company.divisions[0].name = saved
+  company.duplicate(0)
+  expect names(company)[1] == twin
+}
+
 test "the last division can't be removed" {
   var company = Example.day_and_night.scenario()
   for id in 0..3 { company.remove(id) }

@@ -180,3 +180,24 @@ test "a division can't take a name that a file would leave out" {
   open_file(tab, usage.join("\n"))
   expect bills(tab) == right_bills and names(tab) == ["Day", "B"]
 }
+
+fn open_saved_with(name: Str) -> BrowserTab {
+  var company = small_company()
+  company.divisions[0].name = name
+  tab = open_with(company)
+  tab.reload()
+  tab
+}
+
+test "saved work keeps a division that's named like a time or a total" {
+  name = each("Total", "Hour (UTC)")
+  tab = open_saved_with(name)
+  expect names(tab) == [name, "Night", "Core"] and bills(tab) == ["$197.14", "$131.43", "$131.43"]
+}
+
+test "downloading such a division warns that it won't open again" {
+  warning = "“Total” will be left out if this file is opened. Rename it, and download again."
+  tab = open_saved_with("Total")
+  expect downloaded(tab, "The usage, to edit and open again")[0] == "Hour,Total,Night,Core"
+  expect tab.is_visible(warning) and tab.count(css("[data-kind=warning]")) == 1
+}
