@@ -47,7 +47,10 @@ pub fn LeftOut.sentences(self) -> List<Text> {
     sentences.push("Left out {names.size.with_noun("column", "columns")}: {names.join(", ")}.")
   }
 
-  if @total_rows > 0 { sentences.push("Left out {@total_rows.with_noun("total row", "total rows")}.") }
+  if @total_rows > 0 {
+    sentences.push("Left out {@total_rows.with_noun("total row", "total rows")}.")
+  }
+
   sentences
 }
 

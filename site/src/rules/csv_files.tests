@@ -31,7 +31,9 @@ expect read_usage("Day,A\n1,2\nTotal,2") fails Problem.bad_number(3, "Day")
 expect read_usage("Date,,A\n1,2,3") fails Problem.no_heading
 
 test "a total row needn't have a cell for each column, but an hour does" {
-  expect read_usage("Date,Hour,A\n1,0,5\n{each("Total", ",Total", "Total,,1,234")}").divisions[0].usage == [5]
+  expect read_usage(
+    "Date,Hour,A\n1,0,5\n{each("Total", ",Total", "Total,,1,234")}"
+  ).divisions[0].usage == [5]
   expect read_usage("Date,Hour,A\n1") fails Problem.wrong_width(2)
 }
 
@@ -47,7 +49,8 @@ test "what's written reads back, even with an awkward name" {
 }
 
 test "divisions may all be named by numbers, after a heading for the hours" {
-  expect read_usage("Hour,4100,4200\n0,1,2").divisions.map(division => division.name) == ["4100", "4200"]
+  expect read_usage("Hour,4100,4200\n0,1,2").divisions.map(division => division.name)
+    == ["4100", "4200"]
 }
 
 // These come from the owner's rule, and share nothing with the code that they check.
@@ -133,7 +136,8 @@ test "adding times and totals to a sheet never changes its usage" (additions: Li
   if sim.one_of([false, true]) { sheet.insert_column(0, " ", is_time: true) }
   for addition in additions {
     sheet.add(addition)
-    expect read_usage(sheet.text(',')) == UsageFile { divisions: sheet.divisions, left_out: sheet.added() }
+    expect read_usage(sheet.text(','))
+      == UsageFile { divisions: sheet.divisions, left_out: sheet.added() }
   }
 }
 
@@ -152,7 +156,8 @@ test "whatever names are given, what's written reads back" (steps: List<Naming>)
       :add => company.add_division()
     }
 
-    expect contents(read_usage(write_usage(company.divisions)).divisions) == contents(company.divisions)
+    expect contents(read_usage(write_usage(company.divisions)).divisions)
+      == contents(company.divisions)
   }
 }
 
@@ -163,8 +168,9 @@ fn contents(divisions: [Division]) -> List<(Text, List<Int>)> {
 
 test "duplicates read back, even those of a saved division that's named like a heading" (_: u8) {
   var company = Example.day_and_night.scenario()
-  company.divisions[0].name = spelling_of(time_words + total_words)
+  company.divisions[0].name = unicode.trim(spelling_of(time_words + total_words))
   for _ in 0..2 { company.duplicate(0) }
   company.remove(0)
-  expect contents(read_usage(write_usage(company.divisions)).divisions) == contents(company.divisions)
+  expect contents(read_usage(write_usage(company.divisions)).divisions)
+    == contents(company.divisions)
 }

@@ -66,6 +66,9 @@ fn Scenario.free_name(self, wanted: Str) -> Text {
   while @divisions.any(division => is_same_name(division.name, name)) {
     number += 1
     name = "{wanted} {number}"
+
+    // Saved work may have a name such as "Hour (UTC)", which stays reserved whatever follows it.
+    if headings.is_reserved(name) { name = "Copy {number} of {wanted}" }
   }
 
   name

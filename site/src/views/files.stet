@@ -5,6 +5,7 @@ import uploads
 import widgets/menus
 import widgets/toasts
 import ../rules/csv_files
+import ../rules/headings
 import ../state
 
 // Without this mark, Excel misreads names that aren't ASCII.
@@ -28,6 +29,20 @@ fn refuse(name: Str, reason: Str) {
 
 fn download(name: Str, text: Str) { Files.download(File([byte_order_mark + text], name)) }
 
+fn download_usage() {
+  download("usage.csv", csv_files.write_usage(state.divisions))
+
+  // A reserved name can't be given, but saved work may have one.
+  for division in state.divisions {
+    if not headings.is_reserved(division.name) { continue }
+    toasts.show(
+      "“{division.name}” will be left out if this file is opened. Rename it, and download again.",
+      kind: :warning,
+      duration: 20s,
+    )
+  }
+}
+
 pub view FileButtons() {
   <uploads.FileButton
     class="ghost"
@@ -50,8 +65,6 @@ pub view FileButtons() {
     >
       "The groups that would leave"
     </menus.MenuItem>
-    <menus.MenuItem on.click={download("usage.csv", csv_files.write_usage(state.divisions))}>
-      "The usage, to edit and open again"
-    </menus.MenuItem>
+    <menus.MenuItem on.click={download_usage()}>"The usage, to edit and open again"</menus.MenuItem>
   </menus.Menu>
 }
