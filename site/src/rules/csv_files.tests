@@ -37,6 +37,20 @@ test "a total row needn't have a cell for each column, but an hour does" {
   expect read_usage("Date,Hour,A\n1") fails Problem.wrong_width(2)
 }
 
+test "punctuation in a name, a time or a total isn't taken for the separator" {
+  text = each(
+    "Time, UTC;Sales, East\nFri, Jan 1, 2027;5",
+    "Sales|Date, UTC|Total, all\n5|Jan 1, 2027|5",
+    "Hour (UTC);Sales, East\nTotal, day\nTotal, month\n0;5",
+    "Time,Sales | East\nFri | 09:00,5",
+    "Hour,\"a;b\nc;d\ne;f\ng;h\"\n0,5",
+  )
+  expect read_usage(text).divisions.map(division => division.usage) == [[5]]
+}
+
+// Split at its commas, this would read as a division called "all".
+expect read_usage("Hour (UTC);A;Total, all\n0;x;5,0") fails Problem.bad_number(2, "A")
+
 test "a cell that isn't a number of servers is named" {
   cell = each("", "-1", "2.5", "100001", "many")
   expect read_usage("A,B\n1,2\n3,{cell}") fails Problem.bad_number(3, "B")
@@ -132,16 +146,17 @@ fn Sheet.text(self, separator: csv.Separator) -> Text {
 }
 
 test "adding times and totals to a sheet never changes its usage" (additions: List<Addition>) {
+  separator = sim.one_of<csv.Separator>([',', ';', '\t', '|'])
   var sheet = any_sheet()
   if sim.one_of([false, true]) { sheet.insert_column(0, " ", is_time: true) }
   for addition in additions {
     sheet.add(addition)
-    expect read_usage(sheet.text(','))
+    expect read_usage(sheet.text(separator))
       == UsageFile { divisions: sheet.divisions, left_out: sheet.added() }
   }
 }
 
-type Naming = rename(Text) | rename_like_a_heading | duplicate | add
+type Naming = rename(Text) | rename_like_a_heading | rename_like_a_table | duplicate | add | remove
 
 test "whatever names are given, what's written reads back" (steps: List<Naming>) {
   var company = Example.day_and_night.scenario()
@@ -152,8 +167,14 @@ test "whatever names are given, what's written reads back" (steps: List<Naming>)
       :rename_like_a_heading => {
         company.rename(id, spelling_of(time_words + total_words + other_words)) catch _ { continue }
       }
+      // A name can have line breaks if it came from a file.
+      :rename_like_a_table => {
+        row = "a{sim.one_of([",", ";", "\t", "|"])}b\n"
+        company.rename(id, row.repeat(1 + Sim.below(30))) catch _ { continue }
+      }
       :duplicate => company.duplicate(id)
       :add => company.add_division()
+      :remove => company.remove(id)
     }
 
     expect contents(read_usage(write_usage(company.divisions)).divisions)
