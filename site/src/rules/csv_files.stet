@@ -55,7 +55,7 @@ pub fn LeftOut.sentences(self) -> List<Text> {
 }
 
 pub fn read_usage(text: Str) -> UsageFile {
-  var reader = csv.reader(text, csv.guess_separator(text))
+  var reader = csv.reader(text, separator_of(text))
   header = next_row(edit reader) else fail Problem.no_usage
 
   // A row of numbers is far likelier to be the first hour than a row of names.
@@ -102,6 +102,30 @@ fn columns_for(wanted: headings.Meaning, header: [Text]) -> List<Size> {
 // A total row is left out whatever else it holds, so it may even be short of cells.
 fn is_total_row(cells: [Text], time_columns: [Size]) -> Bool {
   time_columns.any(column => column < cells.size and headings.meaning(cells[column]) == :total)
+}
+
+// The comma is last, since it's the likeliest to be part of a name, a date or a total.
+const separators: List<csv.Separator> = ['\t', ';', '|', ',']
+
+// The library's guess can be misled by names and by what's left out, so it's the last resort.
+fn separator_of(text: Str) -> csv.Separator {
+  separators.first_where(separator => splits_first_hour(text, separator) catch _ { false })
+    else csv.guess_separator(text)
+}
+
+// True if the first hour has a cell for each heading, with no other separator left in its usage.
+fn splits_first_hour(text: Str, separator: csv.Separator) -> Bool {
+  var reader = csv.reader(text, separator)
+  header = next_row(edit reader) else return false
+  time_columns = columns_for(:time, header)
+  while next_row(edit reader) is some(cells) {
+    if is_total_row(cells, time_columns) { continue }
+    if cells.size == 1 or cells.size != header.size { return false }
+    usage = columns_for(:other, header).map(column => cells[column]).join("")
+    return not separators.any(other => usage.has(other))
+  }
+
+  false
 }
 
 // Returns the trimmed cells of the next row that has anything in it.

@@ -21,6 +21,7 @@ expect read_usage("A,,B\n1,2,3") fails Problem.no_heading
 expect read_usage("A,a\n1,2") fails Problem.repeated_name("a")
 expect read_usage("A,B,C,D,E,F,G,H,I\n") fails Problem.too_many_divisions
 expect read_usage("A,B\n1,2\n3") fails Problem.wrong_width(3)
+expect read_usage("Sales, Total\n0") fails Problem.wrong_width(2)
 expect read_usage("A,B\n1,\"2") fails Problem.malformed(2)
 expect read_usage("A" + "\n1".repeat(745)) fails Problem.too_many_hours
 expect read_usage("A" + "\n1".repeat(744)).divisions[0].usage.size == 744
@@ -140,7 +141,8 @@ fn Sheet.added(self) -> LeftOut {
 }
 
 fn Sheet.text(self, separator: csv.Separator) -> Text {
-  var out = csv.Writer.for_programs(separator)
+  // A lone column shows no separator, so a comma in its heading has to be quoted.
+  var out = csv.Writer.for_programs(if @columns.size == 1 { ',' } else { separator })
   for row in 0..@height() { out.write_row(@columns.map(column => column.cells[row])) }
   out.take_text()
 }
