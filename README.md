@@ -12,6 +12,12 @@ It's written in Stet, whose pages are experimental. This one has only been tried
     stet test --thorough --scripts    # some tests need Chromium
     stet release                      # writes the site to site/dist
 
+## A question for the owner
+
+Saved work may have a division with a name such as Total or Hour (UTC). It opens as it was, but a
+file leaves that column out, so the division is lost if its usage is downloaded and opened again.
+The download warns of this, and asks for a new name. Should the download rename it instead?
+
 ## Using it
 
 1. **Enter usage.** Draw on a division's chart, type or paste under *Enter usage*, or open a CSV with
@@ -22,6 +28,28 @@ It's written in Stet, whose pages are experimental. This one has only been tried
 4. **Read the bills,** see who would leave, try any group on its own, and download the results.
 
 Ctrl+Z undoes a change, and Escape abandons a drag on a chart or the triangle.
+
+## Times and totals in a CSV
+
+The page goes by a file's words, and never guesses what a column means from its numbers.
+
+- Headings and row labels are compared without their case, the spaces around them, and anything from
+  an opening round bracket or a comma onward.
+- The **time headings** are Hour, Hours, Hour of day, Time, Date, Datetime and Timestamp. The **total
+  headings** are Total and Grand Total.
+- A column with one of those is left out, wherever it stands. So is a first column with a blank
+  heading, which counts as a time column. A blank heading anywhere else is refused, and one such as
+  (Shared) isn't blank.
+- A row is left out, wherever it stands, if one of its time columns says Total or Grand Total.
+- What's left out needn't hold valid numbers, and doesn't count toward the eight divisions or the 744
+  hours. A total row needn't have a cell for each column. If no division or no hour remains, the file
+  is refused.
+- The message on opening names the columns that were left out, and counts the total rows.
+- A division can't be renamed to a time or total heading. Nor does a duplicate get one: that of a
+  saved Hour (UTC) is called Copy 2 of Hour (UTC).
+
+**The limit:** any other heading is taken for a division, and any other row for an hour. So a column
+called Day, Sum or Total Rewards is billed, and so is a row called Subtotal or Average.
 
 ## The rules that it keeps
 
@@ -42,7 +70,11 @@ The proofs are about a calculation that finishes. These are **only tested**:
   over all orders of joining. Small companies are compared with a slow, plain model.
 - Which divisions a group's number stands for, since the code and the claims share that.
 - How much of the commitment went unused, the earned discounts, and the dots on the triangle.
-- Reading and writing CSV, saving, undo, and all that the page draws. Page tests read the figures
+- That adding time columns, total columns or total rows to a file never changes a bill. Generated
+  sheets have to give the same usage with them as without.
+- That whatever names the page lets you give, downloaded usage opens again as the same divisions with
+  the same usage. This is tried on generated names.
+- The rest of CSV, saving, undo, and all that the page draws. Page tests read the figures
   and charts back, and compare them with a company that was worked out by hand.
 
 ## Where the brief was silent
@@ -59,8 +91,7 @@ The proofs are about a calculation that finishes. These are **only tested**:
   companies have none, and even the Shapley value can tempt a group to leave.
 - **Usage** is in whole servers, up to 100,000 a division, for 1 to 744 hours that repeat up to 366
   times in a bill. Prices are whole cents, up to $500. For finer prices, count servers in blocks.
-- **A CSV's** first column is skipped if its heading is blank or a word such as Hour, Time or Date.
-  A file with a new number of hours resets the repeats to about a month.
+- **A CSV** with a new number of hours resets the repeats to about a month.
 - **Two tabs** share one scenario, and a change in one clears the other's undo history.
 
 Each change of usage prices every group again, so drawing on a full month of eight divisions is jerky.
