@@ -10,12 +10,25 @@ pub data Usage { hours: Size, rows: List<List<Int>> }
       row.size == hours and every servers in row { servers >= 0 }
     }
 
-pub fn Usage.everyone(self) -> Group { groups.everyone(@rows.size) }
+pub fn Usage.everyone(self) -> Group {
+  claim @load_of(result) == @company_load()
+
+  groups.everyone(@rows.size)
+}
 
 // Whether a division runs nothing, while some other division does.
 pub spec fn Usage.is_bystander(self, division: Int) -> Bool {
   row = @rows.get(division) else return false
   row.all(servers => servers == 0) and @rows.any(other => other.any(servers => servers > 0))
+}
+
+// What all the divisions run in each hour, which is what the provider bills.
+pub spec fn Usage.company_load(self) -> [Int] {
+  range_list(0, @hours).map(hour => @rows.sum(row => row[hour]))
+}
+
+pub spec fn Usage.load_of_chosen(self, chosen: [Bool]) -> [Int] {
+  range_list(0, @hours).map(hour => groups.sum_of_chosen(chosen, @rows.map(row => row[hour])))
 }
 
 pub spec fn Usage.load_of(self, group: Group) -> [Int] {

@@ -2,14 +2,32 @@
 // rules in SPEC.md.
 import ./blend { Blend }
 import ./groups { Group }
-import ./market { Deal, Market }
+import ./market { Deal, Market, is_best_deal }
 import ./sharing
 import ./tariff { Cents, Commitment, Invoice }
 
 // A group whose members are billed more, between them, than their own contract would cost.
 pub data Breakaway { group: Group, billed: Cents, alone: Deal }
 
-pub fn Breakaway.saving(self) -> Cents { @billed - @alone.cost }
+pub fn Breakaway.saving(self) -> Cents {
+  claim @alone.cost + result == @billed
+
+  @billed - @alone.cost
+}
+
+pub spec fn has_no_repeats(all: [Breakaway]) -> Bool {
+  every later in 0..all.size {
+    every earlier in 0..later { all[earlier].group != all[later].group }
+  }
+}
+
+pub spec fn is_by_saving(all: [Breakaway]) -> Bool {
+  every later in 0..all.size {
+    every earlier in 0..later {
+      all[earlier].billed - all[earlier].alone.cost >= all[later].billed - all[later].alone.cost
+    }
+  }
+}
 
 // `unused` has the part of each bill that pays for unused commitment.
 pub type Settlement {
@@ -24,7 +42,7 @@ pub fn settle(market: Market, commitment: Commitment, blend: Blend) -> Settlemen
   spec count = usage.rows.size
 
   // The bills add up to the provider's bill to the cent, including unused commitment.
-  claim result.invoice.total == market.tariff.charge(usage.load_of(usage.everyone()), commitment)
+  claim result.invoice.total == market.tariff.charge(usage.company_load(), commitment)
   claim result.bills.size == count and result.bills.sum() == result.invoice.total
   claim result.unused.size == count and result.unused.sum() == result.invoice.unused
 
@@ -44,13 +62,16 @@ pub fn settle(market: Market, commitment: Commitment, blend: Blend) -> Settlemen
     }
   }
 
-  // Nobody is told to leave for a saving that they wouldn't get.
+  // Nobody is told to leave for a saving that they wouldn't get, or told of less than their best.
   claim every found in result.breakaways {
-    found.billed == groups.sum_over(found.group, result.bills)
-      and found.alone.cost
-        == market.tariff.charge(usage.load_of(found.group), found.alone.commitment)
+    1 <= found.group <= usage.everyone()
+      and found.billed == groups.sum_over(found.group, result.bills)
+      and is_best_deal(found.alone, market.tariff, usage.load_of(found.group))
       and found.alone.cost < found.billed
   }
+
+  // No group is reported twice, and those that would save most come first.
+  claim has_no_repeats(result.breakaways) and is_by_saving(result.breakaways)
 
   // No division is paid to use servers at the others' expense.
   claim every bill in result.bills { bill >= 0 }
@@ -69,7 +90,31 @@ pub fn settle(market: Market, commitment: Commitment, blend: Blend) -> Settlemen
   Settlement { invoice, bills, unused, breakaways: breakaways(market, bills) }
 }
 
-// The groups that would save most come first.
+// The brief's third rule again, for any divisions that someone picks, however groups are numbered.
+pub proof fn any_divisions_that_would_pay_less_are_reported(
+  market: Market,
+  commitment: Commitment,
+  blend: Blend,
+  chosen: [Bool],
+  own: Size,
+) {
+  require chosen.size == market.usage.rows.size
+
+  spec alone = market.tariff.charge(market.usage.load_of_chosen(chosen), own)
+  claim if settle(market, commitment, blend) returns settled {
+    if alone < groups.sum_of_chosen(chosen, settled.bills) {
+      any found in settled.breakaways { groups.stands_for(found.group, chosen) }
+    }
+  }
+
+  spec group = groups.number_of(chosen)
+  groups.every_choice_has_a_number(chosen)
+  prove market.usage.load_of(group) == market.usage.load_of_chosen(chosen)
+  prove if settle(market, commitment, blend) returns settled {
+    groups.sum_over(group, settled.bills) == groups.sum_of_chosen(chosen, settled.bills)
+  }
+}
+
 fn breakaways(market: Market, bills: [Cents]) -> List<Breakaway> {
   require bills.size == market.division_count()
   claim every group in 0..market.deals.size {
@@ -83,6 +128,8 @@ fn breakaways(market: Market, bills: [Cents]) -> List<Breakaway> {
       and found.billed == groups.sum_over(found.group, bills)
       and found.alone.cost < found.billed
   }
+
+  claim has_no_repeats(result) and is_by_saving(result)
 
   var overcharged = List<Breakaway>()
   for group, alone in market.deals {

@@ -28,6 +28,18 @@ test "too large a commitment is shared out, and the whole company could do bette
     == [(0b11, 500), (0b10, 357), (0b01, 143)]
 }
 
+test "the eighth division is in its groups, and no division is in another's" {
+  // The one steady division pays for the others' spikes, wherever it stands.
+  steady: groups.Position = each(0..8)
+  rows: List<List<Int>> = List.filled_by(8, at => if at == steady { [10, 10] } else { [30, 0] })
+  settled = settle(Market(Usage { hours: 2, rows }, dollar), 10, Blend.only(:total_use))
+  expect groups.members(settled.breakaways[0].group) == [steady]
+
+  // Any group with it would leave, short of the whole company.
+  expect settled.breakaways.size == 127
+  expect settled.breakaways.all(found => groups.members(found.group).has(steady))
+}
+
 test "the largest bill doesn't overflow" {
   set_time_limit(120s)
   rows = List.filled(groups.max_divisions, List.filled(tariff.max_hours, tariff.max_servers))
