@@ -46,6 +46,19 @@ pub fn settle(market: Market, commitment: Commitment, blend: Blend) -> Settlemen
   claim result.bills.size == count and result.bills.sum() == result.invoice.total
   claim result.unused.size == count and result.unused.sum() == result.invoice.unused
 
+  // The waste is the price of the committed servers that stood idle, hour by hour.
+  claim market.tariff.is_itemized(result.invoice, usage.company_load(), commitment)
+
+  // Each division's part of the waste is in proportion to its bill, to within a cent.
+  claim every at in 0..count {
+    sharing.is_in_proportion(
+      result.unused[at],
+      result.invoice.unused,
+      result.bills[at],
+      result.invoice.total,
+    )
+  }
+
   // Divisions with identical usage pay within a cent of each other.
   claim every a in 0..count {
     every b in 0..count {

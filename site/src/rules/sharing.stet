@@ -82,6 +82,11 @@ fn Stake.weight(self, blend: Blend) -> Int {
   @total_use * blend.total_use + @peak_use * blend.peak_use + @shapley * blend.shapley
 }
 
+// Whether `part` is less than a cent from `amount * weight / all`.
+pub spec fn is_in_proportion(part: Cents, amount: Cents, weight: Int, all: Int) -> Bool {
+  all == 0 or -all < part * all - amount * weight < all
+}
+
 // Splits an amount in proportion to the weights, or evenly if they're all zero. The odd cents go to
 // those who lost most by rounding down.
 pub fn split(amount: Cents, weights: [Int]) -> List<Cents> {
@@ -92,6 +97,14 @@ pub fn split(amount: Cents, weights: [Int]) -> List<Cents> {
     every b in 0..weights.size {
       if weights[a] == weights[b] { result[a] - result[b] <= 1 }
     }
+  }
+
+  claim every at in 0..weights.size {
+    is_in_proportion(result[at], amount, weights[at], weights.sum())
+  }
+
+  claim if weights.sum() == 0 {
+    every part in result { is_in_proportion(part, amount, 1, weights.size) }
   }
 
   claim if amount <= weights.sum() {

@@ -37,12 +37,30 @@ pub spec fn Tariff.charge(self, load: [Int], commitment: Int) -> Cents {
   (promised + @on_demand.units * overflow(load, commitment)) * @repeats
 }
 
+// The server-hours that run within the commitment.
+pub spec fn covered(load: [Int], commitment: Int) -> Int {
+  load.sum(servers => min(servers, commitment))
+}
+
+// What's unused was promised and didn't run, and what's on demand ran and wasn't promised.
+pub spec fn Tariff.is_itemized(self, invoice: Invoice, load: [Int], commitment: Int) -> Bool {
+  within = covered(load, commitment)
+  invoice.used == @committed.units * within * @repeats
+    and invoice.unused == @committed.units * (commitment * load.size - within) * @repeats
+    and invoice.on_demand == @on_demand.units * (load.sum() - within) * @repeats
+}
+
 pub fn Tariff.invoice(self, load: [Int], commitment: Size) -> Invoice {
   require every servers in load { servers >= 0 }
   claim result.total == @charge(load, commitment)
   claim result.total == result.used + result.unused + result.on_demand
   claim 0 <= result.unused <= result.total
+  claim @is_itemized(result, load, commitment)
 
+  // Waste is never hidden, and never made up.
+  claim (result.unused > 0) == load.any(servers => servers < commitment)
+
+  proof idle_and_overflow_are_the_rest(load, commitment)
   promised = @committed.units * commitment * load.size * @repeats
   unused = @committed.units * load.sum(servers => max(commitment - servers, 0)) * @repeats
   on_demand = @on_demand.units * load.sum(servers => max(servers - commitment, 0)) * @repeats
@@ -50,7 +68,11 @@ pub fn Tariff.invoice(self, load: [Int], commitment: Size) -> Invoice {
 }
 
 // What the load would cost with no commitment at all.
-pub fn Tariff.list_price(self, load: [Int]) -> Cents { @invoice(load, 0).total }
+pub fn Tariff.list_price(self, load: [Int]) -> Cents {
+  claim result == @on_demand.units * load.sum() * @repeats
+
+  @invoice(load, 0).total
+}
 
 // One more committed server is paid for in every hour, and saves only in those that would use it.
 fn Tariff.is_worth_raising(self, load: [Int], commitment: Int) -> Bool {

@@ -21,3 +21,13 @@ proof fn overflow_is_convex(load: [Int], from: Int, to: Int, level: Int) {
 
   if load.size > 0 { overflow_is_convex(load[..load.size - 1], from, to, level) }
 }
+
+proof fn idle_and_overflow_are_the_rest(load: [Int], commitment: Int) {
+  claim load.sum(servers => max(commitment - servers, 0))
+    == commitment * load.size - covered(load, commitment)
+  claim overflow(load, commitment) == load.sum() - covered(load, commitment)
+
+  if load.size > 0 {
+    idle_and_overflow_are_the_rest(load[..load.size - 1], commitment)
+  }
+}
