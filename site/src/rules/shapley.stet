@@ -4,10 +4,43 @@ import ./groups { DivisionCount, Group, Position }
 import ./market { Market }
 import ./tariff { Cents }
 
+part proofs/orders
 part proofs/shapley
 
 // Values are counted in 840ths of a cent. Every number up to 8 divides 840, which makes them exact.
 pub const parts_per_cent = 840
+
+pub spec fn factorial(n: Int) -> Int {
+  claim result >= 1
+
+  if n <= 0 { 1 } else { n * factorial(n - 1) }
+}
+
+pub spec fn cost_of(market: Market, group: Int) -> Cents { market.deals.get(group)?.cost else 0 }
+
+// The definition. `joined` has signed up, and the `waiting` others may follow in any order. This is
+// what the division adds as it joins, summed over all of those orders.
+pub spec fn added_in_all_orders(
+  market: Market,
+  joined: Group,
+  waiting: Int,
+  division: Int,
+) -> Cents {
+  decreases max(waiting, 0)
+
+  if waiting <= 0 { return 0 }
+  range_list(0, market.usage.rows.size).sum(next => {
+    if not 0 <= next < 8 or groups.is_member(joined, next) {
+      0
+    } else if next == division {
+      // It adds the same, whichever way the rest line up behind it.
+      factorial(waiting - 1)
+        * (cost_of(market, groups.toggled(joined, next)) - cost_of(market, joined))
+    } else {
+      added_in_all_orders(market, groups.toggled(joined, next), waiting - 1, division)
+    }
+  })
+}
 
 const factorials = [1, 1, 2, 6, 24, 120, 720, 5040, 40_320]
 
@@ -52,6 +85,19 @@ fn value(market: Market, division: Position) -> Int {
 pub fn values(market: Market) -> List<Int> {
   spec rows = market.usage.rows
   claim result.size == rows.size
+
+  // Each value is what the division adds on joining, averaged over every order.
+  claim every at in 0..rows.size {
+    result[at] * factorial(rows.size)
+      == parts_per_cent * added_in_all_orders(market, 0, rows.size, at)
+  } by {
+    value_is_the_average(market, at)
+  }
+
+  // The values add up to the company's cheapest cost.
+  claim result.sum() == parts_per_cent * market.deals[market.usage.everyone()].cost by {
+    values_add_up(market, result)
+  }
 
   // Divisions with identical usage have the same value.
   claim every a in 0..rows.size {
