@@ -16,6 +16,8 @@ pub fn Usage.everyone(self) -> Group {
   groups.everyone(@rows.size)
 }
 
+pub spec fn Usage.is_idle(self) -> Bool { @rows.all(row => row.all(servers => servers == 0)) }
+
 // Whether a division runs nothing, while some other division does.
 pub spec fn Usage.is_bystander(self, division: Int) -> Bool {
   row = @rows.get(division) else return false

@@ -1,6 +1,7 @@
 // The divisions' bills, and the groups that would do better alone. The claims on `settle` are the
 // rules in SPEC.md.
 import ./blend { Blend }
+import ./exact_shares
 import ./groups { Group }
 import ./market { Deal, Market, is_best_deal }
 import ./sharing
@@ -58,6 +59,9 @@ pub fn settle(market: Market, commitment: Commitment, blend: Blend) -> Settlemen
       result.invoice.total,
     )
   }
+
+  // Each bill is the division's share by the blend of the three methods, to within a cent.
+  claim exact_shares.follows_blend(result.bills, result.invoice.total, market, blend)
 
   // Divisions with identical usage pay within a cent of each other.
   claim every a in 0..count {

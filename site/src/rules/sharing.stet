@@ -2,10 +2,13 @@
 //
 // The methods are blended as fine fractions, and only the result is rounded to cents. Blending
 // three rounded bills would round twice, and could leave identical divisions two cents apart.
-import ./blend { Blend }
+import ./blend { Blend, Method }
+import ./exact_shares { Ratio, exact_share, follows_blend, is_near, measure, measure_of_all }
 import ./market { Market }
 import ./shapley
 import ./tariff { Cents, Usd }
+
+part proofs/sharing
 
 // A fraction of 1 is this many parts. A hundred times as many still fit in an Int.
 const whole = 10_000_000_000_000_000
@@ -21,9 +24,29 @@ pub spec fn owes_nothing(stakes: [Stake], at: Int) -> Bool {
     and stakes.any(stake => stake.total_use > 0 and stake.peak_use > 0 and stake.shapley > 0)
 }
 
+// Whether `fraction` is `part / all`, rounded up.
+spec fn is_fraction(fraction: Int, part: Int, all: Int) -> Bool {
+  if all == 0 { fraction == 0 } else { part * whole <= fraction * all < part * whole + all }
+}
+
+spec fn are_fractions(parts: [Int], market: Market, method: Method) -> Bool {
+  (measure_of_all(market, method) > 0) == not market.usage.is_idle()
+    and measure_of_all(market, method) >= 0
+    and every at in 0..parts.size {
+      is_fraction(parts[at], measure(market, method, at), measure_of_all(market, method))
+    }
+}
+
+pub spec fn are_stakes_in(stakes: [Stake], market: Market) -> Bool {
+  stakes.size == market.usage.rows.size
+    and are_fractions(stakes.map(stake => Int(stake.total_use)), market, :total_use)
+    and are_fractions(stakes.map(stake => Int(stake.peak_use)), market, :peak_use)
+    and are_fractions(stakes.map(stake => Int(stake.shapley)), market, :shapley)
+}
+
 pub fn stakes(market: Market) -> List<Stake> {
   spec rows = market.usage.rows
-  claim result.size == rows.size
+  claim result.size == rows.size and are_stakes_in(result, market)
   claim every a in 0..rows.size {
     every b in 0..rows.size {
       if rows[a] == rows[b] { result[a] == result[b] }
@@ -34,15 +57,40 @@ pub fn stakes(market: Market) -> List<Stake> {
     if market.usage.is_bystander(at) { owes_nothing(result, at) }
   }
 
-  count = market.division_count()
-  totals = fractions(market.usage.rows.map(row => row.sum()))
-  peaks = fractions(market.usage.rows.map(row => row.max() else 0))
-  values = fractions(shapley.values(market))
-  List.filled_by(count, at => Stake {
+  totals = fractions_by(market, :total_use)
+  peaks = fractions_by(market, :peak_use)
+  values = fractions_by(market, :shapley)
+  List.filled_by(market.division_count(), at => Stake {
     total_use: totals[at],
     peak_use: peaks[at],
     shapley: values[at],
   })
+}
+
+fn fractions_by(market: Market, method: Method) -> List<Int> {
+  spec rows = market.usage.rows
+  claim result.size == rows.size and are_fractions(result, market, method)
+  claim every a in 0..rows.size {
+    every b in 0..rows.size {
+      if rows[a] == rows[b] { result[a] == result[b] }
+    }
+  }
+
+  claim every at in 0..rows.size {
+    result[at] >= 0 and (result[at] > 0) == rows[at].any(servers => servers > 0)
+  }
+
+  figures = match method {
+    :total_use => market.usage.rows.map(row => row.sum())
+    :peak_use => market.usage.rows.map(row => row.max() else 0)
+    :shapley => shapley.values(market)
+  }
+
+  parts = fractions(figures)
+  spec times = if method == :shapley { shapley.factorial(rows.size) } else { 1 }
+  spec per = if method == :shapley { shapley.parts_per_cent } else { 1 }
+  proof are_fractions_of(market, method, figures, times, per, parts)
+  parts
 }
 
 // These are rounded up, so that only an amount of zero has a fraction of zero.
@@ -56,6 +104,7 @@ fn fractions(amounts: [Int]) -> List<Int> {
   }
 
   claim every at in 0..amounts.size { result[at] >= 0 and (result[at] == 0) == (amounts[at] == 0) }
+  claim every at in 0..amounts.size { is_fraction(result[at], amounts[at], amounts.sum()) }
 
   sum = amounts.sum()
   amounts.map(amount => if sum == 0 { 0 } else { Int((i128(amount) * whole + sum - 1) / sum) })
@@ -73,6 +122,20 @@ pub fn share(amount: Cents, stakes: [Stake], blend: Blend) -> List<Cents> {
 
   claim every at in 0..stakes.size {
     if owes_nothing(stakes, at) { result[at] == 0 }
+  }
+
+  // Each part is the right blend of the three methods.
+  claim every market: Market {
+    if are_stakes_in(stakes, market) { follows_blend(result, amount, market, blend) }
+  } by {
+    split_follows_blend(
+      market,
+      stakes,
+      blend,
+      stakes.map(stake => weight_of(stake, blend)),
+      amount,
+      result,
+    )
   }
 
   split(amount, stakes.map(stake => stake.weight(blend)))

@@ -1,0 +1,54 @@
+// What a blend means, in exact fractions. None of this runs: it's what the claims hold the bills
+// to.
+import ./blend { Blend, Method }
+import ./market { Market }
+import ./shapley
+import ./tariff { Cents }
+
+// The figure that a method goes by, for one division.
+pub spec fn measure(market: Market, method: Method, division: Int) -> Int {
+  row = market.usage.rows.get(division) else return 0
+  match method {
+    :total_use => row.sum()
+    :peak_use => row.max() else 0
+    :shapley => shapley.added_in_all_orders(market, 0, market.usage.rows.size, division)
+  }
+}
+
+pub spec fn measure_of_all(market: Market, method: Method) -> Int {
+  range_list(0, market.usage.rows.size).sum(division => measure(market, method, division))
+}
+
+pub spec data Ratio { over: Int, under: Int }
+
+// Each method's percentage of the bill is shared in proportion to its own figures. If nobody runs
+// anything, the shares are even.
+pub spec fn exact_share(market: Market, blend: Blend, division: Int) -> Ratio {
+  if market.usage.is_idle() { return Ratio { over: 1, under: market.usage.rows.size } }
+  all_use = measure_of_all(market, :total_use)
+  all_peaks = measure_of_all(market, :peak_use)
+  all_added = measure_of_all(market, :shapley)
+  Ratio {
+    over: blend.total_use * measure(market, :total_use, division) * all_peaks * all_added
+      + blend.peak_use * measure(market, :peak_use, division) * all_use * all_added
+      + blend.shapley * measure(market, :shapley, division) * all_use * all_peaks,
+    under: 100 * all_use * all_peaks * all_added,
+  }
+}
+
+// The fractions that are blended have 16 digits, so a bill may be a further cent out for each $10
+// trillion of the total.
+pub const cents_per_cent_of_error = 1_000_000_000_000_000
+
+// Whether the bill is less than a cent from that share of the total, apart from that allowance.
+pub spec fn is_near(bill: Cents, total: Cents, share: Ratio) -> Bool {
+  error = bill * share.under - total * share.over
+  share.under > 0
+    and max(error, -error) * cents_per_cent_of_error
+      < share.under * (cents_per_cent_of_error + total)
+}
+
+pub spec fn follows_blend(bills: [Cents], total: Cents, market: Market, blend: Blend) -> Bool {
+  bills.size == market.usage.rows.size
+    and every at in 0..bills.size { is_near(bills[at], total, exact_share(market, blend, at)) }
+}
