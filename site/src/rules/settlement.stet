@@ -132,20 +132,23 @@ pub proof fn any_divisions_that_would_pay_less_are_reported(
   }
 }
 
+// Whether these are just the groups whose bills come to more than their own deals.
+pub spec fn are_those_overcharged(all: [Breakaway], market: Market, bills: [Cents]) -> Bool {
+  (every group in 0..market.deals.size {
+    if market.deals[group].cost < groups.sum_over(group, bills) {
+      any found in all { found.group == group }
+    }
+  })
+    and every found in all {
+      market.deals.get(found.group) == found.alone
+        and found.billed == groups.sum_over(found.group, bills)
+        and found.alone.cost < found.billed
+    }
+}
+
 fn breakaways(market: Market, bills: [Cents]) -> List<Breakaway> {
   require bills.size == market.division_count()
-  claim every group in 0..market.deals.size {
-    if market.deals[group].cost < groups.sum_over(group, bills) {
-      any found in result { found.group == group }
-    }
-  }
-
-  claim every found in result {
-    market.deals.get(found.group) == found.alone
-      and found.billed == groups.sum_over(found.group, bills)
-      and found.alone.cost < found.billed
-  }
-
+  claim are_those_overcharged(result, market, bills)
   claim has_no_repeats(result) and is_by_saving(result)
 
   var overcharged = List<Breakaway>()

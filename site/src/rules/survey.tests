@@ -1,14 +1,13 @@
 import ./examples { Example }
-import ./settlement
 
 test "each sample agrees with the settlement for its blend" {
   company = each(Example.follow_the_sun, Example.day_and_night).scenario()
   priced = Market(company.usage(), company.tariff)
   cheapest = priced.deals[priced.usage.everyone()]
-  found = samples(priced, cheapest.cost)
+  found = samples(priced, cheapest.commitment)
   expect Set.of(found.map(sample => sample.blend)).size == 231
   for sample in found {
-    worst = settlement.settle(priced, cheapest.commitment, sample.blend).breakaways.first()
+    worst = settle(priced, cheapest.commitment, sample.blend).breakaways.first()
     expect sample.temptation == (worst?.saving() else 0)
   }
 }

@@ -22,8 +22,7 @@ fn place(blend: Blend) -> Point {
   }
 }
 
-live total = state.settled.invoice.total
-live samples = survey.samples(state.priced, @total)
+live samples = survey.samples(state.priced, state.commitment)
 
 // Moves the blend to the dot that's nearest the pointer.
 fn follow(event: PointerEvent) {

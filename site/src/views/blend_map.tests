@@ -1,6 +1,8 @@
 import test_tabs { css }
-import ../helpers { bills, enter, open_small, open_with }
+import ../helpers { bills, enter, open_small, open_with, small_company }
+import ../rules/blend { Blend }
 import ../rules/examples { Example }
+import ../rules/scenario { Division, Scenario }
 
 with test_tabs
 
@@ -34,6 +36,46 @@ test "the page offers to mend the commitment first, and then the blend" {
   tab.click("Keep everyone")
   expect bills(tab) == ["$220.00", "$120.00", "$120.00"]
   expect tab.is_visible("No group would pay less alone") and not tab.is_visible("Keep everyone")
+}
+
+// Together they pay $640. Steady would pay $220 alone, and is billed $240 by total use, $182.86 by
+// peak use and $180 by Shapley value. So it stays if total use has 65% at most, and Spiky always
+// does.
+fn steady_and_spiky(blend: Blend) -> Scenario {
+  divisions = [
+    Division { id: 0, name: "Steady", usage: [10, 20] },
+    Division { id: 1, name: "Spiky", usage: [50, 0] },
+  ]
+  Scenario { ..small_company(), divisions, blend }
+}
+
+test "the green dots follow the commitment and the prices" {
+  tab = open_with(steady_and_spiky(Blend.only(:total_use)))
+
+  // There are 21 dots with no total use, 20 with 5%, and so on down to 8 with 65%.
+  expect tab.count(css(".blend-map circle.stable")) == 203
+  expect tab.name_of(css(".blend-map svg")) == "A map of the blends. 203 of 231 keep every group."
+  enter(tab, "Commitment", "21")
+  expect tab.count(css(".blend-map circle.stable")) == 0
+  tab.click("Resize the commitment")
+  expect tab.count(css(".blend-map circle.stable")) == 203
+
+  // With no discount, each has to pay for just what it uses.
+  enter(tab, "Committed price", "1")
+  expect tab.attribute(css(`.blend-map circle.stable[cx="30"]`), "cy") == "278"
+  expect tab.count(css(`.blend-map circle.stable[cx="310"]`)) == 0
+}
+
+test "Keep everyone goes to the green dot that's nearest the current blend" {
+  (blend, nearest) = each(
+    (Blend { total_use: 72, peak_use: 28, shapley: 0 }, "65% 30% 5%"),
+    (Blend { total_use: 72, peak_use: 0, shapley: 28 }, "65% 5% 30%"),
+  )
+  tab = open_with(steady_and_spiky(blend))
+  expect tab.is_visible("1 group would pay less alone")
+  tab.click("Keep everyone")
+  expect tab.texts(css(".method b")).join(" ") == nearest
+  expect tab.is_visible("No group would pay less alone")
 }
 
 test "even the Shapley value can't always keep everyone" {
