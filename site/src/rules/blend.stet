@@ -14,7 +14,11 @@ pub data Blend { total_use: Percent, peak_use: Percent, shapley: Percent }
 
 pub Blend is Json
 
-pub fn Blend.only(method: Method) -> Blend { Blend.led_by(method, 100, 0) }
+pub fn Blend.only(method: Method) -> Blend {
+  claim result.percent(method) == 100
+
+  Blend.led_by(method, 100, 0)
+}
 
 pub fn Blend.percent(self, method: Method) -> Percent {
   match method {

@@ -9,6 +9,21 @@ import ./tariff { Cents }
 pub data Contribution { full_price: Cents, earned: Cents, by_turn: List<Cents> }
 
 pub fn contributions(market: Market) -> List<Contribution> {
+  spec count = market.usage.rows.size
+  spec orders = shapley.factorial(count)
+  claim result.size == count
+
+  // What's earned is the full price less the Shapley value, to the nearest cent.
+  claim every at, brought in result {
+    brought.full_price == market.tariff.charge(market.usage.rows[at], 0)
+      and -orders
+        <= 2 * (
+          (brought.full_price - brought.earned) * orders
+            - shapley.added_in_all_orders(market, 0, count, at)
+        )
+        <= orders
+  }
+
   values = shapley.values(market)
   List.filled_by(values.size, division => {
     full_price = market.tariff.list_price(market.usage.rows[division])

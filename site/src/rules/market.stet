@@ -44,6 +44,23 @@ pub fn Usage.load(self, group: Group) -> List<Int> {
   List.filled_by(@hours, hour => groups.total(group, @rows.map(row => row[hour])))
 }
 
+pub proof fn load_of_one(usage: Usage, division: groups.Position) {
+  require division < usage.rows.size
+  claim usage.load_of(groups.only(division)) == usage.rows[division]
+
+  prove every hour in 0..usage.hours {
+    groups.sum_over(groups.only(division), usage.rows.map(row => row[hour]))
+      == usage.rows[division][hour]
+  } by {
+    sum_differs_at(
+      range_list(0, usage.rows.size),
+      division,
+      at => groups.amount_if_member(groups.only(division), usage.rows.map(row => row[hour]), at),
+      _ => 0,
+    )
+  }
+}
+
 // The best contract that a group could sign for itself.
 pub data Deal { commitment: Size, cost: Cents }
 

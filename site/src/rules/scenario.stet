@@ -44,6 +44,9 @@ pub table NameProblem | message: Str {
 pub fn Scenario.hours(self) -> Size { @divisions[0].usage.size }
 
 pub fn Scenario.usage(self) -> Usage {
+  claim result.rows.size == @divisions.size
+  claim every at, division in @divisions { result.rows[at] == division.usage }
+
   Usage { hours: @hours(), rows: @divisions.map(division => division.usage) }
 }
 

@@ -1,8 +1,9 @@
 // A line for each division, with its bill and the figures to compare that with.
 import fields
 import ./blend { Blend }
+import ./exact_shares { follows_blend }
 import ./groups { Position }
-import ./market { Market }
+import ./market { Market, load_of_one }
 import ./scenario { Division }
 import ./settlement { Settlement }
 import ./sharing
@@ -28,9 +29,46 @@ pub data Line {
 pub Line is fields.Fields
 
 pub fn lines(divisions: [Division], market: Market, settled: Settlement) -> List<Line> {
-  require divisions.size == settled.bills.size
+  require divisions.size == settled.bills.size and divisions.size == market.division_count()
   claim result.map(line => line.bill) == settled.bills
   claim every at, line in result { line.name == divisions[at].name }
+  claim every at, line in result {
+    line.unused == settled.unused[at]
+      and line.full_price == market.tariff.charge(market.usage.rows[at], 0)
+      and line.discount == line.full_price - line.bill
+      and line.overpayment == line.bill - line.by_shapley
+  }
+
+  // No commitment would make a division's own contract cheaper than `alone`, and one gives that.
+  claim every at, line in result {
+    (every own: Size {
+      line.alone <= market.tariff.charge(market.usage.rows[at], own)
+    })
+      and any own: Size {
+        line.alone == market.tariff.charge(market.usage.rows[at], own)
+      }
+  } by {
+    load_of_one(market.usage, at)
+  }
+
+  // Each method's column has the bills that it would give by itself.
+  claim follows_blend(result.map(line => line.by_total_use), settled.invoice.total, market, Blend {
+    total_use: 100,
+    peak_use: 0,
+    shapley: 0,
+  })
+
+  claim follows_blend(result.map(line => line.by_peak_use), settled.invoice.total, market, Blend {
+    total_use: 0,
+    peak_use: 100,
+    shapley: 0,
+  })
+
+  claim follows_blend(result.map(line => line.by_shapley), settled.invoice.total, market, Blend {
+    total_use: 0,
+    peak_use: 0,
+    shapley: 100,
+  })
 
   (total, stakes) = (settled.invoice.total, sharing.stakes(market))
   by_total_use = sharing.share(total, stakes, Blend.only(:total_use))

@@ -69,7 +69,7 @@ pub fn Tariff.invoice(self, load: [Int], commitment: Size) -> Invoice {
 
 // What the load would cost with no commitment at all.
 pub fn Tariff.list_price(self, load: [Int]) -> Cents {
-  claim result == @on_demand.units * load.sum() * @repeats
+  claim result == @on_demand.units * load.sum() * @repeats and result == @charge(load, 0)
 
   @invoice(load, 0).total
 }
