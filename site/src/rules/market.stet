@@ -18,6 +18,13 @@ pub fn Usage.everyone(self) -> Group {
 
 pub spec fn Usage.is_idle(self) -> Bool { @rows.all(row => row.all(servers => servers == 0)) }
 
+// Whether one division runs no more than the other, in every hour.
+pub spec fn Usage.runs_no_more(self, small: Int, large: Int) -> Bool {
+  0 <= small < @rows.size
+    and 0 <= large < @rows.size
+    and every hour in 0..@hours { @rows[small][hour] <= @rows[large][hour] }
+}
+
 // Whether a division runs nothing, while some other division does.
 pub spec fn Usage.is_bystander(self, division: Int) -> Bool {
   row = @rows.get(division) else return false

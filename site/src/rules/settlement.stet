@@ -93,6 +93,13 @@ pub fn settle(market: Market, commitment: Commitment, blend: Blend) -> Settlemen
   // No division is paid to use servers at the others' expense.
   claim every bill in result.bills { bill >= 0 }
 
+  // A division that never runs more than another doesn't pay more either, beyond the odd cent.
+  claim every a in 0..count {
+    every b in 0..count {
+      if usage.runs_no_more(a, b) { result.bills[a] - result.bills[b] <= 1 }
+    }
+  }
+
   // A division that runs nothing pays nothing, unless nobody else runs anything either.
   claim every at in 0..count {
     if usage.is_bystander(at) { result.bills[at] == 0 }

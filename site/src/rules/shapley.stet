@@ -105,7 +105,16 @@ pub fn values(market: Market) -> List<Int> {
       if rows[a] == rows[b] { result[a] == result[b] }
     }
   } by {
-    twins_are_equal(market, a, b)
+    less_use_adds_less(market, a, b)
+    less_use_adds_less(market, b, a)
+  }
+
+  claim every a in 0..rows.size {
+    every b in 0..rows.size {
+      if market.usage.runs_no_more(a, b) { result[a] <= result[b] }
+    }
+  } by {
+    less_use_adds_less(market, a, b)
   }
 
   claim every at in 0..rows.size {

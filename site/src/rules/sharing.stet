@@ -24,6 +24,11 @@ pub spec fn owes_nothing(stakes: [Stake], at: Int) -> Bool {
     and stakes.any(stake => stake.total_use > 0 and stake.peak_use > 0 and stake.shapley > 0)
 }
 
+// Whether no method gives this division more than the other.
+pub spec fn Stake.is_at_most(self, other: Stake) -> Bool {
+  @total_use <= other.total_use and @peak_use <= other.peak_use and @shapley <= other.shapley
+}
+
 // Whether `fraction` is `part / all`, rounded up.
 spec fn is_fraction(fraction: Int, part: Int, all: Int) -> Bool {
   if all == 0 { fraction == 0 } else { part * whole <= fraction * all < part * whole + all }
@@ -53,6 +58,12 @@ pub fn stakes(market: Market) -> List<Stake> {
     }
   }
 
+  claim every a in 0..rows.size {
+    every b in 0..rows.size {
+      if market.usage.runs_no_more(a, b) { result[a].is_at_most(result[b]) }
+    }
+  }
+
   claim every at in 0..rows.size {
     if market.usage.is_bystander(at) { owes_nothing(result, at) }
   }
@@ -76,6 +87,12 @@ fn fractions_by(market: Market, method: Method) -> List<Int> {
     }
   }
 
+  claim every a in 0..rows.size {
+    every b in 0..rows.size {
+      if market.usage.runs_no_more(a, b) { result[a] <= result[b] }
+    }
+  }
+
   claim every at in 0..rows.size {
     result[at] >= 0 and (result[at] > 0) == rows[at].any(servers => servers > 0)
   }
@@ -84,6 +101,14 @@ fn fractions_by(market: Market, method: Method) -> List<Int> {
     :total_use => market.usage.rows.map(row => row.sum())
     :peak_use => market.usage.rows.map(row => row.max() else 0)
     :shapley => shapley.values(market)
+  }
+
+  prove every a in 0..rows.size {
+    every b in 0..rows.size {
+      if market.usage.runs_no_more(a, b) { figures[a] <= figures[b] }
+    }
+  } by {
+    less_in_every_hour(rows[a], rows[b])
   }
 
   parts = fractions(figures)
@@ -99,7 +124,7 @@ fn fractions(amounts: [Int]) -> List<Int> {
   claim result.size == amounts.size
   claim every a in 0..amounts.size {
     every b in 0..amounts.size {
-      if amounts[a] == amounts[b] { result[a] == result[b] }
+      if amounts[a] <= amounts[b] { result[a] <= result[b] }
     }
   }
 
@@ -116,7 +141,7 @@ pub fn share(amount: Cents, stakes: [Stake], blend: Blend) -> List<Cents> {
   claim every part in result { part >= 0 }
   claim every a in 0..stakes.size {
     every b in 0..stakes.size {
-      if stakes[a] == stakes[b] { result[a] - result[b] <= 1 }
+      if stakes[a].is_at_most(stakes[b]) { result[a] - result[b] <= 1 }
     }
   }
 
@@ -158,7 +183,7 @@ pub fn split(amount: Cents, weights: [Int]) -> List<Cents> {
   claim every part in result { part >= 0 }
   claim every a in 0..weights.size {
     every b in 0..weights.size {
-      if weights[a] == weights[b] { result[a] - result[b] <= 1 }
+      if weights[a] <= weights[b] { result[a] - result[b] <= 1 }
     }
   }
 

@@ -1,24 +1,29 @@
 part of shapley
 
-// Swapping the two in every group pairs each term of one's value with an equal term of the other's.
-proof fn twins_are_equal(market: Market, a: Position, b: Position) {
+// Swapping the two in every group pairs each term of a's value with one of b's that's no less.
+proof fn less_use_adds_less(market: Market, a: Position, b: Position) {
   require a < market.division_count() and b < market.division_count()
-  require market.usage.rows[a] == market.usage.rows[b]
-  claim value_of(market, a) == value_of(market, b)
+  require market.usage.runs_no_more(a, b)
+  claim value_of(market, a) <= value_of(market, b)
 
   count = market.deals.size
   prove every group in 0..count {
     0 <= swapped(group, a, b) < count
       and swapped(swapped(group, a, b), a, b) == group
-      and term(market, group, a) == term(market, swapped(group, a, b), b)
+      and term(market, group, a) <= term(market, swapped(group, a, b), b)
   } by {
-    swap_keeps_term(market, group, a, b)
+    swap_raises_term(market, group, a, b)
   }
 
+  sum_le(
+    range_list(0, count),
+    group => term(market, group, a),
+    group => term(market, swapped(group, a, b), b),
+  )
   sum_by_pairing(
     count,
     group => swapped(group, a, b),
-    group => term(market, group, a),
+    group => term(market, swapped(group, a, b), b),
     group => term(market, group, b),
   )
 }
@@ -66,6 +71,14 @@ proof fn swap_moves_members(group: Group, a: Position, b: Position, count: Divis
   }
 
   claim swapped(groups.toggled(group, a), a, b) == groups.toggled(other, b)
+}
+
+proof fn trade_places(group: Group, a: Position, b: Position) {
+  require groups.has(group, b) and not groups.has(group, a)
+
+  spec others = groups.toggled(group, b)
+  claim groups.toggled(others, b) == group and groups.toggled(others, a) == swapped(group, a, b)
+  claim groups.toggled(swapped(group, a, b), b) == groups.toggled(group, a)
 }
 
 proof fn toggle_moves_one(group: Group, division: Position, count: DivisionCount) {
@@ -131,30 +144,41 @@ proof fn less_load_overflows_less(less: [Int], more: [Int], commitment: Int) {
   }
 }
 
-proof fn swap_keeps_cost(market: Market, group: Group, a: Position, b: Position) {
-  require a < market.division_count() and b < market.division_count() and group < market.deals.size
-  require market.usage.rows[a] == market.usage.rows[b]
-  claim market.deals[swapped(group, a, b)].cost == market.deals[group].cost
+proof fn larger_member_costs_more(market: Market, others: Group, a: Position, b: Position) {
+  require a < market.division_count() and b < market.division_count() and others < market.deals.size
+  require market.usage.runs_no_more(a, b)
+    and not groups.has(others, a)
+    and not groups.has(others, b)
+  claim cost_of(market, groups.toggled(others, a)) <= cost_of(market, groups.toggled(others, b))
 
-  toggle_moves_one(group, a, market.division_count())
-  toggle_changes_load(market, group, a)
-  toggle_changes_load(market, groups.toggled(group, a), b)
-  less_load_costs_less(market, group, swapped(group, a, b))
-  less_load_costs_less(market, swapped(group, a, b), group)
+  toggle_moves_one(others, a, market.division_count())
+  toggle_moves_one(others, b, market.division_count())
+  toggle_changes_load(market, others, a)
+  toggle_changes_load(market, others, b)
+  less_load_costs_less(market, groups.toggled(others, a), groups.toggled(others, b))
 }
 
-proof fn swap_keeps_term(market: Market, group: Group, a: Position, b: Position) {
+proof fn swap_raises_term(market: Market, group: Group, a: Position, b: Position) {
   require a < market.division_count() and b < market.division_count() and group < market.deals.size
-  require market.usage.rows[a] == market.usage.rows[b]
+  require market.usage.runs_no_more(a, b)
   claim 0 <= swapped(group, a, b) < market.deals.size
     and swapped(swapped(group, a, b), a, b) == group
-  claim term(market, group, a) == term(market, swapped(group, a, b), b)
+  claim term(market, group, a) <= term(market, swapped(group, a, b), b)
 
   swap_moves_members(group, a, b, market.division_count())
   toggle_moves_one(group, a, market.division_count())
   toggle_moves_one(swapped(group, a, b), b, market.division_count())
-  swap_keeps_cost(market, group, a, b)
-  swap_keeps_cost(market, groups.toggled(group, a), a, b)
+  if groups.has(group, a) { return }
+  others = if groups.has(group, b) { groups.toggled(group, b) } else { group }
+  toggle_moves_one(group, b, market.division_count())
+  larger_member_costs_more(market, others, a, b)
+  if groups.has(group, b) { trade_places(group, a, b) }
+  (with_a, with_b) = (groups.toggled(group, a), groups.toggled(swapped(group, a, b), b))
+  mul_monotonic(
+    cost_of(market, with_a) - cost_of(market, group),
+    cost_of(market, with_b) - cost_of(market, swapped(group, a, b)),
+    orders_with(groups.size(group), market.division_count()),
+  )
 }
 
 proof fn term_is_never_negative(market: Market, group: Group, division: Position) {

@@ -267,3 +267,8 @@ proof fn rounding_stays_near(part: Cents, amount: Cents, weight: Int, all: Int, 
   mul_monotonic(weight * under, 100 * whole * over + 100 * under, amount)
   mul_nonnegative(amount, under)
 }
+
+proof fn less_in_every_hour(less: [Int], more: [Int]) {
+  require less.size == more.size and every hour in 0..less.size { less[hour] <= more[hour] }
+  claim less.sum() <= more.sum() and (less.max() else 0) <= (more.max() else 0)
+}
