@@ -31,6 +31,33 @@ pub fn small_company() -> Scenario {
   }
 }
 
+// A runs one server, B two, C four and so on, so a group's cost alone tells who's in it: $6 for
+// each server. The company has promised twice what it runs, so every group is billed double that.
+pub fn doubling_company() -> Scenario {
+  Scenario {
+    ..small_company(),
+    divisions: List.filled_by(8, id => Division {
+      id: 7 - id,
+      name: letters[id],
+      usage: [2.pow(id)],
+    }),
+    commitment: 510,
+  }
+}
+
+const letters: List<Text> = ["A", "B", "C", "D", "E", "F", "G", "H"]
+
+// The divisions of that company that run this many servers between them.
+pub fn names_running(servers: Int) -> List<Text> {
+  var names = List<Text>(), left = servers
+  for name in letters {
+    if left % 2 == 1 { names.push(name) }
+    left /= 2
+  }
+
+  names
+}
+
 pub fn open_with(company: Scenario) -> BrowserTab {
   tab = open_tab("/")
   tab.store(:local, "scenario", json.encode(company))

@@ -27,6 +27,17 @@ test "the last division can't be removed" {
   expect names(company) == ["Backups"]
 }
 
+test "a change to a division that has gone does nothing" {
+  var company = Example.day_and_night.scenario()
+  company.remove(1)
+  before = copy company
+  company.duplicate(1)
+  company.rename(1, "Labs")
+  company.draw(1, Reading { hour: 0, servers: 7 }, Reading { hour: 3, servers: 7 })
+  company.remove(1)
+  expect company == before and company.group_of([1, 2]) == 0b10
+}
+
 test "a name can't be blank, or another division's" {
   var company = Example.day_and_night.scenario()
   expect company.rename(0, " ") fails NameProblem.blank

@@ -1,5 +1,5 @@
 import test_tabs { css }
-import ../helpers { enter, open_small, open_with }
+import ../helpers { doubling_company, enter, names_running, open_small, open_with }
 import ../rules/examples { Example }
 import ../rules/scenario { Scenario }
 
@@ -64,6 +64,32 @@ test "all 255 groups can be reached, and a shorter list doesn't leave an empty p
   expect seen.size == 255
   tab.click("Use the cheapest commitment")
   expect tab.count(css("#breakaways .row-link")) > 0
+}
+
+fn label_for(servers: Int) -> Text {
+  (inside, outside) = (names_running(servers), names_running(255 - servers))
+  match outside.size {
+    0 => "The whole company"
+    1 | 2 => "All but {outside.join(" and ")}"
+    else => inside.join(" + ")
+  }
+}
+
+test "each of 255 groups is shown once, with its own members and its own figures" {
+  set_time_limit(120s)
+  tab = open_with(doubling_company())
+  for rank in 0..255 {
+    if rank > 0 and rank % 10 == 0 { tab.click("Next page") }
+    (servers, row) = (255 - rank, "#breakaways tbody tr:nth-child({rank % 10 + 1})")
+    (alone, billed) = ("${(6 * servers).with_commas()}.00", "${(12 * servers).with_commas()}.00")
+    expect tab.texts(css("{row} td"))[1..] == [billed, alone, alone]
+    expect tab.attribute(css("{row} .row-link"), "aria-label") == "Look at {label_for(servers)}"
+    outside = names_running(255 - servers)
+    expect tab.texts(css("{row} .name"))
+      == if outside.size <= 2 { outside } else { names_running(servers) }
+  }
+
+  expect tab.count(css("#breakaways tbody tr")) == 5 and tab.is_disabled("Next page")
 }
 
 test "a large group is named by who it leaves out" {

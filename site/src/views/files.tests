@@ -1,5 +1,7 @@
 import test_tabs { BrowserTab, css }
-import ../helpers { bills, enter, open_small, open_with, small_company }
+import ../helpers {
+  bills, doubling_company, enter, names_running, open_small, open_with, small_company,
+}
 import ../rules/scenario { Division }
 
 with test_tabs
@@ -63,6 +65,14 @@ test "the downloads have what the page shows" {
   ]
   expect downloaded(tab, "The usage, to edit and open again")
     == ["Hour,Day,Night,Core", "0,30,0,10", "1,0,20,10"]
+}
+
+test "the download has all 255 groups, each with its own members and figures" {
+  rows = downloaded(open_with(doubling_company()), "The groups that would leave")[1..]
+  expect rows.map(row => row.replace("\"", "")) == List.filled_by(255, rank => {
+    servers = 255 - rank
+    "{names_running(servers).join(" + ")},{12 * servers}.00,{6 * servers}.00,{6 * servers}.00"
+  })
 }
 
 test "the downloaded bills follow the blend" {
