@@ -106,6 +106,9 @@ pub fn values(market: Market) -> List<Int> {
     }
   } by {
     less_use_adds_less(market, a, b)
+
+    // Neither runs more than the other, so neither is worth more.
+    less_use_adds_less(market, a, b)
     less_use_adds_less(market, b, a)
   }
 
@@ -113,8 +116,6 @@ pub fn values(market: Market) -> List<Int> {
     every b in 0..rows.size {
       if market.usage.runs_no_more(a, b) { result[a] <= result[b] }
     }
-  } by {
-    less_use_adds_less(market, a, b)
   }
 
   claim every at in 0..rows.size {

@@ -38,13 +38,11 @@ pub fn samples(market: Market, commitment: Commitment) -> List<Sample> {
   grid().map(blend => {
     bills = sharing.share(total, stakes, blend)
     sample = Sample { blend, temptation: temptation(market, bills) }
-    proof largest_saving_comes_first(market, bills, sample)
-    prove if settle(market, commitment, blend) returns settled { settled.bills == bills }
-    prove if settle(market, commitment, blend) returns settled {
-      settlement.are_those_overcharged(settled.breakaways, market, bills)
-    }
 
-    prove if settle(market, commitment, blend) returns settled { sample.agrees_with(settled) }
+    // These are the bills that `settle` would give.
+    prove if settle(market, commitment, blend) returns settled { settled.bills == bills }
+    proof largest_saving_comes_first(market, bills, sample)
+
     sample
   })
 }
@@ -56,12 +54,6 @@ fn grid() -> List<Blend> {
 
   var blends = List<Blend>()
   for row in 0..100 / step + 1 {
-    invariant every blend: Blend {
-      if blend.peak_use % 5 == 0 and blend.shapley % 5 == 0 and blend.shapley < row * step {
-        blends.has(blend)
-      }
-    }
-
     for column in 0..100 / step + 1 - row {
       invariant every blend: Blend {
         if blend.peak_use % 5 == 0

@@ -24,12 +24,6 @@ proof fn value_is_the_average(market: Market, division: Position) {
     group => term(market, group, division),
     group => parts_per_cent * added_after(market, 0, group, division),
   )
-  sum_scaled(
-    all,
-    parts_per_cent,
-    group => added_after(market, 0, group, division),
-    group => parts_per_cent * added_after(market, 0, group, division),
-  )
 }
 
 proof fn term_counts_orders(market: Market, group: Group, division: Position) {
@@ -169,7 +163,6 @@ proof fn someone_is_next(market: Market, joined: Group, ahead: Group, division: 
         and groups.size(groups.toggled(joined, next)) == groups.size(joined) + 1
     }
   } by {
-    joining_adds_one(joined, next, count)
     within_after_joining(joined, ahead, next)
   }
 
@@ -283,7 +276,6 @@ proof fn values_add_up(market: Market, values: [Int]) {
     at => values.get(at) else 0,
     at => parts_per_cent * added_if_waiting(market, 0, count, at),
   )
-  prove values.sum() == divisions.sum(at => values.get(at) else 0)
   scaling_keeps_order(
     values.sum(),
     parts_per_cent * cost_of(market, market.usage.everyone()),

@@ -15,6 +15,7 @@ proof fn less_use_adds_less(market: Market, a: Position, b: Position) {
     swap_raises_term(market, group, a, b)
   }
 
+  // Term by term, a's value is at most b's, and the order of b's terms doesn't matter.
   sum_le(
     range_list(0, count),
     group => term(market, group, a),
@@ -151,8 +152,6 @@ proof fn larger_member_costs_more(market: Market, others: Group, a: Position, b:
     and not groups.has(others, b)
   claim cost_of(market, groups.toggled(others, a)) <= cost_of(market, groups.toggled(others, b))
 
-  toggle_moves_one(others, a, market.division_count())
-  toggle_moves_one(others, b, market.division_count())
   toggle_changes_load(market, others, a)
   toggle_changes_load(market, others, b)
   less_load_costs_less(market, groups.toggled(others, a), groups.toggled(others, b))
@@ -167,7 +166,6 @@ proof fn swap_raises_term(market: Market, group: Group, a: Position, b: Position
 
   swap_moves_members(group, a, b, market.division_count())
   toggle_moves_one(group, a, market.division_count())
-  toggle_moves_one(swapped(group, a, b), b, market.division_count())
   if groups.has(group, a) { return }
   others = if groups.has(group, b) { groups.toggled(group, b) } else { group }
   toggle_moves_one(group, b, market.division_count())

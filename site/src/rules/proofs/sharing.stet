@@ -53,9 +53,7 @@ proof fn measures_add_up(market: Market, method: Method, figures: [Int], times: 
   claim (measure_of_all(market, method) > 0) == not market.usage.is_idle()
 
   all = range_list(0, rows.size)
-  sum_scaled(all, per, at => measure(market, method, at), at => per * measure(market, method, at))
   sum_scaled(all, times, at => figures.get(at) else 0, at => per * measure(market, method, at))
-  prove figures.sum() == all.sum(at => figures.get(at) else 0)
   prove (figures.sum() > 0) == not market.usage.is_idle()
 }
 
@@ -73,10 +71,6 @@ proof fn scale_keeps_fraction(
   claim is_fraction(fraction, other_part, other_all)
 
   scaling_keeps_order(part * whole, fraction * all, times)
-  scaling_keeps_order(fraction * all, part * whole + all, times)
-  multiply_both_sides(all * times, per * other_all, fraction)
-  scaling_keeps_order(other_part * whole, fraction * other_all, per)
-  scaling_keeps_order(fraction * other_all, other_part * whole + other_all, per)
 }
 
 // Each fraction gains less than one part by being rounded up.
@@ -87,8 +81,6 @@ proof fn fractions_add_up(parts: [Int], market: Market, method: Method) {
 
   all = measure_of_all(market, method)
   first_fractions_add_up(parts, market, method, all, parts.size)
-  scaling_keeps_order(parts.sum(), whole, all)
-  scaling_keeps_order(whole + parts.size, parts.sum(), all)
 }
 
 proof fn first_fractions_add_up(
@@ -150,7 +142,6 @@ proof fn split_follows_blend(
 
   if market.usage.is_idle() {
     prove every weight in weights { weight == 0 }
-    prove every at in 0..parts.size { is_near(parts[at], amount, exact_share(market, blend, at)) }
     return
   }
 
@@ -159,6 +150,8 @@ proof fn split_follows_blend(
     stakes.map(stake => Int(stake.peak_use)),
     stakes.map(stake => Int(stake.shapley)),
   )
+
+  // Each method's fractions come to just over 1, so the weights come to just over 100%.
   fractions_add_up(totals, market, :total_use)
   fractions_add_up(peaks, market, :peak_use)
   fractions_add_up(values, market, :shapley)
@@ -181,15 +174,6 @@ proof fn split_follows_blend(
 proof fn mean_is_between(a: Int, b: Int, c: Int, blend: Blend, low: Int, high: Int) {
   require low <= a <= high and low <= b <= high and low <= c <= high
   claim 100 * low <= a * blend.total_use + b * blend.peak_use + c * blend.shapley <= 100 * high
-
-  mul_monotonic(low, a, blend.total_use)
-  mul_monotonic(a, high, blend.total_use)
-  mul_monotonic(low, b, blend.peak_use)
-  mul_monotonic(b, high, blend.peak_use)
-  mul_monotonic(low, c, blend.shapley)
-  mul_monotonic(c, high, blend.shapley)
-  multiply_both_sides(blend.total_use + blend.peak_use + blend.shapley, 100, low)
-  multiply_both_sides(blend.total_use + blend.peak_use + blend.shapley, 100, high)
 }
 
 // A weight counts hundredths of a part, and rounding up adds at most a hundred of those.
@@ -208,9 +192,6 @@ proof fn weight_is_near_share(market: Market, stakes: [Stake], blend: Blend, at:
     measure_of_all(market, :peak_use),
     measure_of_all(market, :shapley),
   )
-  prove is_fraction(stakes.map(stake => Int(stake.total_use))[at], used, all_use)
-  prove is_fraction(stakes.map(stake => Int(stake.peak_use))[at], peak, all_peaks)
-  prove is_fraction(stakes.map(stake => Int(stake.shapley))[at], added, all_added)
   blend_over_one_denominator(stakes[at], blend, used, all_use, peak, all_peaks, added, all_added)
 }
 
@@ -259,13 +240,8 @@ proof fn rounding_stays_near(part: Cents, amount: Cents, weight: Int, all: Int, 
   claim is_near(part, amount, share)
 
   (over, under) = (share.over, share.under)
-  prove (part - 1) * 100 * whole < amount * weight
   prove amount * weight < (part + 1) * 100 * whole + 800 * amount
   scaling_keeps_order((part - 1) * 100 * whole, amount * weight, under)
-  scaling_keeps_order(amount * weight, (part + 1) * 100 * whole + 800 * amount, under)
-  mul_monotonic(100 * whole * over, weight * under, amount)
-  mul_monotonic(weight * under, 100 * whole * over + 100 * under, amount)
-  mul_nonnegative(amount, under)
 }
 
 proof fn less_in_every_hour(less: [Int], more: [Int]) {
