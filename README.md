@@ -53,29 +53,50 @@ called Day, Sum or Total Rewards is billed, and so is a row called Subtotal or A
 
 ## The rules that it keeps
 
-These are **proved** for any usage, prices, commitment and blend. They're the claims on `settle`, in
+These are **proved** for any usage, prices, commitment and blend. Most are claims on `settle`, in
 [settlement.stet](site/src/rules/settlement.stet), and the first three are the brief's.
 
 - The divisions' bills add up to the provider's bill to the cent, including unused commitment.
 - Divisions with identical usage pay within a cent of each other.
-- Every group that would pay less on its own, with any commitment at all, is reported.
-- A group that's reported really would pay less, by the amount that's given.
+- Every group that would pay less on its own, with any commitment at all, is reported. That holds
+  for any choice of divisions, and the group's members are proved to be just those.
+- A group that's reported really would pay less, and the amount that's given is the most that it
+  could save. It's reported once, and the largest savings come first.
+- Each bill is within a cent of its exact share by the blend of the three methods, as
+  [exact_shares.stet](site/src/rules/exact_shares.stet) defines that. The page works to 16 digits, so
+  the proof allows a further cent for each $10 trillion of the provider's bill. The same goes for
+  the bills that each method would give by itself.
+- A division's Shapley value is what it adds on joining, averaged over every order. The values add up
+  to the company's cheapest cost. The discount that it earned is its full price less its value, to
+  the nearest cent.
+- The waste is the price of the committed servers that stood idle, hour by hour. Each division's part
+  of it is in proportion to its bill, to within a cent, and is never more than that bill.
 - No bill is negative. A division that runs nothing pays nothing, unless no other runs anything either.
-- The part of a bill that's put down to waste is never more than that bill.
+- A division that never runs more than another pays at most a cent more than it.
+- A blend on the triangle counts as stable just if no group would be reported for it, and none of the
+  blends 5% apart is skipped. *Keep everyone* is given the nearest stable one, if there's any.
 
-The proofs are about a calculation that finishes. These are **only tested**:
+**The proofs stop** at the figures in site/src/rules, and are about a calculation that finishes. They
+don't cover how state.stet passes the scenario to the rules, or how a figure is drawn or downloaded.
+They rely on Stet's library for sorting, and for splitting an amount into whole cents.
+
+These are **checked at run time:** the limits on usage and prices, when those are entered, opened or
+restored, and that no arithmetic overflows. An overflow would be an error, and never a wrong bill.
+
+These are **only tested**:
 
 - That nothing overflows at the largest size that the page accepts.
-- That each bill is the right blend of the three methods, and that the Shapley value is the average
-  over all orders of joining. Small companies are compared with a slow, plain model.
-- Which divisions a group's number stands for, since the code and the claims share that.
-- How much of the commitment went unused, the earned discounts, and the dots on the triangle.
+- That the odd cents go to the largest remainders, and what a division earns by joining first, second
+  and so on. [A slow, exact model](site/src/rules/full_size.tests) checks those, with the bills and
+  the groups, for up to eight divisions and 744 hours.
+- Who earned the deepest discount, how a slider moves the other two, and which group is being tried.
 - That adding time columns, total columns or total rows to a file never changes a bill. Generated
   sheets have to give the same usage with them as without.
 - That whatever names the page lets you give, downloaded usage opens again as the same divisions with
   the same usage. This is tried on generated names.
 - The rest of CSV, saving, undo, and all that the page draws. Page tests read the figures
-  and charts back, and compare them with a company that was worked out by hand.
+  and charts back, and compare them with companies that were worked out by hand. One reads the names
+  and figures of all 255 groups.
 
 ## Where the brief was silent
 
@@ -85,7 +106,8 @@ The proofs are about a calculation that finishes. These are **only tested**:
 - **Peak use** is a division's own busiest hour, and not its use at the company's peak.
 - **The Shapley value** goes by what each group would pay on its own. If the real commitment costs
   more than the cheapest, the values are scaled up to meet the bill.
-- **Rounding** happens once, after blending. Odd cents go to the largest remainders.
+- **Rounding** happens once, after blending. Odd cents go to the largest remainders, as worked out to
+  16 digits. On a bill of many trillions, that can put a division a few cents from its exact share.
 - **Waste** is shared in proportion to the bills. If nobody runs anything, the bill is split evenly.
 - **The triangle** tries blends 5% apart, so it can miss a stable one between its dots. Some
   companies have none, and even the Shapley value can tempt a group to leave.
@@ -98,7 +120,8 @@ Each change of usage prices every group again, so drawing on a full month of eig
 
 ## The code
 
-site/src/rules has the calculation, with no vars or views, and its lemmas are in rules/proofs.
+site/src/rules has the calculation, with no vars or views, and most of its lemmas are in
+rules/proofs. proofs/found has the proofs that took a long search, which `stet prove` looks after.
 site/src/state.stet holds the scenario and its history, and site/src/views draws it.
 
 The page uses Stet's look, data table and grid, undo, dialog, menus, toasts, tooltips, shortcuts,

@@ -60,7 +60,8 @@ pub fn settle(market: Market, commitment: Commitment, blend: Blend) -> Settlemen
     )
   }
 
-  // Each bill is the division's share by the blend of the three methods, to within a cent.
+  // Each bill is the division's share by the blend of the three methods, to within a cent and the
+  // allowance in `is_near`.
   claim exact_shares.follows_blend(result.bills, result.invoice.total, market, blend)
 
   // Divisions with identical usage pay within a cent of each other.
