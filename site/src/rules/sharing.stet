@@ -152,18 +152,23 @@ pub fn share(amount: Cents, stakes: [Stake], blend: Blend) -> List<Cents> {
   // Each part is the right blend of the three methods.
   claim every market: Market {
     if are_stakes_in(stakes, market) { follows_blend(result, amount, market, blend) }
-  } by {
-    split_follows_blend(
-      market,
-      stakes,
-      blend,
-      stakes.map(stake => weight_of(stake, blend)),
-      amount,
-      result,
-    )
   }
 
-  split(amount, stakes.map(stake => stake.weight(blend)))
+  weights = stakes.map(stake => stake.weight(blend))
+  parts = split(amount, weights)
+
+  // Without these two steps, the proof is slow to find.
+  prove every at in 0..stakes.size {
+    weights[at] == weight_of(stakes[at], blend) and parts[at] <= amount
+  }
+
+  prove every market: Market {
+    if are_stakes_in(stakes, market) { follows_blend(parts, amount, market, blend) }
+  } by {
+    split_follows_blend(market, stakes, blend, weights, amount, parts)
+  }
+
+  parts
 }
 
 fn Stake.weight(self, blend: Blend) -> Int {
