@@ -78,15 +78,21 @@ fn label_for(servers: Int) -> Text {
 test "each of 255 groups is shown once, with its own members and its own figures" {
   set_time_limit(120s)
   tab = open_with(doubling_company())
-  for rank in 0..255 {
-    if rank > 0 and rank % 10 == 0 { tab.click("Next page") }
-    (servers, row) = (255 - rank, "#breakaways tbody tr:nth-child({rank % 10 + 1})")
-    (alone, billed) = ("${(6 * servers).with_commas()}.00", "${(12 * servers).with_commas()}.00")
-    expect tab.texts(css("{row} td"))[1..] == [billed, alone, alone]
-    expect tab.attribute(css("{row} .row-link"), "aria-label") == "Look at {label_for(servers)}"
-    outside = names_running(255 - servers)
-    expect tab.texts(css("{row} .name"))
-      == if outside.size <= 2 { outside } else { names_running(servers) }
+  for page in 0..26 {
+    if page > 0 { tab.click("Next page") }
+    var figures = List<Text>(), names = List<Text>()
+    for rank in 10 * page..min(10 * page + 10, 255) {
+      servers = 255 - rank
+      (alone, billed) = ("${(6 * servers).with_commas()}.00", "${(12 * servers).with_commas()}.00")
+      figures.extend([billed, alone, alone])
+      outside = names_running(255 - servers)
+      names.extend(if outside.size <= 2 { outside } else { names_running(servers) })
+      link = css("#breakaways tbody tr:nth-child({rank % 10 + 1}) .row-link")
+      expect tab.attribute(link, "aria-label") == "Look at {label_for(servers)}"
+    }
+
+    expect tab.texts(css("#breakaways td:not(:first-child)")) == figures
+    expect tab.texts(css("#breakaways td .name")) == names
   }
 
   expect tab.count(css("#breakaways tbody tr")) == 5 and tab.is_disabled("Next page")
