@@ -49,6 +49,12 @@ test "punctuation in a name, a time or a total isn't taken for the separator" {
   expect read_usage(text).divisions.map(division => division.usage) == [[5]]
 }
 
+test "a separator in a heading's brackets doesn't replace the divisions" {
+  text =
+    each("Hour,A,B,Total (peak|off-peak)\n0,10,3,9|4", "Hour,A,B,Date (month;day)\n0,10,3,Jan;1")
+  expect contents(read_usage(text).divisions) == [("A", [10]), ("B", [3])]
+}
+
 // Split at its commas, this would read as a division called "all".
 expect read_usage("Hour (UTC);A;Total, all\n0;x;5,0") fails Problem.bad_number(2, "A")
 
