@@ -164,6 +164,23 @@ test "adding times and totals to a sheet never changes its usage" (additions: Li
   }
 }
 
+// A heading may say in brackets how its cells are written, with a mark that could be a separator.
+test "no mark in a left-out column changes a sheet's usage" (_: u8) {
+  marks: List<csv.Separator> = [',', ';', '\t', '|']
+  (separator, mark) = (sim.one_of(marks), Char(sim.one_of(marks)))
+  var sheet = any_sheet()
+  heading = "{sim.one_of(time_words + total_words)} (a{mark}b)"
+  marked = SheetColumn { cells: [heading] + List.filled(sheet.height() - 1, "9{mark}4") }
+  sheet.columns.insert(Sim.below(sheet.columns.size + 1), marked)
+  for at in [sheet.columns.size, 0] {
+    if Sim.below(3) > 0 {
+      sheet.insert_column(at, spelling_of(time_words), is_time: true)
+    }
+  }
+
+  expect read_usage(sheet.text(separator)).divisions == sheet.divisions
+}
+
 type Naming = rename(Text) | rename_like_a_heading | rename_like_a_table | duplicate | add | remove
 
 test "whatever names are given, what's written reads back" (steps: List<Naming>) {
