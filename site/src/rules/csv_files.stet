@@ -107,10 +107,20 @@ fn is_total_row(cells: [Text], time_columns: [Size]) -> Bool {
 // The comma is last, since it's the likeliest to be part of a name, a date or a total.
 const separators: List<csv.Separator> = ['\t', ';', '|', ',']
 
-// The library's guess can be misled by names and by what's left out, so it's the last resort.
+// If several fit, one that leaves the headings' brackets whole comes first. The library's guess can
+// be misled by names and by what's left out, so it's the last resort.
 fn separator_of(text: Str) -> csv.Separator {
-  separators.first_where(separator => splits_first_hour(text, separator) catch _ { false })
+  fitting = separators.filter(separator => splits_first_hour(text, separator) catch _ { false })
+  fitting.first_where(separator => not cuts_brackets(text, separator))
+    else fitting.first()
     else csv.guess_separator(text)
+}
+
+// True if some heading would close a bracket that it hasn't opened.
+fn cuts_brackets(text: Str, separator: csv.Separator) -> Bool {
+  var reader = csv.reader(text, separator)
+  header = next_row(edit reader) else return false
+  header.any(heading => heading.cut('(').0.has(')'))
 }
 
 // True if the first hour has a cell for each heading, with no other separator left in its usage.

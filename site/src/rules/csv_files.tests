@@ -43,6 +43,7 @@ test "punctuation in a name, a time or a total isn't taken for the separator" {
     "Time, UTC;Sales, East\nFri, Jan 1, 2027;5",
     "Sales|Date, UTC|Total, all\n5|Jan 1, 2027|5",
     "Hour (UTC);Sales, East\nTotal, day\nTotal, month\n0;5",
+    "Hour;1) Sales\n0;5",
     "Time,Sales | East\nFri | 09:00,5",
     "Hour,\"a;b\nc;d\ne;f\ng;h\"\n0,5",
   )
