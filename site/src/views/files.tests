@@ -138,6 +138,16 @@ test "the message says what was left out" {
   expect tab.is_visible("Opened 2 divisions and 3 hours. Repeats per bill is 240.{ending}")
 }
 
+// A spreadsheet may leave an idle hour's cells empty, and without that hour the bill is different.
+test "the message says that blank rows weren't taken for hours" {
+  tab = open_whole_day()
+  open_file(tab, each("A,B\n10,3\n,\n4,4\n4,4\n,\n", "\u{feff}A\r\n10\r\n\r\n\r\n4\r\n4\r\n"))
+  expect tab.has_text(
+    css("[data-kind=success]"),
+    "3 hours. Repeats per bill is 240. Left out 2 blank rows. An idle hour needs a 0 for each division.",
+  )
+}
+
 test "a heading that only starts like a time or a total is a division" {
   tab = open_whole_day()
   open_file(tab, "Hour,Time Tracking,Total Rewards\n0,10,3\n1,4,4\n2,4,4")
