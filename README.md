@@ -41,10 +41,14 @@ The page goes by a file's words, and never guesses what a column means from its 
   heading, which counts as a time column. A blank heading anywhere else is refused, and one such as
   (Shared) isn't blank.
 - A row is left out, wherever it stands, if one of its time columns says Total or Grand Total.
+- So is a row with nothing in it. An idle hour needs a 0 for each division.
+- The other rows are the hours. Their times aren't read, so the first is shown as 00:00 UTC, and an
+  hour that has no row isn't billed.
 - What's left out needn't hold valid numbers, and doesn't count toward the eight divisions or the 744
   hours. A total row needn't have a cell for each column. If no division or no hour remains, the file
   is refused.
-- The message on opening names the columns that were left out, and counts the total rows.
+- The message on opening names the columns that were left out, and counts the total rows and the
+  blank ones.
 - A division can't be renamed to a time or total heading. Nor does a duplicate get one: that of a
   saved Hour (UTC) is called Copy 2 of Hour (UTC).
 

@@ -9,6 +9,9 @@ import ./settlement { Breakaway }
 import ./statement { Line }
 import ./tariff { Cents, Usd, max_hours }
 
+// Without this mark, Excel misreads names that aren't ASCII.
+pub const byte_order_mark = "\u{feff}"
+
 pub type Problem =
   | no_usage
   | no_heading
@@ -37,7 +40,7 @@ pub fn Problem.message(self) -> Text {
 }
 
 // The columns are given by their headings, in the file's order.
-pub data LeftOut { columns: List<Text>, total_rows: Int }
+pub data LeftOut { columns: List<Text>, total_rows: Int, blank_rows: Int = 0 }
 pub data UsageFile { divisions: List<Division>, left_out: LeftOut }
 
 pub fn LeftOut.sentences(self) -> List<Text> {
@@ -51,20 +54,33 @@ pub fn LeftOut.sentences(self) -> List<Text> {
     sentences.push("Left out {@total_rows.with_noun("total row", "total rows")}.")
   }
 
+  if @blank_rows > 0 {
+    sentences.push("Left out {@blank_rows.with_noun("blank row", "blank rows")}.")
+    sentences.push("An idle hour needs a 0 for each division.")
+  }
+
   sentences
 }
 
 pub fn read_usage(text: Str) -> UsageFile {
-  var reader = csv.reader(text, separator_of(text))
-  header = next_row(edit reader) else fail Problem.no_usage
+  // In a file of one column, a blank line is an empty cell, so those are counted too.
+  var reader =
+    csv.reader_with_blank_lines(text.strip_prefix(byte_order_mark) else text, separator_of(text))
+  header = next_filled_row(edit reader) else fail Problem.no_usage
 
   // A row of numbers is far likelier to be the first hour than a row of names.
   if header.all(heading => heading.to_int() is not none) { fail Problem.no_heading }
   (time_columns, division_columns) = (columns_for(:time, header), columns_for(:other, header))
-  var divisions = divisions_named(division_columns.map(column => header[column])), total_rows = 0
+  var divisions = divisions_named(division_columns.map(column => header[column]))
+  var left_out = LeftOut { columns: [], total_rows: 0 }
   while next_row(edit reader) is some(cells) {
+    if is_blank_row(cells) {
+      left_out.blank_rows += 1
+      continue
+    }
+
     if is_total_row(cells, time_columns) {
-      total_rows += 1
+      left_out.total_rows += 1
       continue
     }
 
@@ -78,10 +94,9 @@ pub fn read_usage(text: Str) -> UsageFile {
   }
 
   if divisions[0].usage.is_empty() {
-    fail if total_rows > 0 { Problem.only_total_rows } else { Problem.no_usage }
+    fail if left_out.total_rows > 0 { Problem.only_total_rows } else { Problem.no_usage }
   }
 
-  var left_out = LeftOut { columns: [], total_rows }
   for column, heading in header {
     if not division_columns.has(column) { left_out.columns.push(heading) }
   }
@@ -119,16 +134,16 @@ fn separator_of(text: Str) -> csv.Separator {
 // True if some heading would close a bracket that it hasn't opened.
 fn cuts_brackets(text: Str, separator: csv.Separator) -> Bool {
   var reader = csv.reader(text, separator)
-  header = next_row(edit reader) else return false
+  header = next_filled_row(edit reader) else return false
   header.any(heading => heading.cut('(').0.has(')'))
 }
 
 // True if the first hour has a cell for each heading, with no other separator left in its usage.
 fn splits_first_hour(text: Str, separator: csv.Separator) -> Bool {
   var reader = csv.reader(text, separator)
-  header = next_row(edit reader) else return false
+  header = next_filled_row(edit reader) else return false
   time_columns = columns_for(:time, header)
-  while next_row(edit reader) is some(cells) {
+  while next_filled_row(edit reader) is some(cells) {
     if is_total_row(cells, time_columns) { continue }
     if cells.size == 1 or cells.size != header.size { return false }
     usage = columns_for(:other, header).map(column => cells[column]).join("")
@@ -138,15 +153,22 @@ fn splits_first_hour(text: Str, separator: csv.Separator) -> Bool {
   false
 }
 
-// Returns the trimmed cells of the next row that has anything in it.
+// Returns the trimmed cells of the next row.
 fn next_row(edit reader: csv.Reader) -> List<Text>? {
-  while (reader.next() catch error { fail Problem.malformed(error.line) }) {
-    cells = reader.row.map(cell => "{unicode.trim(csv.unescape_formula(cell))}")
-    if cells.any(cell => not cell.is_empty()) { return cells }
+  has_row = reader.next() catch error { fail Problem.malformed(error.line) }
+  if not has_row { return none }
+  reader.row.map(cell => "{unicode.trim(csv.unescape_formula(cell))}")
+}
+
+fn next_filled_row(edit reader: csv.Reader) -> List<Text>? {
+  while next_row(edit reader) is some(cells) {
+    if not is_blank_row(cells) { return cells }
   }
 
   none
 }
+
+fn is_blank_row(cells: [Text]) -> Bool { cells.all(cell => cell.is_empty()) }
 
 fn divisions_named(names: [Text]) -> List<Division> {
   if names.is_empty() { fail Problem.no_divisions }

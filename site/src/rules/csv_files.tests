@@ -21,6 +21,7 @@ expect read_usage("A,,B\n1,2,3") fails Problem.no_heading
 expect read_usage("A,a\n1,2") fails Problem.repeated_name("a")
 expect read_usage("A,B,C,D,E,F,G,H,I\n") fails Problem.too_many_divisions
 expect read_usage("A,B\n1,2\n3") fails Problem.wrong_width(3)
+expect read_usage("\u{feff}\"A\",B\n\n,\n3") fails Problem.wrong_width(4)
 expect read_usage("Sales, Total\n0") fails Problem.wrong_width(2)
 expect read_usage("A,B\n1,\"2") fails Problem.malformed(2)
 expect read_usage("A" + "\n1".repeat(745)) fails Problem.too_many_hours

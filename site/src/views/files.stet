@@ -4,12 +4,9 @@ import icons { Icon }
 import uploads
 import widgets/menus
 import widgets/toasts
-import ../rules/csv_files
+import ../rules/csv_files { byte_order_mark }
 import ../rules/headings
 import ../state
-
-// Without this mark, Excel misreads names that aren't ASCII.
-const byte_order_mark = "\u{feff}"
 
 action open_usage(file: File) {
   queue if running
