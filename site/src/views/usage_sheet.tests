@@ -29,6 +29,15 @@ test "a number that's still being typed is kept by Done" {
   expect bills(tab) == ["$180.00", "$180.00", "$120.00"]
 }
 
+test "Done doesn't drop a number that's mistyped" {
+  tab = open_small()
+  tab.click("Enter usage")
+  tab.click(cell(2, 2))
+  for key in ["1", ",", "2", "0", "0"] { tab.press(key) }
+  tab.click("Done")
+  expect tab.count(css("dialog input")) == 1 and tab.value(css("dialog input")) == "1,200"
+}
+
 test "a block can be pasted, cleared and undone" {
   tab = open_small()
   tab.click("Enter usage")
