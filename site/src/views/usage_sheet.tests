@@ -1,4 +1,4 @@
-import test_tabs { css }
+import test_tabs { BrowserTab, css }
 import ../helpers { bills, open_small }
 
 with test_tabs
@@ -36,6 +36,44 @@ test "Done doesn't drop a number that's mistyped" {
   for key in ["1", ",", "2", "0", "0"] { tab.press(key) }
   tab.click("Done")
   expect tab.count(css("dialog input")) == 1 and tab.value(css("dialog input")) == "1,200"
+}
+
+test "however the sheet is left, what was typed is saved or is still there to mend" {
+  set_time_limit(120s)
+  (way, mistake) = (each("Done", "outside", "escape"), each("x", "0000"))
+  tab = open_small()
+  tab.click("Enter usage")
+  tab.click(cell(2, 2))
+  for key in "30{mistake}".chars { tab.press("{key}") }
+  leave(tab, way)
+  expect tab.count(css("dialog input")) == 1 and tab.is_focused(css("dialog input"))
+  expect tab.value(css("dialog input")) == "30{mistake}"
+  expect tab.has_text(css("dialog"), "Night: ")
+  tab.type(css("dialog input"), "30")
+  leave(tab, way)
+  expect tab.count(css("dialog")) == 0 and bills(tab) == ["$180.00", "$180.00", "$120.00"]
+}
+
+fn leave(tab: BrowserTab, way: Str) {
+  match way {
+    "outside" => {
+      tab.point_at(css("dialog"), -30.0, 10.0)
+      tab.pointer_down()
+      tab.pointer_up()
+    }
+    // In the cell itself, Escape abandons the edit.
+    "escape" => tab.press_in("Done", "escape")
+    else => tab.click(way)
+  }
+}
+
+test "a mistyped number can be abandoned with Escape" {
+  tab = open_small()
+  tab.click("Enter usage")
+  tab.click(cell(2, 2))
+  for key in ["x", "escape"] { tab.press(key) }
+  tab.click("Done")
+  expect tab.count(css("dialog")) == 0 and tab.is_disabled("Undo")
 }
 
 test "a block can be pasted, cleared and undone" {
