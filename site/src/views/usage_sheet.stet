@@ -51,10 +51,19 @@ pub view UsageSheet(on.close) {
   live table = data_table.table(@rows, row => "{row.hour}", columns(), is_paged: false)
   live cursor = grid.cursor(@table, can_edit: (_, field) => field != "hour", on.edit: save(value))
 
+  // A cell that can't be saved holds the sheet open, until it's mended or abandoned with Escape.
+  fn finish() {
+    if @cursor.editing is none or @cursor.keep() {
+      on.close()
+    } else {
+      Window.focus(@cursor.editor_id)
+    }
+  }
+
   <dialog.Dialog
     class="usage-sheet"
     aria-label="Hourly usage"
-    on.close={on.close()}
+    on.close={finish()}
     on.keydown={toolbar.run_shortcut(event)}
   >
     <hgroup>
@@ -78,7 +87,7 @@ pub view UsageSheet(on.close) {
     </grid.Grid>
     <footer>
       <UndoButtons/>
-      <button class="primary" on.click={on.close()}>"Done"</button>
+      <button class="primary" on.click={finish()}>"Done"</button>
     </footer>
   </dialog.Dialog>
 }
