@@ -41,3 +41,14 @@ test "a slider that touches 100% on its way keeps the ratio of the other two" {
   tab.pointer_up()
   expect tab.texts(css(".method b")) == ["50%", "0%", "50%"]
 }
+
+test "a slide that the browser interrupts is dropped" {
+  tab = open_small()
+  slider = css("[aria-label='Weight of Shapley value']")
+  box = tab.bounding_box(slider)
+  tab.finger_down(slider, 8.0, box.height / 2.0)
+  tab.finger_move(slider, box.width / 2.0, box.height / 2.0)
+  expect tab.texts(css(".method b")) == ["50%", "0%", "50%"]
+  tab.cancel_touch()
+  expect tab.texts(css(".method b")) == ["100%", "0%", "0%"] and tab.value(slider) == "0"
+}
