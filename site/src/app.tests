@@ -45,6 +45,27 @@ test "Escape ends a drag for good, though the pointer goes on moving" {
   expect bills(tab) == before and tab.is_disabled("Undo")
 }
 
+test "however a finger's drag ends, the page shows what it has saved" {
+  set_time_limit(120s)
+  (target, start, end) = each(
+    (".blend-map svg", (170.0, 200.0), (170.0, 100.0)),
+    (".ink-0 .sketch", (0.5, -5.0), (1.5, -5.0)),
+    (".grip", (200.0, 12.0), (200.0, -40.0)),
+    ("[aria-label='Weight of Peak use']", (8.0, 8.0), (200.0, 8.0)),
+  )
+  is_lifted = each(true, false)
+  tab = open_small()
+  before = bills(tab)
+  tab.finger_down(css(target), start.0, start.1)
+  tab.finger_move(css(target), end.0, end.1)
+  dragged = bills(tab)
+  expect dragged != before
+  if is_lifted { tab.finger_up() } else { tab.cancel_touch() }
+  shown = bills(tab)
+  tab.reload()
+  expect bills(tab) == shown and shown == if is_lifted { dragged } else { before }
+}
+
 test "two tabs keep each other's changes, and neither can undo the other's" {
   first = open_small()
   second = open_tab("/")
