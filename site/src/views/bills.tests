@@ -52,3 +52,12 @@ test "a slide that the browser interrupts is dropped" {
   tab.cancel_touch()
   expect tab.texts(css(".method b")) == ["100%", "0%", "0%"] and tab.value(slider) == "0"
 }
+
+test "a finger that scrolls the page from a slider leaves the blend alone" {
+  tab = open_small()
+  slider = css("[aria-label='Weight of Shapley value']")
+  tab.finger_down(slider, 200.0, 8.0)
+  tab.finger_move(slider, 200.0, -150.0)
+  tab.finger_up()
+  expect tab.texts(css(".method b")) == ["100%", "0%", "0%"] and tab.is_disabled("Undo")
+}

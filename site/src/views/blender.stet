@@ -23,6 +23,7 @@ pub view BlendSliders() {
         value={percent}
         on.input={slide(method, value)}
         on.change={state.keep()}
+        on.pointercancel={state.cancel()}
       />
     </div>
   }
