@@ -1,5 +1,7 @@
 import test_tabs { css }
-import ../helpers { bills, enter, open_small, point_within }
+import ../helpers { bills, enter, open_small, open_with, point_within, small_company }
+import ../rules/blend { Blend }
+import ../rules/scenario { Scenario }
 
 with test_tabs
 
@@ -40,6 +42,16 @@ test "a slider that touches 100% on its way keeps the ratio of the other two" {
   point_within(tab, slider, 0.5, 0.5)
   tab.pointer_up()
   expect tab.texts(css(".method b")) == ["50%", "0%", "50%"]
+}
+
+test "arrow keys keep the ratio of the other two methods" {
+  tab = open_with(Scenario {
+    ..small_company(),
+    blend: Blend { total_use: 50, peak_use: 30, shapley: 20 },
+  })
+
+  for _ in 0..8 { tab.press_in("Weight of Shapley value", "right") }
+  expect tab.texts(css(".method b")) == ["45%", "27%", "28%"]
 }
 
 test "a slide that the browser interrupts is dropped" {
