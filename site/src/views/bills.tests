@@ -1,6 +1,6 @@
-import test_tabs { css }
+import test_tabs { BrowserTab, css }
 import ../helpers { bills, enter, open_small, open_with, point_within, small_company }
-import ../rules/blend { Blend }
+import ../rules/blend { Blend, Method }
 import ../rules/scenario { Scenario }
 
 with test_tabs
@@ -52,6 +52,26 @@ test "arrow keys keep the ratio of the other two methods" {
 
   for _ in 0..8 { tab.press_in("Weight of Shapley value", "right") }
   expect tab.texts(css(".method b")) == ["45%", "27%", "28%"]
+}
+
+test "no run of keys on a slider takes the other two from their ratio" {
+  set_time_limit(120s)
+  moved = each(Method.all)
+  start = each(
+    Blend { total_use: 50, peak_use: 30, shapley: 20 },
+    Blend { total_use: 3, peak_use: 88, shapley: 9 },
+  )
+  other = if moved == :total_use { Method.peak_use } else { Method.total_use }
+  tab = open_with(Scenario { ..small_company(), blend: start })
+  for key in ["right", "right", "right", "end", "left", "left", "home", "right"] {
+    tab.press_in("Weight of {moved.label}", key)
+    (had, left) = (100 - start.percent(moved), 100 - weight(tab, moved))
+    expect 2 * (weight(tab, other) * had - start.percent(other) * left).abs() <= had
+  }
+}
+
+fn weight(tab: BrowserTab, method: Method) -> Int {
+  tab.value("Weight of {method.label}").to_int() else panic("a slider holds a number")
 }
 
 test "a slide that the browser interrupts is dropped" {
