@@ -74,6 +74,15 @@ fn weight(tab: BrowserTab, method: Method) -> Int {
   tab.value("Weight of {method.label}").to_int() else panic("a slider holds a number")
 }
 
+test "a slider goes on from a blend that Undo has brought back" {
+  tab = open_small()
+  tab.press_in("Weight of Peak use", "end")
+  tab.press_in("Weight of Shapley value", "right")
+  expect tab.texts(css(".method b")) == ["0%", "99%", "1%"]
+  for key in ["ctrl+z", "ctrl+z", "right"] { tab.press(key) }
+  expect tab.texts(css(".method b")) == ["99%", "0%", "1%"]
+}
+
 test "a slide that the browser interrupts is dropped" {
   tab = open_small()
   slider = css("[aria-label='Weight of Shapley value']")

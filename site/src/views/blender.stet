@@ -1,12 +1,21 @@
 // The controls that set the blend.
-import ../rules/blend { Method, Percent }
+import ../rules/blend { Blend, Method, Percent }
 import ../state
 
 pub view BlendSliders() {
-  // Each step of a drag starts from the saved blend, so the other two methods keep their ratio even
-  // if the slider touches 100% on its way.
+  // The blend from before the slider with the focus was first moved.
+  var origin: Blend? = none
+
+  // Each step starts from that blend, so the other two methods keep their ratio however many keys
+  // are pressed, and even if the slider touches 100% on its way.
   fn slide(method: Method, percent: Percent) {
-    adjusted = state.saved.blend.adjusted(method, percent)
+    saved = state.saved.blend
+    var start = @origin else saved
+
+    // Something else, such as Undo or another tab, may have changed the blend since.
+    if start.adjusted(method, saved.percent(method)) != saved { start = saved }
+    @origin = start
+    adjusted = start.adjusted(method, percent)
     state.preview(it => it.blend = adjusted)
   }
 
@@ -24,6 +33,7 @@ pub view BlendSliders() {
         on.input={slide(method, value)}
         on.change={state.keep()}
         on.pointercancel={state.cancel()}
+        on.blur={@origin = none}
       />
     </div>
   }
