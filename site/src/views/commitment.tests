@@ -73,3 +73,13 @@ test "dragging the line changes the commitment, and pointing only describes an h
   tab.reload()
   expect tab.value("Commitment") == "45"
 }
+
+test "the arrow keys describe an hour, as pointing does" {
+  tab = open_small()
+  tab.press_in(css("#commitment .plot"), "right")
+  expect tab.is_visible("00:00 UTC: 40 servers running, 10 of them on demand.")
+  tab.press("right")
+  expect tab.is_visible("01:00 UTC: 30 servers running, 0 paid for and unused.")
+  tab.press("tab")
+  expect tab.has_text(css(".readout"), "Servers in each hour") and tab.is_disabled("Undo")
+}

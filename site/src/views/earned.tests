@@ -1,4 +1,4 @@
-import test_tabs { css }
+import test_tabs { css, role, wait }
 import ../helpers { enter, open_small }
 
 with test_tabs
@@ -17,6 +17,14 @@ test "each division's discount is the average of what it brings at each turn" {
   }
 
   expect tab.attribute(css(".ink-0 .mean"), "style") == "bottom: 50%;"
+}
+
+test "the keyboard can read what a division brings at each turn" {
+  tab = open_small()
+  tab.focus(css("#earned .ink-5 .turns"))
+  tab.press("tab")
+  wait(1s)
+  expect tab.texts(role(:tooltip)) == ["Joining 1st: 0.0% off, 2nd: 40.0% off, 3rd: 80.0% off"]
 }
 
 test "the methods are set side by side, and the blend against the Shapley value" {
