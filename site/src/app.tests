@@ -112,6 +112,13 @@ test "a company that runs nothing shares its commitment evenly" {
   expect bills(tab) == ["$4.00", "$4.00", "$4.00"] and tab.is_visible("7 of 7 groups")
 }
 
+test "every tooltip is on something that takes the focus, or inside one that does" {
+  tab = open_small()
+  expect tab.count(css("[data-tip]")) > 0
+  expect tab.count(css("[data-tip]:not(button):not([tabindex='0'])"))
+    == tab.count(css("[data-tip][tabindex='0'] [data-tip]"))
+}
+
 test "the page fits a phone, even with a long name" {
   tab = open_tab("/")
   enter(tab, "Name of Nightly Batch", "Batch".repeat(30))

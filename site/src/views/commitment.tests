@@ -1,5 +1,6 @@
 import test_tabs { css }
-import ../helpers { enter, open_small, point_within }
+import ../helpers { enter, open_small, open_with, point_within, small_company }
+import ../rules/scenario { Division, Scenario }
 
 with test_tabs
 
@@ -82,4 +83,28 @@ test "the arrow keys describe an hour, as pointing does" {
   expect tab.is_visible("01:00 UTC: 30 servers running, 0 paid for and unused.")
   tab.press("tab")
   expect tab.has_text(css(".readout"), "Servers in each hour") and tab.is_disabled("Undo")
+}
+
+test "the keys reach every hour that the pointer does, and stop at the ends" {
+  set_time_limit(120s)
+  hours = 26
+  usage = List.filled_by(hours, hour => Int(hour))
+  tab = open_with(Scenario { ..small_company(), divisions: [Division { id: 0, name: "A", usage }] })
+  var pointed = List<Text>()
+  for hour in 0..hours {
+    point_within(tab, "#commitment .plot", (F64(hour) + 0.5) / F64(hours), 0.95)
+    pointed.extend(tab.texts(css(".readout")))
+  }
+
+  expect Set.of(pointed).size == hours
+  tab.press_in(css("#commitment .plot"), "home")
+  for hour in 0..hours {
+    expect tab.texts(css(".readout")) == [pointed[hour]]
+    tab.press("right")
+  }
+
+  for (key, hour) in [("left", 24), ("pageup", 0), ("left", 0), ("pagedown", 24), ("end", 25)] {
+    tab.press(key)
+    expect tab.texts(css(".readout")) == [pointed[hour]]
+  }
 }
