@@ -27,7 +27,8 @@ The download warns of this, and asks for a new name. Should the download rename 
    is a blend that no group would leave, and *Keep everyone* goes to the nearest one.
 4. **Read the bills,** see who would leave, try any group on its own, and download the results.
 
-Ctrl+Z undoes a change, and Escape abandons a drag on a chart or the triangle.
+Ctrl+Z undoes a change, and Escape abandons a drag on a chart or the triangle. On the company's
+chart, ← and → read out the hours, and Page Up and Page Down skip a day.
 
 ## Times and totals in a CSV
 

@@ -38,12 +38,36 @@ view DraggableChart() {
     if @is_dragging and state.is_previewing { state.preview(it => it.commitment = servers) }
   }
 
+  fn step(event: KeyEvent) {
+    if event.ctrl or event.alt or event.meta { return }
+
+    // Until an hour is chosen, the right arrow goes to the first.
+    from = @pointed_hour else -1
+    to = match event.key {
+      "ArrowLeft" => from - 1
+      "ArrowRight" => from + 1
+      "PageUp" => from - 24
+      "PageDown" => from + 24
+      "Home" => 0
+      "End" => @load.size - 1
+      else => return
+    }
+
+    event.prevent_default()
+    @pointed_hour = to.clamp(0, @load.size - 1)
+  }
+
   <div>
     <LoadChart
       group={state.everyone}
       commitment={state.commitment}
       top={@top}
       label="The company's usage in each hour, against its commitment"
+      tabindex="0"
+      role="group"
+      aria-label="The company's hours, to read with the arrow keys"
+      on.keydown={step(event)}
+      on.blur={@pointed_hour = none}
       on.pointermove={point(event)}
       on.pointerleave={@pointed_hour = none}
     >
@@ -68,11 +92,11 @@ view DraggableChart() {
         <span><Icon name={icons.chevrons_up_down}/>{words.servers(state.commitment)}</span>
       </div>
     </LoadChart>
-    <p class="readout">
+    <p class="readout" aria-live="polite">
       if @pointed_hour is some(hour) and @load.get(hour) is some(running) {
         "{words.hour_name(hour, @load.size)} UTC: {describe_hour(running, state.commitment)}"
       } else {
-        "Servers in each hour, UTC. Drag the line to try another commitment."
+        "Servers in each hour, UTC. Drag the line, or read the hours with ← and →."
       }
     </p>
   </div>

@@ -45,15 +45,27 @@ view Joining(division: Division, brought: Contribution) {
     plot.along(earned, brought.full_price) * 100.0 / max(@deepest_discount, 1.0)
   }
 
+  live turns = List.filled_by(
+    brought.by_turn.size,
+    turn => "{ordinals[turn]}: {percent(brought.by_turn[turn], brought.full_price)} off",
+  )
+
   <li class="ink-{division.id}">
     <Name id={division.id} name={division.name}/>
     <p>
       <b>{percent(brought.earned, brought.full_price)}</b>
       <small>"off, or {dollars(brought.earned)}"</small>
     </p>
-    <div class="turns">
+    // The bars share one stop for the keyboard, since there can be 64 of them.
+    <div
+      class="turns"
+      tabindex="0"
+      role="group"
+      aria-label="What {division.name} brings at each turn"
+      data-tip="Joining {@turns.join(", ")}"
+    >
       for turn, earned in brought.by_turn key turn {
-        description = "Joining {ordinals[turn]}: {percent(earned, brought.full_price)} off"
+        description = "Joining {@turns[turn]}"
         <div role="img" aria-label={description} data-tip={description}>
           <i style.height="{height(earned)}%"></i>
           <small>{turn + 1}</small>
