@@ -116,7 +116,7 @@ test "every tooltip is on something that takes the focus, or inside one that doe
   tab = open_small()
   expect tab.count(css("[data-tip]")) > 0
   expect tab.count(css("[data-tip]:not(button):not([tabindex='0'])"))
-    == tab.count(css("[data-tip][tabindex='0'] [data-tip]"))
+    == tab.count(css("[tabindex='0']:has(.figures) [data-tip]"))
 }
 
 test "the page fits a phone, even with a long name" {

@@ -21,6 +21,20 @@ small { color: var(--muted-foreground); }
 
 .mean { position: absolute; inset-inline: 0; border-top: 1.5px dashed var(--foreground); pointer-events: none; }
 
+.figures {
+  display: none;
+  position: absolute;
+  inset: calc(100% + 1.25rem) 0 auto;
+  z-index: 3;
+  padding: 0.3rem 0.5rem;
+  border-radius: var(--radius);
+  background: var(--foreground);
+  color: var(--card);
+  font-size: 0.75rem;
+}
+
+.turns:focus-visible .figures { display: grid; }
+
 .gap { display: inline-flex; align-items: center; gap: 0.5rem; vertical-align: middle; }
 .gap > :last-child { min-width: 7.25rem; }
 

@@ -56,13 +56,13 @@ view Joining(division: Division, brought: Contribution) {
       <b>{percent(brought.earned, brought.full_price)}</b>
       <small>"off, or {dollars(brought.earned)}"</small>
     </p>
-    // The bars share one stop for the keyboard, since there can be 64 of them.
+    // The bars share one stop for the keyboard, since there can be 64 of them. Its figures aren't a
+    // tooltip, which would be hidden whenever Tab scrolled the page.
     <div
       class="turns"
       tabindex="0"
       role="group"
       aria-label="What {division.name} brings at each turn"
-      data-tip="Joining {@turns.join(", ")}"
     >
       for turn, earned in brought.by_turn key turn {
         description = "Joining {@turns[turn]}"
@@ -72,6 +72,9 @@ view Joining(division: Division, brought: Contribution) {
         </div>
       }
       <span class="mean" style.bottom="{height(brought.earned)}%"></span>
+      <span class="figures" aria-hidden="true">
+        for turn in @turns { <span>{turn}</span> }
+      </span>
     </div>
   </li>
 }

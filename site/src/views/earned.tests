@@ -1,4 +1,4 @@
-import test_tabs { css, role, wait }
+import test_tabs { css }
 import ../helpers { enter, open_small }
 
 with test_tabs
@@ -21,10 +21,15 @@ test "each division's discount is the average of what it brings at each turn" {
 
 test "the keyboard can read what a division brings at each turn" {
   tab = open_small()
-  tab.focus(css("#earned .ink-5 .turns"))
+
+  // In this window, the first Tab has to scroll the page.
+  tab.resize(900, 400)
+  tab.focus("Include Core")
+  expect tab.bounding_box(css("#earned .ink-5 .turns")).y > 400.0
   tab.press("tab")
-  wait(1s)
-  expect tab.texts(role(:tooltip)) == ["Joining 1st: 0.0% off, 2nd: 40.0% off, 3rd: 80.0% off"]
+  expect tab.texts(css(".figures > *")) == ["1st: 0.0% off", "2nd: 26.7% off", "3rd: 53.3% off"]
+  tab.press("tab")
+  expect tab.texts(css(".figures > *")) == ["1st: 0.0% off", "2nd: 40.0% off", "3rd: 80.0% off"]
 }
 
 test "the methods are set side by side, and the blend against the Shapley value" {
