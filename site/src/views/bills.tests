@@ -102,3 +102,10 @@ test "a finger that scrolls the page from a slider leaves the blend alone" {
   tab.finger_up()
   expect tab.texts(css(".method b")) == ["100%", "0%", "0%"] and tab.is_disabled("Undo")
 }
+
+test "two long names that differ only at the end can be told apart" {
+  tab = open_small()
+  enter(tab, "Name of Day", "Customer Operations, Europe North")
+  enter(tab, "Name of Night", "Customer Operations, Europe South")
+  expect not tab.overflows_horizontally(css("#bills .name"))
+}
