@@ -126,6 +126,22 @@ test "the page fits a phone, even with a long name" {
   expect not tab.overflows_horizontally(css("html"))
 }
 
+test "no name or figure in the results is cut off, at any width" {
+  set_time_limit(120s)
+  var company = small_company()
+  for edit division in company.divisions {
+    division.name = "Customer Operations, Europe, Middle East and Africa, {division.name}"
+  }
+
+  tab = open_with(company)
+  for width in [1280, 800, 360] {
+    tab.resize(width, 800)
+    expect not tab.overflows_horizontally(
+      css("html, main :is(a, b, button, dd, p, small, strong, .name)")
+    )
+  }
+}
+
 fn cents(shown: Str) -> Int {
   shown[1..].replace(",", "").replace(".", "").to_int() else panic("that's not an amount")
 }
