@@ -140,6 +140,9 @@ test "no name or figure in the results is cut off, at any width" {
       css("html, main :is(a, b, button, dd, p, small, strong, .name)")
     )
   }
+
+  tab.click("Enter usage")
+  expect not tab.overflows_horizontally(css("dialog th"))
 }
 
 fn cents(shown: Str) -> Int {

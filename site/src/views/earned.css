@@ -7,7 +7,7 @@
   list-style: none;
 }
 
-.contributions li { margin: 0; padding: 0.8rem; border-radius: var(--radius); background: var(--paper); }
+.contributions li { display: grid; grid-template: 1fr auto auto / minmax(0, 1fr); margin: 0; padding: 0.8rem; border-radius: var(--radius); background: var(--paper); }
 .contributions :global(.name) { max-width: 100%; }
 .contributions p { display: grid; margin: 0.25rem 0 0.6rem; overflow-wrap: anywhere; }
 .contributions b { font: 600 1.75rem/1.1 var(--font-heading); }

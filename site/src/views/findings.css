@@ -11,10 +11,13 @@ a { color: #fbf7ee; text-decoration: none; }
 a:hover b { text-decoration: underline; }
 a:focus-visible { outline-color: #fbf7ee; }
 
-/* These never wrap, so the chart below them can't jump while it's being dragged. */
-small, b { display: block; overflow: hidden; text-overflow: ellipsis; white-space: nowrap; }
+/* The figures don't wrap, so the chart below them can't jump while it's being dragged. */
+b { display: block; overflow: hidden; text-overflow: ellipsis; white-space: nowrap; }
 
-small { color: #b9d3ca; }
+/* Who earned most doesn't depend on the commitment or the blend, so all their names can show. */
+a:first-child b { overflow-wrap: anywhere; white-space: normal; }
+
+small { display: block; color: #b9d3ca; }
 b { font: 600 1.5rem/1.3 var(--font-heading); }
 b.gain { color: #8fe3c7; }
 b.loss { color: #ffb199; }

@@ -9,7 +9,7 @@
 
 .choices { display: flex; flex-wrap: wrap; gap: 0.4rem; }
 
-.choices button { border: 1px solid var(--foreground); border-radius: 1rem; }
+.choices button { height: auto; min-height: 1.75rem; padding-block: 0.2rem; border: 1px solid var(--foreground); border-radius: 1rem; }
 
 .choices button[aria-pressed="false"] {
   border: 1px dashed var(--input);

@@ -1,9 +1,12 @@
+/* A long name wraps, since two may differ only at the end. */
 .name {
-  display: inline-block;
+  display: inline-flex;
+  align-items: baseline;
+  width: max-content;
   max-width: 12rem;
-  overflow: hidden;
-  text-overflow: ellipsis;
-  white-space: nowrap;
+  overflow-wrap: anywhere;
+  white-space: normal;
+  text-align: start;
   vertical-align: bottom;
 }
 

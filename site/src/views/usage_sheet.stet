@@ -28,7 +28,10 @@ fn row_for(hour: Int) -> HourRow {
 fn columns() -> List<data_table.Column> {
   var all: List<data_table.Column> = [data_table.column("hour", "Hour, UTC", sortable: false)]
   for position, division in state.divisions {
-    all.push(data_table.column(letters[position], division.name, sortable: false))
+    // A long name gets the room to fit on two lines, since a taller heading would hide the cursor.
+    length = division.name.char_count()
+    width = if length > 24 { data_table.Width.of(5 * length + 24) } else { none }
+    all.push(data_table.column(letters[position], division.name, sortable: false, width: width))
   }
 
   all
