@@ -20,6 +20,14 @@ test "a typed number changes that hour of that division" {
   expect bills(tab) == ["$180.00", "$180.00", "$120.00"]
 }
 
+test "a sheet that's long enough to scroll takes keys as soon as it opens" {
+  tab = test_tabs.open_tab("/")
+  tab.click("Enter usage")
+  expect tab.bounding_box(css("dialog [role=grid]")).height > 600.0
+  for key in ["right", "5", "enter"] { tab.press(key) }
+  expect tab.texts(cell(1, 1)) == ["5"]
+}
+
 test "a number that's still being typed is kept by Done" {
   tab = open_small()
   tab.click("Enter usage")
