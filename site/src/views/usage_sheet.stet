@@ -54,6 +54,9 @@ pub view UsageSheet(on.close) {
   live table = data_table.table(@rows, row => "{row.hour}", columns(), is_paged: false)
   live cursor = grid.cursor(@table, can_edit: (_, field) => field != "hour", on.edit: save(value))
 
+  // The dialog would otherwise start at the box that scrolls.
+  task focus_the_cursor { Window.focus(@cursor.id) }
+
   // A cell that can't be saved holds the sheet open, until it's mended or abandoned with Escape.
   fn finish() {
     if @cursor.editing is none or @cursor.keep() {
