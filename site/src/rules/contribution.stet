@@ -40,6 +40,14 @@ pub fn contributions(market: Market) -> List<Contribution> {
 
 // The divisions that earned the largest part of their full price, if any earned something.
 pub fn deepest(all: [Contribution]) -> Group {
+  require all.size <= groups.max_divisions
+  claim every at in 0..groups.max_divisions {
+    groups.is_member(result, at)
+      == (at < all.size and all[at].earned > 0 and every other in all {
+        other.earned * all[at].full_price <= all[at].earned * other.full_price
+      })
+  }
+
   var leaders: Group = 0
   for division, brought in all {
     if brought.earned > 0 and not all.any(other => other.is_deeper_than(brought)) {

@@ -31,7 +31,10 @@ pub Line is fields.Fields
 pub fn lines(divisions: [Division], market: Market, settled: Settlement) -> List<Line> {
   require divisions.size == settled.bills.size and divisions.size == market.division_count()
   claim result.map(line => line.bill) == settled.bills
-  claim every at, line in result { line.name == divisions[at].name }
+  claim every at, line in result {
+    line.id == divisions[at].id and line.name == divisions[at].name
+  }
+
   claim every at, line in result {
     line.unused == settled.unused[at]
       and line.full_price == market.tariff.charge(market.usage.rows[at], 0)

@@ -38,7 +38,9 @@ pub fn run_shortcut(event: KeyEvent) {
 
 fn open_example(example: Example) {
   state.save(example.scenario())
-  toasts.show("Opened “{example.title}”. Undo brings back what you had, but only until you reload or close this page.")
+  toasts.show(
+    "Opened “{example.title}”. Undo brings back what you had, but only until you reload or close this page."
+  )
 }
 
 pub view Toolbar() {
