@@ -12,11 +12,28 @@ It's written in Stet, whose pages are experimental. This one has only been tried
     stet test --thorough --scripts    # some tests need Chromium
     stet release                      # writes the site to site/dist
 
-## A question for the owner
+## Questions for the owner
 
-Saved work may have a division with a name such as Total or Hour (UTC). It opens as it was, but a
-file leaves that column out, so the division is lost if its usage is downloaded and opened again.
-The download warns of this, and asks for a new name. Should the download rename it instead?
+1. **Should work that's replaced be kept?** An example or a file overwrites the one saved scenario.
+   Undo brings it back, but not after a reload, 200 more changes or a change in another tab. The page
+   could ask first, or keep named scenarios. A browser that's killed can also lose the last minute
+   of saves, and preventing that means moving everyone's work to another kind of storage.
+2. **Should a doubtful row be refused?** By your rule, a last row that's labeled Totals or Total:, or
+   has a blank time, is an hour, so its sums are billed with no warning. A row with nothing in it
+   is left out and counted in the message, though it may be an idle hour. Either could be refused.
+3. **Should *Keep everyone* look between the dots?** Of 177 small random companies with no green dot,
+   13 had a blend in whole percents that keeps everyone. One runs 40, 30, 10 and 20, 40, 40 and
+   10, 30, 0, at $1.00 and $0.60 with one repeat, and stays together at 4%, 32% and 64%. To find such
+   blends, the page would have to try 5,151 of them in place of 231.
+4. **Should the odd cents avoid tempting a group?** They go to the largest remainders, which can get
+   a group reported for a cent when its exact share is no more than it would pay alone. That befell
+   1 in 200 of some small random companies that the exact Shapley value would have kept together.
+5. **Are 16 digits enough?** In trials, an odd cent first passed over a larger remainder on a bill of
+   $3 trillion, and a division was 1.2 cents from its exact share at $106 trillion. The bills still
+   added up. Exact shares would need wider arithmetic, and new proofs of the split.
+6. **Should a download rename a division called Total or Hour (UTC)?** Saved work may have one. It
+   opens as it was, but a file leaves that column out, so the division is lost if its usage is
+   downloaded and opened again. The download warns of this, and asks for a new name.
 
 ## Using it
 
@@ -54,7 +71,9 @@ The page goes by a file's words, and never guesses what a column means from its 
   saved Hour (UTC) is called Copy 2 of Hour (UTC).
 
 **The limit:** any other heading is taken for a division, and any other row for an hour. So a column
-called Day, Sum or Total Rewards is billed, and so is a row called Subtotal or Average.
+called Day, Sum or Total Rewards is billed, and so is a row called Subtotal or Average. If two
+separators both fit a file, one that leaves the headings' brackets whole is taken, and after that a
+tab, a semicolon, a bar and a comma, in that order.
 
 ## The rules that it keeps
 
@@ -74,6 +93,8 @@ These are **proved** for any usage, prices, commitment and blend. Most are claim
 - A division's Shapley value is what it adds on joining, averaged over every order. The values add up
   to the company's cheapest cost. The discount that it earned is its full price less its value, to
   the nearest cent.
+- Those who are named for the deepest discount are just the divisions that earned something, and at
+  least as large a part of their full price as any other, going by those rounded figures.
 - The waste is the price of the committed servers that stood idle, hour by hour. Each division's part
   of it is in proportion to its bill, to within a cent, and is never more than that bill.
 - No bill is negative. A division that runs nothing pays nothing, unless no other runs anything either.
@@ -94,7 +115,7 @@ These are **only tested**:
 - That the odd cents go to the largest remainders, and what a division earns by joining first, second
   and so on. [A slow, exact model](site/src/rules/full_size.tests) checks those, with the bills and
   the groups, for up to eight divisions and 744 hours.
-- Who earned the deepest discount, how a slider moves the other two, and which group is being tried.
+- How a slider moves the other two, and which group is being tried.
 - That adding time columns, total columns or total rows to a file never changes a bill. Generated
   sheets have to give the same usage with them as without.
 - That whatever names the page lets you give, downloaded usage opens again as the same divisions with
@@ -118,10 +139,11 @@ These are **only tested**:
   companies have none, and even the Shapley value can tempt a group to leave.
 - **Usage** is in whole servers, up to 100,000 a division, for 1 to 744 hours that repeat up to 366
   times in a bill. Prices are whole cents, up to $500. For finer prices, count servers in blocks.
-- **A CSV** with a new number of hours resets the repeats to about a month.
+- **A CSV** with a new number of hours resets the repeats to as many as fit in 30 days, from 1 to 366.
 - **Two tabs** share one scenario, and a change in one clears the other's undo history.
 
-Each change of usage prices every group again, so drawing on a full month of eight divisions is jerky.
+Each change of usage prices every group again, so drawing on a full month of eight divisions is jerky,
+at about six moves a second.
 
 ## The code
 
