@@ -68,6 +68,18 @@ pub fn open_small() -> BrowserTab { open_with(small_company()) }
 
 pub fn bills(tab: BrowserTab) -> List<Text> { tab.texts(css("#bills .bill")) }
 
+pub const small_bills: List<Text> = ["$197.14", "$131.43", "$131.43"]
+
+pub fn choose_example(tab: BrowserTab, title: Str) {
+  tab.click("Examples")
+  tab.click(title)
+}
+
+pub fn choose_file(tab: BrowserTab, contents: [u8]) {
+  tab.add_file("usage.csv", "text/csv", contents)
+  tab.type(css("input[type=file]"), "usage.csv")
+}
+
 pub fn enter(tab: BrowserTab, field: Str, text: Str) {
   tab.type(field, text)
   tab.press("enter")
