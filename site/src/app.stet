@@ -1,5 +1,8 @@
+import widgets/dialog
 import widgets/toasts
 import widgets/tooltips
+import ./rules/examples { Example }
+import ./rules/scenario { Scenario }
 import ./state
 import ./views/bills { BillsSection }
 import ./views/breakaways { BreakawaysSection }
@@ -9,6 +12,14 @@ import ./views/earned { EarnedSection }
 import ./views/findings { Findings }
 import ./views/small_print { SmallPrint }
 import ./views/toolbar { Toolbar }
+
+// No example or file replaces the analyst's own work, unless they've agreed.
+claim before Example.scenario(_) { is_free_to_replace() }
+claim before Scenario.replace_usage(_, _) { is_free_to_replace() }
+
+spec fn is_free_to_replace() -> Bool {
+  dialog.confirm returned true or state.has_own_work returned false
+}
 
 view Page() {
   <div class="page" on.keydown={toolbar.run_shortcut(event)}>

@@ -8,8 +8,9 @@ import ./rules/scenario { Scenario }
 import ./rules/settlement
 import ./rules/statement
 
-live store =
-  storage.slot("scenario", Example.follow_the_sun.scenario(), on.outside_change: start_afresh())
+const first_visit = Example.follow_the_sun.scenario()
+
+live store = storage.slot("scenario", first_visit, on.outside_change: start_afresh())
 
 // The scenario as it stands in the middle of a drag, which isn't saved until that ends.
 var draft: Scenario? = none
@@ -37,6 +38,10 @@ pub live settled = settlement.settle(@priced, @commitment, @current.blend)
 pub live excess = @settled.invoice.total - @cheapest.cost
 pub live contributions = contribution.contributions(@priced)
 pub live lines = statement.lines(@divisions, @priced, @settled)
+
+pub fn has_own_work() -> Bool {
+  not (examples.is_example(@saved) and examples.is_example(@current))
+}
 
 pub fn change(make_change: fn(edit Scenario)) {
   var changed = copy @current

@@ -22,6 +22,20 @@ pub fn Example.scenario(self) -> Scenario {
   }
 }
 
+const scenarios: List<Scenario> = Example.all.map(example => example.scenario())
+
+// Any other scenario is someone's own work. The ids don't count, since they only pick the colors.
+pub fn is_example(candidate: Scenario) -> Bool {
+  scenarios.any(example => {
+    named(example) == named(candidate)
+      and example.tariff == candidate.tariff
+      and example.commitment == candidate.commitment
+      and example.blend == candidate.blend
+  })
+}
+
+fn named(whole: Scenario) -> List<Named> { whole.divisions.map(it => (it.name, it.usage)) }
+
 type Named = (Text, List<Int>)
 
 fn company(named: [Named]) -> Scenario {
