@@ -47,6 +47,17 @@ It's written in Stet, whose pages are experimental. This one has only been tried
 Ctrl+Z undoes a change, and Escape abandons a drag on a chart or the triangle. On the company's
 chart, ← and → read out the hours, and Page Up and Page Down skip a day.
 
+## Opening an example or a file
+
+- The page asks before either replaces your work. Cancel or Escape leaves everything as it was, and
+  Replace is one step to undo. A file that's refused raises no question.
+- It doesn't ask when the scenario is one of the examples. Any difference in the names, their order,
+  the usage, prices, repeats, commitment or blend makes it your work. The colors don't count.
+
+**The limit:** there's one saved scenario. Undo brings back the one that was replaced, but not after a
+reload, 200 more changes or a change in another tab. A browser that's killed can lose the last minute
+of saves.
+
 ## Times and totals in a CSV
 
 The page goes by a file's words, and never guesses what a column means from its numbers.
@@ -105,6 +116,11 @@ These are **proved** for any usage, prices, commitment and blend. Most are claim
 **The proofs stop** at the figures in site/src/rules, and are about a calculation that finishes. They
 don't cover how state.stet passes the scenario to the rules, or how a figure is drawn or downloaded.
 They rely on Stet's library for sorting, and for splitting an amount into whole cents.
+
+One more rule is **proved of the whole page,** in [app.stet](site/src/app.stet): it only opens an
+example or a file's usage after a question has been answered yes, or it has looked and found no work of
+yours. How it tells your work from an example, what the question says, and that cancelling changes
+nothing are only tested.
 
 These are **checked at run time:** the limits on usage and prices, when those are entered, opened or
 restored, and that no arithmetic overflows. An overflow would be an error, and never a wrong bill.

@@ -75,6 +75,9 @@ html, body { background: var(--paper); }
 
 h2 { font: 600 1.625rem/1.15 var(--font-heading); }
 
+/* The question names a file, whose name may be one long word. */
+dialog.confirm { overflow-wrap: anywhere; }
+
 @media print {
   .page { print-color-adjust: exact; }
   .masthead .toolbar { display: none; }

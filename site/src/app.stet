@@ -46,6 +46,7 @@ view Page() {
       <EarnedSection/>
       <SmallPrint/>
     </main>
+    <dialog.ConfirmDialog/>
     <toasts.ToastList/>
     <tooltips.Tooltips/>
   </div>

@@ -8,6 +8,7 @@ test "opening an example can be undone and redone" {
   expect tab.is_disabled("Undo") and tab.is_disabled("Redo")
   tab.click("Examples")
   tab.click("Two day shifts and a night shift")
+  tab.click("Replace")
   expect tab.has_text(css("body"), "only until you reload or close this page")
 
   // A month of 100 committed servers is $21,600, and 100 more by day are $18,000.

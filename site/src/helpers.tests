@@ -75,9 +75,9 @@ pub fn choose_example(tab: BrowserTab, title: Str) {
   tab.click(title)
 }
 
-pub fn choose_file(tab: BrowserTab, contents: [u8]) {
-  tab.add_file("usage.csv", "text/csv", contents)
-  tab.type(css("input[type=file]"), "usage.csv")
+pub fn choose_file(tab: BrowserTab, contents: [u8], name: Str = "usage.csv") {
+  tab.add_file(name, "text/csv", contents)
+  tab.type(css("input[type=file]"), name)
 }
 
 pub fn enter(tab: BrowserTab, field: Str, text: Str) {

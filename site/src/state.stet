@@ -40,6 +40,8 @@ pub live contributions = contribution.contributions(@priced)
 pub live lines = statement.lines(@divisions, @priced, @settled)
 
 pub fn has_own_work() -> Bool {
+  // Another tab may have saved some that this one hasn't heard of yet.
+  @store.read_again()
   not (examples.is_example(@saved) and examples.is_example(@current))
 }
 

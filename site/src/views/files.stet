@@ -7,6 +7,7 @@ import widgets/toasts
 import ../rules/csv_files { byte_order_mark }
 import ../rules/headings
 import ../state
+import ./replacing
 
 action open_usage(file: File) {
   queue if running
@@ -14,6 +15,7 @@ action open_usage(file: File) {
   name = Files.name(file)
   text = await Files.read_text(file) else return refuse(name, "It isn't UTF-8 text.")
   opened = csv_files.read_usage(text) catch problem { return refuse(name, problem.message()) }
+  if not await replacing.may_replace_with(name) { return }
   state.change(it => it.replace_usage(opened.divisions))
   found = "{opened.divisions.size.with_noun("division", "divisions")} and {state.current.hours().with_noun("hour", "hours")}"
   summary = "Opened {found}. Repeats per bill is {state.tariff.repeats}."

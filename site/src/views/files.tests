@@ -1,14 +1,14 @@
 import test_tabs { BrowserTab, css }
 import ../helpers {
-  bills, doubling_company, enter, names_running, open_small, open_with, small_company,
+  bills, choose_file, doubling_company, enter, names_running, open_small, open_with, small_company,
 }
 import ../rules/scenario { Division }
 
 with test_tabs
 
 fn open_file(tab: BrowserTab, contents: [u8]) {
-  tab.add_file("usage.csv", "text/csv", contents)
-  tab.type(css("input[type=file]"), "usage.csv")
+  choose_file(tab, contents)
+  tab.click("Replace")
 }
 
 fn downloaded(tab: BrowserTab, item: Str) -> List<Text> {
@@ -39,11 +39,11 @@ test "a file with as many hours as before keeps the repeats" {
 
 test "a bad file changes nothing, and the page says why" {
   tab = open_small()
-  open_file(tab, "East,West\n3,1\n3,x\n")
+  choose_file(tab, "East,West\n3,1\n3,x\n")
   expect tab.is_visible(
     "usage.csv wasn't opened. On line 3, “West” needs a whole number from 0 to 100000."
   )
-  open_file(tab, [0xc3, 0x28])
+  choose_file(tab, [0xc3, 0x28])
   expect tab.is_visible("usage.csv wasn't opened. It isn't UTF-8 text.")
   expect bills(tab).size == 3 and tab.is_disabled("Undo")
 }
@@ -182,7 +182,7 @@ test "a file with only times and totals, or a bad hour among them, changes nothi
   )
   tab = open_whole_day()
   before = bills(tab)
-  open_file(tab, text)
+  choose_file(tab, text)
   expect bills(tab) == before and tab.is_disabled("Undo")
   expect tab.is_visible("usage.csv wasn't opened. {reason}")
 }

@@ -6,6 +6,7 @@ import widgets/toasts
 import ../rules/examples { Example }
 import ../state
 import ./files { FileButtons }
+import ./replacing
 import ./usage_sheet { UsageSheet }
 
 type Shortcut = undo | redo | cancel_drag
@@ -36,7 +37,10 @@ pub fn run_shortcut(event: KeyEvent) {
   }
 }
 
-fn open_example(example: Example) {
+action open_example(example: Example) {
+  skip if running
+
+  if not await replacing.may_replace_with(example.title) { return }
   state.save(example.scenario())
   toasts.show(
     "Opened “{example.title}”. Undo brings back what you had, but only until you reload or close this page."
