@@ -1,5 +1,5 @@
 import json
-import test_tabs { BrowserTab, css, open_tab }
+import test_tabs { BrowserTab, css, open_tab, wait }
 import ../helpers {
   bills, choose_example, choose_file, enter, open_small, small_bills, small_company,
 }
@@ -149,4 +149,19 @@ test "a long file name isn't cut off in the question" {
   tab.resize(360, 640)
   choose_file(tab, long_file, name: "{"usage_export_".repeat(8)}.csv")
   expect is_asking(tab) and not tab.overflows_horizontally(css("dialog, dialog h2"))
+}
+
+const long_file_message = "Opened 2 divisions and 3 hours. Repeats per bill is 240. Left out 2 columns: “Hour”, “Total”. Left out 1 total row. Left out 1 blank row. An idle hour needs a 0 for each division."
+
+test "the word of what was left out stays until it's dismissed" {
+  tab = open_small()
+  choose_file(tab, long_file)
+  tab.click("Cancel")
+  choose_file(tab, long_file)
+  tab.click("Replace")
+  expect tab.is_visible(long_file_message)
+  wait(10m)
+  expect tab.is_visible(long_file_message)
+  tab.click("Dismiss")
+  expect messages(tab) == "" and bills(tab) == long_file_bills
 }
