@@ -21,7 +21,7 @@ const long_file_bills: List<Text> = ["$2,889.93", "$1,766.07"]
 
 fn is_asking(tab: BrowserTab) -> Bool { tab.count(css("dialog.confirm")) > 0 }
 
-fn messages(tab: BrowserTab) -> Text { tab.texts(css(".toast")).join(" / ") }
+fn messages(tab: BrowserTab) -> Text { tab.texts(css(".toast > span")).join(" / ") }
 
 test "the question names the example or the file, warns of a reload, and starts at Cancel" {
   tab = open_small()
@@ -164,4 +164,60 @@ test "the word of what was left out stays until it's dismissed" {
   expect tab.is_visible(long_file_message)
   tab.click("Dismiss")
   expect messages(tab) == "" and bills(tab) == long_file_bills
+}
+
+// Each of these files has one hour, and `ending` is what its message says was left out.
+table Sheet   | text: Str          | ending: Str {
+  whole       | "A\n1"             | ""
+  time_column | "Hour,A\n0,2"      | " Left out 1 column: “Hour”."
+  sum_column  | "A,Total\n3,3"     | " Left out 1 column: “Total”."
+  total_row   | ",A\n0,4\nTotal,4" | " Left out 1 column: the unnamed first one. Left out 1 total row."
+  blank_row   | "A,B\n,\n5,5"      | " Left out 1 blank row. An idle hour needs a 0 for each division."
+}
+
+type Step = open(Sheet) | example | cancel_file | cancel_example | refuse | rename | undo | dismiss
+type Steps = List<Step> where it.size <= 6
+
+fn agree(tab: BrowserTab) {
+  if is_asking(tab) { tab.click("Replace") }
+}
+
+test "whatever is done, the message that lasts is the latest opening's, if it left something out" (
+  first: Sheet,
+  steps: Steps,
+) {
+  set_time_limit(300s)
+  tab = open_small()
+  var lasting = ""
+  for step in [Step.open(first)] + steps {
+    match step {
+      :open(sheet) => {
+        choose_file(tab, sheet.text)
+        agree(tab)
+        summary = tab.texts(css(".toast > span")).last() else ""
+        expect summary.starts_with("Opened") and summary.ends_with("366.{sheet.ending}")
+        lasting = if sheet.ending.is_empty() { "" } else { summary }
+      }
+      :example => {
+        choose_example(tab, shifts)
+        agree(tab)
+        lasting = ""
+      }
+      :cancel_file | :cancel_example => {
+        enter(tab, "Committed price", "0.10")
+        if step == :cancel_file { choose_file(tab, long_file) } else { choose_example(tab, shifts) }
+        tab.click("Cancel")
+      }
+      :refuse => choose_file(tab, "Hour,A,B\n0,10,x")
+      :rename => enter(tab, css(".division:first-child input"), "Renamed")
+      :undo => if tab.is_enabled("Undo") { tab.click("Undo") }
+      :dismiss => {
+        if not lasting.is_empty() { tab.click("Dismiss") }
+        lasting = ""
+      }
+    }
+
+    wait(1m)
+    expect messages(tab) == lasting
+  }
 }
