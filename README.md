@@ -77,7 +77,8 @@ The page goes by a file's words, and never guesses what a column means from its 
   hours. A total row needn't have a cell for each column. If no division or no hour remains, the file
   is refused.
 - The message on opening names the columns that were left out, and counts the total rows and the
-  blank ones.
+  blank ones. If anything was left out, it stays until you dismiss it, reload, or open another file or
+  an example in that tab. An edit, Undo, or a file that's refused or cancelled leaves it there.
 - A division can't be renamed to a time or total heading. Nor does a duplicate get one: that of a
   saved Hour (UTC) is called Copy 2 of Hour (UTC).
 
@@ -136,9 +137,9 @@ These are **only tested**:
   sheets have to give the same usage with them as without.
 - That whatever names the page lets you give, downloaded usage opens again as the same divisions with
   the same usage. This is tried on generated names.
-- The rest of CSV, saving, undo, and all that the page draws. Page tests read the figures
-  and charts back, and compare them with companies that were worked out by hand. One reads the names
-  and figures of all 255 groups.
+- The rest of CSV, how long its message stays, saving, undo, and all that the page draws. Page tests
+  read the figures and charts back, and compare them with companies that were worked out by hand. One
+  reads the names and figures of all 255 groups.
 
 ## Where the brief was silent
 

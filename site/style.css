@@ -78,6 +78,9 @@ h2 { font: 600 1.625rem/1.15 var(--font-heading); }
 /* The question names a file, whose name may be one long word. */
 dialog.confirm { overflow-wrap: anywhere; }
 
+/* A message that stays may name any number of columns, and its buttons have to remain in reach. */
+.toast > span { max-height: 40dvh; overflow-y: auto; overflow-wrap: anywhere; }
+
 @media print {
   .page { print-color-adjust: exact; }
   .masthead .toolbar { display: none; }

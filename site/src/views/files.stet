@@ -19,7 +19,9 @@ action open_usage(file: File) {
   state.change(it => it.replace_usage(opened.divisions))
   found = "{opened.divisions.size.with_noun("division", "divisions")} and {state.current.hours().with_noun("hour", "hours")}"
   summary = "Opened {found}. Repeats per bill is {state.tariff.repeats}."
-  toasts.show(([summary] + opened.left_out.sentences()).join(" "), kind: :success)
+  left_out = opened.left_out.sentences()
+  message = ([summary] + left_out).join(" ")
+  replacing.announce(message, kind: :success, is_lasting: not left_out.is_empty())
 }
 
 fn refuse(name: Str, reason: Str) {

@@ -1,5 +1,6 @@
 // What an example and a file have in common, as each takes the place of the work.
 import widgets/dialog
+import widgets/toasts
 import ../state
 
 // Asks, unless there's only an example to lose.
@@ -12,4 +13,16 @@ pub fn may_replace_with(name: Str) -> Bool {
     decline: "Cancel",
     is_destructive: true,
   )
+}
+
+// Says what was opened, and takes down a lasting message, since that usage has gone.
+pub action announce(message: Text, kind: toasts.Kind = :info, is_lasting: Bool = false) {
+  restart if running
+
+  if is_lasting {
+    // Only a toast with a button goes when its action is restarted.
+    _ = await toasts.show_with_button(message, "OK", kind: kind, duration: 0s)
+  } else {
+    toasts.show(message, kind: kind)
+  }
 }

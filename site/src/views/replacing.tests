@@ -86,8 +86,9 @@ test "an example is replaced with no question, but a file's usage is the analyst
   choose_file(tab, long_file)
   expect not is_asking(tab) and bills(tab) == ["$1,444.97", "$883.03"]
   choose_example(tab, shifts)
+  expect tab.is_focused("Cancel") and tab.is_visible(long_file_message)
   tab.click("Replace")
-  expect bills(tab) == shifts_bills
+  expect bills(tab) == shifts_bills and not tab.is_visible(long_file_message)
 }
 
 test "a changed example is work after a reload too, until it's changed back" {
@@ -162,8 +163,42 @@ test "the word of what was left out stays until it's dismissed" {
   expect tab.is_visible(long_file_message)
   wait(10m)
   expect tab.is_visible(long_file_message)
-  tab.click("Dismiss")
+  tab.click(each("Dismiss", "OK"))
   expect messages(tab) == "" and bills(tab) == long_file_bills
+}
+
+test "the next file takes that message down, and its own goes by itself if nothing was left out" {
+  tab = open_small()
+  for text in [long_file, "A,B\n10,3\n4,4"] {
+    choose_file(tab, text)
+    tab.click("Replace")
+  }
+
+  expect messages(tab) == "Opened 2 divisions and 2 hours. Repeats per bill is 360."
+  wait(10s)
+  expect messages(tab) == ""
+}
+
+test "that message outlasts the sheet, and another tab's edit" {
+  tab = open_tab("/")
+  choose_file(tab, long_file)
+  tab.click("Enter usage")
+  tab.press("escape")
+  enter(open_tab("/"), "Repeats per bill", "20")
+  wait(10m)
+  expect tab.count(css("dialog")) == 0 and messages(tab) == long_file_message
+}
+
+test "a message that names very many columns fits a phone, so that it can be dismissed" {
+  tab = open_tab("/")
+  tab.resize(360, 640)
+  choose_file(tab, "A{",Total".repeat(300)},Total ({"x".repeat(200)})\n1{",1".repeat(301)}")
+  wait(1s)
+  box = tab.bounding_box(css(".toast"))
+  expect box.x >= 0.0 and box.x + box.width <= 360.0
+  expect box.y >= 0.0 and box.y + box.height <= 640.0
+  tab.click("Dismiss")
+  expect messages(tab) == ""
 }
 
 // Each of these files has one hour, and `ending` is what its message says was left out.
@@ -176,20 +211,20 @@ table Sheet   | text: Str          | ending: Str {
 }
 
 type Step = open(Sheet) | example | cancel_file | cancel_example | refuse | rename | undo | dismiss
-type Steps = List<Step> where it.size <= 6
+
+const every_step: List<Step> = Sheet.all.map(sheet => Step.open(sheet))
+  + [:example, :cancel_file, :cancel_example, :refuse, :rename, :undo, :dismiss]
 
 fn agree(tab: BrowserTab) {
   if is_asking(tab) { tab.click("Replace") }
 }
 
-test "whatever is done, the message that lasts is the latest opening's, if it left something out" (
-  first: Sheet,
-  steps: Steps,
-) {
-  set_time_limit(300s)
+test "whatever is done, the message that lasts is the latest opening's, if it left something out" {
+  set_time_limit(180s)
+  sheet_before = each(Sheet.all)
   tab = open_small()
   var lasting = ""
-  for step in [Step.open(first)] + steps {
+  for step in every_step.flat_map(next => [Step.open(sheet_before), next]) {
     match step {
       :open(sheet) => {
         choose_file(tab, sheet.text)

@@ -2,7 +2,6 @@
 import icons { Icon }
 import widgets/menus
 import widgets/shortcuts { Command }
-import widgets/toasts
 import ../rules/examples { Example }
 import ../state
 import ./files { FileButtons }
@@ -42,7 +41,7 @@ action open_example(example: Example) {
 
   if not await replacing.may_replace_with(example.title) { return }
   state.save(example.scenario())
-  toasts.show(
+  replacing.announce(
     "Opened “{example.title}”. Undo brings back what you had, but only until you reload or close this page."
   )
 }
