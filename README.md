@@ -12,29 +12,6 @@ It's written in Stet, whose pages are experimental. This one has only been tried
     stet test --thorough --scripts    # some tests need Chromium
     stet release                      # writes the site to site/dist
 
-## Questions for the owner
-
-1. **Should work that's replaced be kept?** An example or a file overwrites the one saved scenario.
-   Undo brings it back, but not after a reload, 200 more changes or a change in another tab. The page
-   could ask first, or keep named scenarios. A browser that's killed can also lose the last minute
-   of saves, and preventing that means moving everyone's work to another kind of storage.
-2. **Should a doubtful row be refused?** By your rule, a last row that's labeled Totals or Total:, or
-   has a blank time, is an hour, so its sums are billed with no warning. A row with nothing in it
-   is left out and counted in the message, though it may be an idle hour. Either could be refused.
-3. **Should *Keep everyone* look between the dots?** Of 177 small random companies with no green dot,
-   13 had a blend in whole percents that keeps everyone. One runs 40, 30, 10 and 20, 40, 40 and
-   10, 30, 0, at $1.00 and $0.60 with one repeat, and stays together at 4%, 32% and 64%. To find such
-   blends, the page would have to try 5,151 of them in place of 231.
-4. **Should the odd cents avoid tempting a group?** They go to the largest remainders, which can get
-   a group reported for a cent when its exact share is no more than it would pay alone. That befell
-   1 in 200 of some small random companies that the exact Shapley value would have kept together.
-5. **Are 16 digits enough?** In trials, an odd cent first passed over a larger remainder on a bill of
-   $3 trillion, and a division was 1.2 cents from its exact share at $106 trillion. The bills still
-   added up. Exact shares would need wider arithmetic, and new proofs of the split.
-6. **Should a download rename a division called Total or Hour (UTC)?** Saved work may have one. It
-   opens as it was, but a file leaves that column out, so the division is lost if its usage is
-   downloaded and opened again. The download warns of this, and asks for a new name.
-
 ## Using it
 
 1. **Enter usage.** Draw on a division's chart, type or paste under *Enter usage*, or open a CSV with
@@ -81,9 +58,12 @@ The page goes by a file's words, and never guesses what a column means from its 
   an example in that tab. An edit, Undo, or a file that's refused or cancelled leaves it there.
 - A division can't be renamed to a time or total heading. Nor does a duplicate get one: that of a
   saved Hour (UTC) is called Copy 2 of Hour (UTC).
+- A download never renames a division. If saved work has one with such a name, the download warns
+  that it will be left out when the file is opened.
 
 **The limit:** any other heading is taken for a division, and any other row for an hour. So a column
-called Day, Sum or Total Rewards is billed, and so is a row called Subtotal or Average. If two
+called Day, Sum or Total Rewards is billed, and so is a row called Subtotal or Average. A row of sums
+with a blank time, or labeled Totals or Total:, is billed as an hour, with no warning. If two
 separators both fit a file, one that leaves the headings' brackets whole is taken, and after that a
 tab, a semicolon, a bar and a comma, in that order.
 
@@ -149,11 +129,13 @@ These are **only tested**:
 - **Peak use** is a division's own busiest hour, and not its use at the company's peak.
 - **The Shapley value** goes by what each group would pay on its own. If the real commitment costs
   more than the cheapest, the values are scaled up to meet the bill.
-- **Rounding** happens once, after blending. Odd cents go to the largest remainders, as worked out to
-  16 digits. On a bill of many trillions, that can put a division a few cents from its exact share.
+- **Rounding** happens once, after blending. Odd cents go to the largest remainders, even if that gets
+  a group reported for a cent when its exact share is no more than it would pay alone. The remainders
+  are worked out to 16 digits, so on a bill of trillions an odd cent can pass over a larger one.
 - **Waste** is shared in proportion to the bills. If nobody runs anything, the bill is split evenly.
-- **The triangle** tries blends 5% apart, so it can miss a stable one between its dots. Some
-  companies have none, and even the Shapley value can tempt a group to leave.
+- **The triangle** tries blends 5% apart, and *Keep everyone* looks only at those dots, so both can
+  miss a stable blend between them. Some companies have none, and even the Shapley value can tempt a
+  group to leave.
 - **Usage** is in whole servers, up to 100,000 a division, for 1 to 744 hours that repeat up to 366
   times in a bill. Prices are whole cents, up to $500. For finer prices, count servers in blocks.
 - **A CSV** with a new number of hours resets the repeats to as many as fit in 30 days, from 1 to 366.
