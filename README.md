@@ -98,10 +98,10 @@ These are **proved** for any usage, prices, commitment and blend. Most are claim
 don't cover how state.stet passes the scenario to the rules, or how a figure is drawn or downloaded.
 They rely on Stet's library for sorting, and for splitting an amount into whole cents.
 
-One more rule is **proved of the whole page,** in [app.stet](site/src/app.stet): it only opens an
-example or a file's usage after a question has been answered yes, or it has looked and found no work of
-yours. How it tells your work from an example, what the question says, and that cancelling changes
-nothing are only tested.
+One more rule is **proved of the whole page,** in [app.stet](site/src/app.stet): it only calls the
+functions that open an example or a file's usage after you've answered yes to a question, or after it
+has looked and found no work of yours. How and when it looks, what the question says, and what Replace
+and Cancel then do are only tested.
 
 These are **checked at run time:** the limits on usage and prices, when those are entered, opened or
 restored, and that no arithmetic overflows. An overflow would be an error, and never a wrong bill.

@@ -111,6 +111,19 @@ test "a change that's still being typed counts as work" {
   expect is_asking(tab)
 }
 
+test "a stroke that's still being drawn when a file arrives counts as work" {
+  tab = open_tab("/")
+  tab.point_at(css(".ink-0 .sketch"), 0.5, -10.0)
+  tab.pointer_down()
+  choose_file(tab, long_file)
+  expect is_asking(tab)
+  tab.pointer_up()
+  tab.click("Cancel")
+  shown = bills(tab)
+  tab.reload()
+  expect bills(tab) == shown and shown.size == 5
+}
+
 test "a file that's refused raises no question" {
   tab = open_small()
   choose_file(tab, "Hour,A,B\n0,10,x")
