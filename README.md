@@ -18,18 +18,53 @@ It's written in Stet, whose pages are experimental. This one has only been tried
    a named column for each division and a row for each hour. *Download* has one to start from.
 2. **Set the contract.** Enter the two prices, and drag the commitment or leave it at the cheapest.
 3. **Blend** total use, peak use and Shapley value, on the triangle or with the sliders. A green dot
-   is a blend that no group would leave, and *Keep everyone* goes to the nearest one.
+   is a blend that no group would leave, and *Keep everyone* goes to the nearest one. If there's none,
+   turn on *Adjust toward hourly prices*.
 4. **Read the bills,** see who would leave, try any group on its own, and download the results.
 
 Ctrl+Z undoes a change, and Escape abandons a drag on a chart or the triangle. On the company's
-chart, ← and → read out the hours, and Page Up and Page Down skip a day.
+chart, ← and → read out the hours, and Page Up and Page Down skip 24 of them.
+
+*Busiest first* orders the company's chart, and that of the group being tried, each by its own load,
+with the earlier hour first in a tie. Their axes then count hours. The readout and its keys follow
+that order, and name the real hour. It starts off, isn't saved or undone, and changes no figure.
+
+## Hourly prices
+
+Each hour has a price for a server, in whole cents. It goes by the company's cheapest commitment (the
+smallest, if several tie), whichever one is set. *Download* always offers these prices.
+
+- An hour whose load is above that commitment costs the on-demand price, and one below it is free.
+- The hours exactly at it share what remains, so that all the prices add up to the committed price
+  times the number of hours. They share equally, with an odd cent each to the earliest.
+- If that commitment is 0, every hour costs the on-demand price.
+
+A division's **hourly bill** is its servers times the price, summed over the hours, times the repeats.
+These add up to the cheapest cost. If the provider's bill is higher, by an **excess**, they're scaled
+up to meet it. If nobody runs anything, it's split evenly.
+
+While *Adjust toward hourly prices* is on:
+
+- Each division's exact share by the blend moves the same whole percent of the way to its exact hourly
+  bill, and is then rounded once, by largest remainders. The earlier division wins a tie.
+- The percent is the smallest whose rounded bills let no group save more than the excess. At 0% the
+  bills are just those that the switch gives when it's off, down to who pays an odd cent.
+- The page shows the percent, and each bill *By the blend* and *By hourly prices*, each rounded by
+  itself. The bills' download ends with those two columns, and the readout gives the hour's price.
+- The waste, discounts, headline, groups and downloads follow the adjusted bills. The triangle's dots
+  go on showing unadjusted blends.
+- With an excess, no bills can keep everyone until the commitment is resized, and the page says so.
+
+The switch is part of the scenario, so it's saved, and is one step to undo. It's off in the examples
+and in work saved before it existed. Opening a file leaves it alone.
 
 ## Opening an example or a file
 
 - The page asks before either replaces your work. Cancel or Escape leaves everything as it was, and
   Replace is one step to undo. A file that's refused raises no question.
 - It doesn't ask when the scenario is one of the examples. Any difference in the names, their order,
-  the usage, prices, repeats, commitment or blend makes it your work. The colors don't count.
+  the usage, prices, repeats, commitment, blend or adjustment makes it your work. The colors don't
+  count.
 
 **The limit:** there's one saved scenario. Undo brings back the one that was replaced, but not after a
 reload, 200 more changes or a change in another tab. A browser that's killed can lose the last minute
