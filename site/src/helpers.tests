@@ -31,6 +31,18 @@ pub fn small_company() -> Scenario {
   }
 }
 
+// Divisions named in turn, at the small company's prices.
+pub fn company_of(named: [(Text, List<Int>)]) -> Scenario {
+  divisions =
+    List.filled_by(named.size, id => Division { id, name: named[id].0, usage: named[id].1 })
+  Scenario { ..small_company(), divisions }
+}
+
+// Together they run 30, 11, 45, 30 and 30, and their cheapest commitment is 30.
+pub fn three_offices() -> Scenario {
+  company_of([("East", [20, 1, 30, 5, 0]), ("West", [5, 5, 10, 10, 25]), ("Lab", [5, 5, 5, 15, 5])])
+}
+
 // A runs one server, B two, C four and so on, so a group's cost alone tells who's in it: $6 for
 // each server. The company has promised twice what it runs, so every group is billed double that.
 pub fn doubling_company() -> Scenario {
@@ -78,6 +90,13 @@ pub fn choose_example(tab: BrowserTab, title: Str) {
 pub fn choose_file(tab: BrowserTab, contents: [u8], name: Str = "usage.csv") {
   tab.add_file(name, "text/csv", contents)
   tab.type(css("input[type=file]"), name)
+}
+
+pub fn downloaded(tab: BrowserTab, item: Str) -> List<Text> {
+  tab.click("Download")
+  tab.click(item)
+  text = tab.downloads().last()?.text() else ""
+  text.replace("\u{feff}", "").lines().map(line => "{line}")
 }
 
 pub fn enter(tab: BrowserTab, field: Str, text: Str) {

@@ -3,6 +3,7 @@ import storage
 import extra/undo
 import ./rules/contribution
 import ./rules/examples { Example }
+import ./rules/hourly
 import ./rules/market { Market }
 import ./rules/scenario { Scenario }
 import ./rules/settlement
@@ -32,6 +33,8 @@ live usage = @current.usage()
 pub live priced = Market(@usage, @tariff)
 
 pub live everyone = @usage.everyone()
+pub live load = @usage.load(@everyone)
+pub live hourly_prices = hourly.prices(@tariff, @load)
 pub live cheapest = @priced.deals[@everyone]
 pub live commitment = @current.commitment else @cheapest.commitment
 pub live settled = settlement.settle(@priced, @commitment, @current.blend)

@@ -223,6 +223,16 @@ pub fn write_breakaways(breakaways: [Breakaway], divisions: [Division]) -> Text 
   out.take_text()
 }
 
+pub fn write_prices(load: [Int], prices: [Cents]) -> Text {
+  var out = csv.Writer.for_people(',')
+  out.write_row(["Hour", "Servers", "Price"])
+  for hour, servers in load {
+    out.write_row(["{hour}", "{servers}", "{Usd.units(prices[hour])}"])
+  }
+
+  out.take_text()
+}
+
 fn write_amounts(edit out: csv.Writer, label: Str, amounts: [Cents]) {
   out.write_row(["{label}"] + amounts.map(amount => "{Usd.units(amount)}"))
 }

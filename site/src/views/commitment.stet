@@ -27,13 +27,11 @@ view DraggableChart() {
   var is_dragging = false
   var pointed_hour: Int? = none
 
-  live load = state.priced.usage.load(state.everyone)
-
   // The axis goes by the saved commitment, so that it doesn't move under a drag.
-  live top = plot.axis_top(max(@load.max() else 0, state.saved.commitment else 0))
+  live top = plot.axis_top(max(state.load.max() else 0, state.saved.commitment else 0))
 
   fn point(event: PointerEvent) {
-    @pointed_hour = plot.hour_at(event, @load.size)
+    @pointed_hour = plot.hour_at(event, state.load.size)
     servers = min(plot.servers_at(event, @top), tariff.max_commitment)
     if @is_dragging and state.is_previewing { state.preview(it => it.commitment = servers) }
   }
@@ -49,12 +47,12 @@ view DraggableChart() {
       "PageUp" => from - 24
       "PageDown" => from + 24
       "Home" => 0
-      "End" => @load.size - 1
+      "End" => state.load.size - 1
       else => return
     }
 
     event.prevent_default()
-    @pointed_hour = to.clamp(0, @load.size - 1)
+    @pointed_hour = to.clamp(0, state.load.size - 1)
   }
 
   <div>
@@ -93,8 +91,8 @@ view DraggableChart() {
       </div>
     </LoadChart>
     <p class="readout" aria-live="polite">
-      if @pointed_hour is some(hour) and @load.get(hour) is some(running) {
-        "{words.hour_name(hour, @load.size)} UTC: {describe_hour(running, state.commitment)}"
+      if @pointed_hour is some(hour) and state.load.get(hour) is some(running) {
+        "{words.hour_name(hour, state.load.size)} UTC: {describe_hour(running, state.commitment)}"
       } else {
         "Servers in each hour, UTC. Drag the line, or read the hours with ← and →."
       }

@@ -69,7 +69,7 @@ view Term(label: Str, unit: Str, children: view()) {
 
 pub view Receipt() {
   live invoice = state.settled.invoice
-  live list_price = state.tariff.list_price(state.priced.usage.load(state.everyone))
+  live list_price = state.tariff.list_price(state.load)
   live discount = @list_price - @invoice.total
 
   <div class="receipt">

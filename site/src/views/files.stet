@@ -66,6 +66,11 @@ pub view FileButtons() {
     >
       "The groups that would leave"
     </menus.MenuItem>
+    <menus.MenuItem
+      on.click={download("prices.csv", csv_files.write_prices(state.load, state.hourly_prices))}
+    >
+      "The hourly prices"
+    </menus.MenuItem>
     <menus.MenuItem on.click={download_usage()}>"The usage, to edit and open again"</menus.MenuItem>
   </menus.Menu>
 }

@@ -1,6 +1,7 @@
 import test_tabs { BrowserTab, css }
 import ../helpers {
-  bills, choose_file, doubling_company, enter, names_running, open_small, open_with, small_company,
+  bills, choose_file, doubling_company, downloaded, enter, names_running, open_small, open_with,
+  small_company, three_offices,
 }
 import ../rules/scenario { Division }
 
@@ -9,13 +10,6 @@ with test_tabs
 fn open_file(tab: BrowserTab, contents: [u8]) {
   choose_file(tab, contents)
   tab.click("Replace")
-}
-
-fn downloaded(tab: BrowserTab, item: Str) -> List<Text> {
-  tab.click("Download")
-  tab.click(item)
-  text = tab.downloads().last()?.text() else ""
-  text.replace("\u{feff}", "").lines().map(line => "{line}")
 }
 
 test "a file replaces the divisions, and is repeated to make a month" {
@@ -80,6 +74,13 @@ test "the downloaded bills follow the blend" {
   tab.click("Keep everyone")
   expect downloaded(tab, "The bills")[1]
     == "Day,220.00,0.00,300.00,80.00,300.00,197.14,230.00,220.00"
+}
+
+test "the hourly prices go by the cheapest commitment, whichever one is set" {
+  tab = open_with(three_offices())
+  enter(tab, "Commitment", each("30", "0", "45"))
+  expect downloaded(tab, "The hourly prices")
+    == ["Hour,Servers,Price", "0,30,0.67", "1,11,0.00", "2,45,1.00", "3,30,0.67", "4,30,0.66"]
 }
 
 test "the largest company's bills are exact in the page too" {
