@@ -1,4 +1,6 @@
-// A price for a server in each hour.
+// A price for a server in each hour, and the bills that those prices give. No group's hourly bills
+// come to more than it would pay on its own.
+import ./market { Market }
 import ./tariff { Cents, Tariff }
 
 // The prices go by the load's cheapest commitment, whichever one the company has made.
@@ -21,4 +23,15 @@ pub fn prices(terms: Tariff, load: [Int]) -> List<Cents> {
   }
 
   found
+}
+
+pub fn bills(market: Market) -> List<Cents> {
+  hourly = prices(market.tariff, market.usage.load(market.usage.everyone()))
+  market.usage.rows.map(row => cost_at(hourly, row) * market.tariff.repeats)
+}
+
+fn cost_at(hourly: [Cents], load: [Int]) -> Cents {
+  var cost = 0
+  for hour, servers in load { cost += servers * hourly[hour] }
+  cost
 }

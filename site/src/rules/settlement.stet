@@ -1,5 +1,6 @@
 // The divisions' bills, and the groups that would do better alone. The claims on `settle` are the
 // rules in SPEC.md.
+import ./adjustment { Adjustment, adjust }
 import ./blend { Blend }
 import ./exact_shares
 import ./groups { Group }
@@ -36,9 +37,15 @@ pub type Settlement {
   pub readonly bills: List<Cents>,
   pub readonly unused: List<Cents>,
   pub readonly breakaways: List<Breakaway>,
+  pub readonly adjustment: Adjustment?,
 }
 
-pub fn settle(market: Market, commitment: Commitment, blend: Blend) -> Settlement {
+pub fn settle(
+  market: Market,
+  commitment: Commitment,
+  blend: Blend,
+  is_adjusted: Bool = false,
+) -> Settlement {
   spec usage = market.usage
   spec count = usage.rows.size
 
@@ -62,7 +69,7 @@ pub fn settle(market: Market, commitment: Commitment, blend: Blend) -> Settlemen
 
   // Each bill is the division's share by the blend of the three methods, to within a cent and the
   // allowance in `is_near`.
-  claim exact_shares.follows_blend(result.bills, result.invoice.total, market, blend)
+  claim is_adjusted or exact_shares.follows_blend(result.bills, result.invoice.total, market, blend)
 
   // Divisions with identical usage pay within a cent of each other.
   claim every a in 0..count {
@@ -110,9 +117,10 @@ pub fn settle(market: Market, commitment: Commitment, blend: Blend) -> Settlemen
   claim every at in 0..count { 0 <= result.unused[at] <= result.bills[at] }
 
   invoice = market.tariff.invoice(market.usage.load(market.usage.everyone()), commitment)
-  bills = sharing.share(invoice.total, sharing.stakes(market), blend)
+  adjusted = if is_adjusted { some(adjust(market, invoice.total, blend)) } else { none }
+  bills = adjusted?.bills else sharing.share(invoice.total, sharing.stakes(market), blend)
   unused = sharing.split(invoice.unused, bills)
-  Settlement { invoice, bills, unused, breakaways: breakaways(market, bills) }
+  Settlement { invoice, bills, unused, breakaways: breakaways(market, bills), adjustment: adjusted }
 }
 
 // The brief's third rule again, for any divisions that someone picks, however groups are numbered.

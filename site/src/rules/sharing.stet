@@ -97,12 +97,7 @@ fn fractions_by(market: Market, method: Method) -> List<Int> {
     result[at] >= 0 and (result[at] > 0) == rows[at].any(servers => servers > 0)
   }
 
-  figures = match method {
-    :total_use => market.usage.rows.map(row => row.sum())
-    :peak_use => market.usage.rows.map(row => row.max() else 0)
-    :shapley => shapley.values(market)
-  }
-
+  figures = figures_for(market, method)
   prove every a in 0..rows.size {
     every b in 0..rows.size {
       if market.usage.runs_no_more(a, b) { figures[a] <= figures[b] }
@@ -116,6 +111,15 @@ fn fractions_by(market: Market, method: Method) -> List<Int> {
   spec per = if method == :shapley { shapley.parts_per_cent } else { 1 }
   proof are_fractions_of(market, method, figures, times, per, parts)
   parts
+}
+
+// What the method goes by, for each division.
+pub fn figures_for(market: Market, method: Method) -> List<Int> {
+  match method {
+    :total_use => market.usage.rows.map(row => row.sum())
+    :peak_use => market.usage.rows.map(row => row.max() else 0)
+    :shapley => shapley.values(market)
+  }
 }
 
 // These are rounded up, so that only an amount of zero has a fraction of zero.
