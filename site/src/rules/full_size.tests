@@ -2,13 +2,15 @@
 // The model knows a group as a list of its members, and calls none of the code that it checks.
 import big { Integer }
 import random
+import ./adjustment { Adjustment }
 import ./blend { Blend }
 import ./contribution
 import ./examples { Example }
 import ./groups
+import ./hourly
 import ./market { Market }
 import ./scenario { Division, Scenario }
-import ./settlement
+import ./settlement { Settlement }
 import ./statement
 import ./tariff { Invoice, Tariff, Usd }
 
@@ -84,29 +86,50 @@ fn model_of(company: Scenario) -> Model {
   Model { alone, orders: orders.size, added }
 }
 
-// How many cents each bill is above its exact share of the total.
-fn errors(company: Scenario, model: Model, mix: Blend, bills: [Int], total: Int) -> List<F64> {
-  methods = [
-    (mix.total_use, company.divisions.map(it => i128(it.usage.sum()))),
-    (mix.peak_use, company.divisions.map(it => i128(it.usage.sorted()[it.usage.size - 1]))),
-    (mix.shapley, model.added.map(turns => turns.sum())),
+type Exact { over: Integer, under: Integer }
+
+// A number of ten-thousandths of the total, which is shared in proportion to the figures.
+type Portion = (Int, List<i128>)
+
+fn portions(company: Scenario, model: Model, mix: Blend, percent: Int) -> List<Portion> {
+  [
+    (percent * mix.total_use, company.divisions.map(it => i128(it.usage.sum()))),
+    (
+      percent * mix.peak_use,
+      company.divisions.map(it => i128(it.usage.sorted()[it.usage.size - 1])),
+    ),
+    (percent * mix.shapley, model.added.map(turns => turns.sum())),
   ]
-  List.filled_by(bills.size, at => {
-    var over = Integer.from_int(bills[at]), under = Integer.from_int(1)
-    for (percent, figures) in methods {
+}
+
+// What each division owes, in cents. All have the same denominator.
+fn exact_bills(shared: [Portion], total: Int) -> List<Exact> {
+  count = shared[0].1.size
+  List.filled_by(count, at => {
+    var over = Integer.from_int(0), under = Integer.from_int(1)
+    for (size, figures) in shared {
       (part, all) = if figures.sum() == 0 {
-        (i128(1), i128(bills.size))
+        (i128(1), i128(count))
       } else {
         (figures[at], figures.sum())
       }
 
-      owed = Integer.from_i128(part).mul_int(total).mul_int(percent)
-      per = Integer.from_i128(all).mul_int(100)
-      over = over.mul(per).sub(owed.mul(under))
+      owed = Integer.from_i128(part).mul_int(total).mul_int(size)
+      per = Integer.from_i128(all).mul_int(10_000)
+      over = over.mul(per).add(owed.mul(under))
       under = under.mul(per)
     }
 
-    over.divide_to_float(under) else panic("no method divides by zero")
+    Exact { over, under }
+  })
+}
+
+// How many cents each bill is above its exact share of the total.
+fn errors(company: Scenario, model: Model, mix: Blend, bills: [Int], total: Int) -> List<F64> {
+  exact = exact_bills(portions(company, model, mix, 100), total)
+  List.filled_by(bills.size, at => {
+    above = exact[at].under.mul_int(bills[at]).sub(exact[at].over)
+    above.divide_to_float(exact[at].under) else panic("no method divides by zero")
   })
 }
 
@@ -121,6 +144,81 @@ fn expect_blend(company: Scenario, model: Model, mix: Blend, bills: [Int], total
   expect found.all(one => found.all(other => one - other <= 1.0 + 2.0 * allowance))
 }
 
+fn plain_prices(terms: Tariff, load: [Int]) -> List<Int> {
+  least = plain_alone(terms, load)
+  cheapest = ([0] + load).sorted().first_where(it => plain_invoice(terms, load, it).total == least)
+    else panic("some commitment costs the least")
+  var prices =
+    load.map(it => if cheapest == 0 or it > cheapest { terms.on_demand.units } else { 0 })
+  if cheapest == 0 { return prices }
+
+  // What remains is dealt out like cards, a round at a time while there's enough for one.
+  sharers = List.filled_by(load.size, hour => Int(hour)).filter(hour => load[hour] == cheapest)
+  rounds = (terms.committed.units * load.size - prices.sum()) / sharers.size
+  for hour in sharers { prices[hour] = rounds }
+  for hour in sharers {
+    if prices.sum() < terms.committed.units * load.size { prices[hour] += 1 }
+  }
+
+  prices
+}
+
+fn plain_rounding(shared: [Portion], total: Int) -> List<Int> {
+  divided = exact_bills(shared, total)
+    .map(it => it.over.div_rem_floor(it.under) else panic("no method divides by zero"))
+  floors = divided.map(it => it.quotient.to_int() else panic("a bill fits in an Int"))
+  List.filled_by(floors.size, at => {
+    ahead = List.filled_by(floors.size, other => Int(other)).count(other => {
+      order = divided[other].remainder.compare(divided[at].remainder)
+      order > 0 or (order == 0 and other < at)
+    })
+
+    floors[at] + Int(ahead < total - floors.sum())
+  })
+}
+
+fn savings_by(model: Model, bills: [Int]) -> List<(Members, Int)> {
+  model.alone.map((group, cost) => (group, group.sum(at => bills[at]) - cost))
+}
+
+fn expect_groups(model: Model, settled: Settlement) {
+  reported = settled.breakaways.map(
+    found => (groups.members(found.group).map(at => Int(at)), found.saving())
+  )
+  expect reported.sorted()
+    == savings_by(model, settled.bills).filter(((_, saving)) => saving > 0).sorted()
+}
+
+// `by_blend` has the bills with the adjustment off, which stand for 0%.
+fn expect_adjusted(company: Scenario, model: Model, by_blend: [Int], settled: Settlement) {
+  everyone = List.filled_by(company.divisions.size, at => Int(at))
+  load = plain_load(company, everyone)
+  prices = plain_prices(company.tariff, load)
+  expect hourly.prices(company.tariff, load) == prices
+
+  hourly_bills = company.divisions.map(it => {
+    List
+      .filled_by(load.size, hour => i128(it.usage[hour]) * prices[hour] * company.tariff.repeats)
+      .sum()
+  })
+
+  (total, cheapest) = (by_blend.sum(), plain_alone(company.tariff, load))
+  expect hourly_bills.sum() == cheapest
+
+  var percent = 0, bills: List<Int> = by_blend
+  while savings_by(model, bills).any(((_, saving)) => saving > total - cheapest) {
+    percent += 1
+    expect percent <= 100
+    staying = portions(company, model, company.blend, 100 - percent)
+    bills = plain_rounding(staying + [(100 * percent, hourly_bills)], total)
+  }
+
+  by_hourly_prices = plain_rounding([(10_000, hourly_bills)], total)
+  expect settled.adjustment == Adjustment { percent, bills, by_blend, by_hourly_prices }
+  expect settled.bills == bills
+  expect_groups(model, settled)
+}
+
 fn nearest_cent(sum: i128, count: Int) -> Int { Int((2 * sum + count) / (2 * count)) }
 
 fn expect_matches_model(company: Scenario) {
@@ -133,12 +231,11 @@ fn expect_matches_model(company: Scenario) {
   expect settled.invoice == invoice
   expect company.commitment is not none or model.alone.get(everyone) == invoice.total
   expect_blend(company, model, company.blend, settled.bills, invoice.total)
+  expect_groups(model, settled)
 
-  savings = model.alone.map((group, cost) => (group, group.sum(at => settled.bills[at]) - cost))
-  reported = settled.breakaways.map(
-    found => (groups.members(found.group).map(at => Int(at)), found.saving())
-  )
-  expect reported.sorted() == savings.filter(((_, saving)) => saving > 0).sorted()
+  adjusted = settlement.settle(priced, commitment, company.blend, is_adjusted: true)
+  expect adjusted.invoice == invoice and settled.adjustment is none
+  expect_adjusted(company, model, settled.bills, adjusted)
 
   lines = statement.lines(company.divisions, priced, settled)
   for (mix, bills) in [
@@ -204,6 +301,30 @@ type Hours = Int where 1 <= it <= 48
 test "any company matches the model" (seed: u32, count: groups.DivisionCount, hours: Hours) {
   set_time_limit(120s)
   expect_matches_model(any_company(seed, count, hours))
+}
+
+type Few = Int where 0 <= it <= 3
+type Shifts = List<(Few, Few, Few, Few)> where 1 <= it.size <= 5
+type Pennies = Int where 1 <= it <= 6
+
+// With a few servers at a few cents, loads, commitments and remainders often tie.
+test "tiny companies match the model" (
+  shifts: Shifts,
+  on_demand: Pennies,
+  committed: Pennies,
+  commitment: Few?,
+  method: blend.Method,
+) {
+  set_time_limit(120s)
+  expect_matches_model(Scenario {
+    divisions: List.filled_by(shifts.size, id => {
+      (a, b, c, d) = shifts[id]
+      Division { id, name: "Division {id}", usage: [a, b, c, d] }
+    }),
+    tariff: Tariff { on_demand: Usd.units(on_demand), committed: Usd.units(committed), repeats: 1 },
+    commitment: commitment.map(servers => 3 * servers),
+    blend: Blend.only(method),
+  })
 }
 
 test "eight divisions over 31 days match the model" {
