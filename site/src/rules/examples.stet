@@ -31,6 +31,7 @@ pub fn is_example(candidate: Scenario) -> Bool {
       and example.tariff == candidate.tariff
       and example.commitment == candidate.commitment
       and example.blend == candidate.blend
+      and example.is_adjusted == candidate.is_adjusted
   })
 }
 

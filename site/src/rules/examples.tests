@@ -18,6 +18,7 @@ type Difference =
   | repeats
   | commitment
   | blend(Method)
+  | adjustment
 
 test "the least difference makes an example someone's own work" (
   example: Example,
@@ -39,6 +40,7 @@ test "the least difference makes an example someone's own work" (
     :commitment => work.commitment = (work.commitment else 0) + 1
     :blend(method) =>
       work.blend = work.blend.adjusted(method, (work.blend.percent(method) - 1).abs())
+    :adjustment => work.is_adjusted = true
   }
 
   expect not is_example(work)

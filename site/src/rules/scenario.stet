@@ -17,12 +17,14 @@ pub data Division { key id: Position, name: Text, usage: List<Int> }
 
 pub Division is Json
 
-// With no commitment of its own, a scenario uses whichever is cheapest for the company.
+// With no commitment of its own, a scenario uses whichever is cheapest for the company. If it
+// `is_adjusted`, its bills are moved from the blend toward hourly prices.
 pub data Scenario {
   divisions: List<Division>,
   tariff: Tariff,
   commitment: Commitment?,
   blend: Blend,
+  is_adjusted: Bool = false,
 } where is_company(divisions)
 
 pub Scenario is Json

@@ -2,6 +2,7 @@
 import extra/data_table
 import ../rules/statement { Line }
 import ../state
+import ./adjuster { Adjuster }
 import ./blend_map { BlendMap }
 import ./blender { BlendSliders }
 import ./names { Name }
@@ -18,6 +19,7 @@ pub view BillsSection() {
       <BlendMap/>
       <div class="stack">
         <BlendSliders/>
+        <Adjuster/>
         <Verdict/>
       </div>
     </div>

@@ -80,12 +80,13 @@ view Joining(division: Division, brought: Contribution) {
 }
 
 view MethodsTable() {
+  live compared = if state.current.is_adjusted { "Adjusted bill" } else { "Your blend" }
   live columns = [
     data_table.column("name", "Division"),
     data_table.column("by_total_use", "By total use"),
     data_table.column("by_peak_use", "By peak use"),
     data_table.column("by_shapley", "By Shapley value"),
-    data_table.column("overpayment", "Your blend, against Shapley"),
+    data_table.column("overpayment", "{@compared}, against Shapley"),
   ]
   live table = data_table.table(state.lines, line => "{line.id}", @columns)
 

@@ -1,0 +1,122 @@
+import test_tabs { BrowserTab, css, open_tab }
+import ../helpers {
+  bills, choose_example, choose_file, company_of, downloaded, enter, open_small, open_with,
+  small_bills, three_offices,
+}
+import ../rules/scenario { Scenario }
+import ../rules/tariff { Tariff }
+
+with test_tabs
+
+const switch = "Adjust toward hourly prices"
+
+fn percent(tab: BrowserTab) -> Text { tab.texts(css(".adjuster b")).join(" ") }
+
+fn keeps_everyone(tab: BrowserTab) -> Bool {
+  tab.is_visible("No group would pay less alone") and tab.count(css("#breakaways td")) == 0
+}
+
+test "the switch moves the bills until nobody would leave, and back" {
+  tab = open_with(three_offices())
+  expect bills(tab) == ["$402.74", "$395.55", "$251.71"] and percent(tab) == ""
+  expect tab.texts(css("#breakaways td .name")) == ["Lab"]
+  tab.click(switch)
+  expect percent(tab) == "5%" and keeps_everyone(tab)
+  expect bills(tab) == ["$405.98", "$394.04", "$249.98"]
+  tab.click(switch)
+  expect bills(tab) == ["$402.74", "$395.55", "$251.71"] and percent(tab) == ""
+}
+
+test "the percent follows the blend" {
+  tab = open_with(Scenario { ..three_offices(), is_adjusted: true })
+  tab.type("Weight of Peak use", "100")
+  expect percent(tab) == "0%" and bills(tab) == ["$450.00", "$375.00", "$225.00"]
+}
+
+test "the headline and the group being tried follow the adjusted bills" {
+  tab = open_small()
+  tab.click(switch)
+
+  // Day's Shapley value is $220, and its hourly bill $300.
+  expect tab.texts(css(".findings b")) == ["40.0% · Night + Core", "$80.00", "Nobody"]
+  expect tab.texts(css("#earned .gap")) == ["$80.00 more", "$80.00 less", "The same"]
+  expect tab.is_visible("Adjusted bill, against Shapley")
+  tab.click("Include Night")
+  expect tab.texts(css("#trial p")) == [
+    "Alone, it would commit to 20 servers and pay $340.00. It's billed $340.00, so it makes no difference.",
+  ]
+}
+
+test "the examples start unadjusted, and can be adjusted" {
+  tab = open_tab("/")
+  expect not tab.is_checked(switch)
+  tab.click(switch)
+  expect percent(tab) == "7%" and keeps_everyone(tab)
+  expect bills(tab) == ["$21,944.10", "$17,793.32", "$30,705.21", "$22,521.54", "$8,774.83"]
+
+  choose_example(tab, "Someone promised too much")
+  tab.click("Replace")
+  expect not tab.is_checked(switch) and tab.is_visible("8 groups would pay less alone")
+  before = (bills(tab), tab.texts(css("#breakaways td")))
+  tab.click(switch)
+  expect percent(tab) == "0%" and (bills(tab), tab.texts(css("#breakaways td"))) == before
+}
+
+test "the switch is saved, is one step to undo, and is shared with other tabs" {
+  tab = open_small()
+  other = open_tab("/")
+  tab.click(switch)
+  expect other.is_checked(switch) and percent(other) == "100%"
+  tab.press("ctrl+z")
+  expect not tab.is_checked(switch) and bills(tab) == small_bills and tab.is_disabled("Undo")
+  tab.click("Redo")
+  tab.reload()
+  expect tab.is_checked(switch) and bills(tab) == ["$300.00", "$40.00", "$120.00"]
+}
+
+test "work that was saved before there was a switch opens with it off" {
+  tab = open_tab("/")
+  tab.store(
+    :local,
+    "scenario",
+    `{"divisions":[{"id":5,"name":"Day","usage":[30,0]},{"id":0,"name":"Night","usage":[0,20]},{"id":1,"name":"Core","usage":[10,10]}],"tariff":{"on_demand":1.00,"committed":0.60,"repeats":10},"blend":{"total_use":100,"peak_use":0,"shapley":0}}`,
+  )
+  tab.reload()
+  expect bills(tab) == small_bills and not tab.is_checked(switch)
+}
+
+test "opening a file leaves the switch on, even for a company that runs nothing" {
+  tab = open_small()
+  enter(tab, "Committed price", "1.20")
+  tab.type("Weight of Peak use", "100")
+  tab.click(switch)
+  expect downloaded(tab, "The hourly prices")[1..] == ["0,40,1.00", "1,30,1.00"]
+  expect percent(tab) == "100%" and bills(tab) == ["$300.00", "$200.00", "$200.00"]
+
+  choose_file(tab, "A,B\n0,0\n0,0")
+  tab.click("Replace")
+  enter(tab, "Committed price", "0.60")
+  enter(tab, "Commitment", "5")
+  expect tab.is_checked(switch) and percent(tab) == "0%" and bills(tab) == ["$30.00", "$30.00"]
+}
+
+test "a bill of trillions keeps everyone in the page too" {
+  set_time_limit(120s)
+  early = List.filled_by(744, hour => if hour < 300 { 99_997 } else { 0 })
+  late = List.filled_by(744, hour => if hour < 300 { 0 } else { 99_989 })
+  tab = open_with(Scenario {
+    ..company_of([
+      ("A", List.filled(744, 99_999)),
+      ("B", early), ("C", early), ("D", early), ("E", early),
+      ("F", late), ("G", late), ("H", late),
+    ]),
+    tariff: Tariff { on_demand: 500, committed: 312.34, repeats: 366 },
+  })
+
+  tab.click(switch)
+  expect percent(tab) == "100%" and keeps_everyone(tab)
+  expect bills(tab)
+    == ["$8,505,058,084,568.64"]
+      + List<Text>.filled(4, "$5,489,835,300,000.00")
+      + List<Text>.filled(3, "$3,014,811,470,255.04")
+}
