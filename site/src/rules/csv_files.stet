@@ -198,15 +198,21 @@ pub fn write_usage(divisions: [Division]) -> Text {
 
 pub fn write_bills(lines: [Line]) -> Text {
   var out = csv.Writer.for_people(',')
-  out.write_row([
+  var labels: List<Text> = [
     "Division", "Bill", "Of which waste", "At full price", "Discount", "On its own",
     "By total use", "By peak use", "By Shapley value",
-  ])
+  ]
+  if lines.any(line => line.by_blend is not none) {
+    labels.extend(["By the blend", "By hourly prices"])
+  }
+
+  out.write_row(labels)
   for line in lines {
+    ends = [line.by_blend, line.by_hourly_prices].filter_map(amount => amount)
     write_amounts(edit out, line.name, [
       line.bill, line.unused, line.full_price, line.discount, line.alone,
       line.by_total_use, line.by_peak_use, line.by_shapley,
-    ])
+    ] + ends)
   }
 
   out.take_text()

@@ -11,7 +11,7 @@ import ./tariff { Cents }
 
 // `discount` is how far the bill is below the full price. Each `by_` field is the bill that one
 // method would give by itself, and `overpayment` is how far the bill is above that of the Shapley
-// value.
+// value. `by_blend` and `by_hourly_prices` are only there if the bill was adjusted between them.
 pub data Line {
   key id: Position,
   name: Text,
@@ -24,6 +24,8 @@ pub data Line {
   by_peak_use: Cents,
   by_shapley: Cents,
   overpayment: Cents,
+  by_blend: Cents?,
+  by_hourly_prices: Cents?,
 }
 
 pub Line is fields.Fields
@@ -91,6 +93,8 @@ pub fn lines(divisions: [Division], market: Market, settled: Settlement) -> List
       by_peak_use: by_peak_use[at],
       by_shapley: by_shapley[at],
       overpayment: settled.bills[at] - by_shapley[at],
+      by_blend: settled.adjustment.map(it => it.by_blend[at]),
+      by_hourly_prices: settled.adjustment.map(it => it.by_hourly_prices[at]),
     }
   })
 }

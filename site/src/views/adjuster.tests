@@ -27,6 +27,86 @@ test "the switch moves the bills until nobody would leave, and back" {
   expect bills(tab) == ["$402.74", "$395.55", "$251.71"] and percent(tab) == ""
 }
 
+test "the table and the download gain the two bills that each one lies between" {
+  tab = open_with(three_offices())
+  unadjusted = (tab.texts(css("#bills :is(th, td)")), downloaded(tab, "The bills"))
+  tab.click(switch)
+  expect tab.texts(css("#bills th"))[3..6] == ["By the blend", "By hourly prices", "Its bill"]
+  expect tab.texts(css("#bills td")) == [
+    "East", "$560.00", "$550.00", "$402.74", "$467.50", "$405.98", "$44.08", "$154.02",
+    "West", "$550.00", "$450.00", "$395.55", "$365.50", "$394.04", "$42.78", "$155.96",
+    "Lab", "$350.00", "$250.00", "$251.71", "$217.00", "$249.98", "$27.14", "$100.02",
+  ]
+  rows = downloaded(tab, "The bills")
+  expect rows[0] == unadjusted.1[0] + ",By the blend,By hourly prices"
+  expect rows[1].starts_with("East,405.98,44.08,560.00,154.02,550.00,402.74,450.00,")
+  expect rows[1].ends_with(",402.74,467.50") and rows[3].ends_with(",251.71,217.00")
+  expect downloaded(tab, "The groups that would leave").size == 1
+  tab.click(switch)
+  expect (tab.texts(css("#bills :is(th, td)")), downloaded(tab, "The bills")) == unadjusted
+}
+
+test "a table that's sorted by one of those two outlasts its column" {
+  tab = open_with(Scenario { ..three_offices(), is_adjusted: true })
+  tab.click("By hourly prices")
+  expect bills(tab) == ["$249.98", "$394.04", "$405.98"]
+  tab.click(switch)
+  expect bills(tab) == ["$402.74", "$395.55", "$251.71"]
+}
+
+test "the readout gives the hour's price, while the switch is on" {
+  tab = open_with(three_offices())
+  tab.press_in(css("#commitment .plot"), "end")
+  expect tab.texts(css(".readout")) == ["04:00 UTC: 30 servers running, 0 paid for and unused."]
+  tab.click(switch)
+  tab.press_in(css("#commitment .plot"), "end")
+  expect tab.texts(css(".readout"))
+    == ["04:00 UTC: 30 servers running, 0 paid for and unused. This hour's price is $0.66."]
+}
+
+test "where no blend keeps everyone, the page offers to adjust" {
+  shifts = "Two day shifts and a night shift"
+  tab = open_tab("/")
+  expect not tab.is_visible("Adjust the bills")
+  choose_example(tab, shifts)
+  expect tab.is_visible("No blend on the map keeps everyone.")
+  tab.click("Adjust the bills")
+  expect tab.is_checked(switch) and percent(tab) == "100%" and keeps_everyone(tab)
+  expect tab.is_focused(css(".verdict")) and tab.count(css(".blend-map circle.stable")) == 0
+  expect bills(tab) == ["$18,000.00", "$18,000.00", "$3,600.00"]
+  expect downloaded(tab, "The hourly prices")[1..] == List.filled_by(24, hour => {
+    if 6 <= hour <= 17 { "{hour},200,0.50" } else { "{hour},100,0.10" }
+  })
+
+  tab.click("Undo")
+  expect bills(tab) == ["$13,200.00", "$13,200.00", "$13,200.00"]
+  tab.click("Redo")
+  tab.reload()
+  expect tab.is_checked(switch)
+  choose_example(tab, shifts)
+  tab.click("Replace")
+  expect not tab.is_checked(switch)
+}
+
+test "with an excess, the groups that remain are reported until the commitment is resized" {
+  hopeless = "No bills can keep everyone until the commitment is resized."
+  tab = open_small()
+  enter(tab, "Commitment", "35")
+  expect not tab.is_visible(hopeless)
+  tab.click(switch)
+  expect percent(tab) == "37%" and bills(tab) == ["$240.31", "$99.72", "$129.97"]
+  expect tab.is_visible(hopeless) and tab.is_visible("The whole company would save $10.00.")
+  expect downloaded(tab, "The groups that would leave")[1..].map(row => row.replace("\"", "")) == [
+    "Day + Night + Core,470.00,460.00,10.00",
+    "Core,129.97,120.00,9.97",
+    "Day + Night,340.03,340.00,0.03",
+  ]
+
+  tab.click("Resize the commitment")
+  expect percent(tab) == "100%" and bills(tab) == ["$300.00", "$40.00", "$120.00"]
+  expect keeps_everyone(tab) and not tab.is_visible(hopeless)
+}
+
 test "the percent follows the blend" {
   tab = open_with(Scenario { ..three_offices(), is_adjusted: true })
   tab.type("Weight of Peak use", "100")

@@ -93,6 +93,9 @@ view DraggableChart() {
     <p class="readout" aria-live="polite">
       if @pointed_hour is some(hour) and state.load.get(hour) is some(running) {
         "{words.hour_name(hour, state.load.size)} UTC: {describe_hour(running, state.commitment)}"
+        if state.current.is_adjusted {
+          " This hour's price is {words.dollars(state.hourly_prices[hour])}."
+        }
       } else {
         "Servers in each hour, UTC. Drag the line, or read the hours with ← and →."
       }
