@@ -23,6 +23,8 @@
   font-weight: 600;
 }
 
+.order { display: flex; justify-content: end; }
+
 .readout { margin: 0.25rem 0 0; text-align: center; font-size: 0.8125rem; color: var(--muted-foreground); }
 
 @container (max-width: 44rem) {

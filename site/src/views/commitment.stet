@@ -3,7 +3,7 @@ import icons { Icon }
 import ../rules/tariff
 import ../state
 import ./contract { Contract, Receipt }
-import ./load_chart { LoadChart }
+import ./load_chart { LoadChart, OrderSwitch }
 import ./plot
 import ./words
 
@@ -25,13 +25,18 @@ pub view CommitmentSection() {
 
 view DraggableChart() {
   var is_dragging = false
-  var pointed_hour: Int? = none
+
+  // This counts from the chart's left, so it's only the hour itself if they're in the order of
+  // time.
+  var pointed_place: Int? = none
+
+  live hours = load_chart.hours_in_order(state.load)
 
   // The axis goes by the saved commitment, so that it doesn't move under a drag.
   live top = plot.axis_top(max(state.load.max() else 0, state.saved.commitment else 0))
 
   fn point(event: PointerEvent) {
-    @pointed_hour = plot.hour_at(event, state.load.size)
+    @pointed_place = plot.hour_at(event, state.load.size)
     servers = min(plot.servers_at(event, @top), tariff.max_commitment)
     if @is_dragging and state.is_previewing { state.preview(it => it.commitment = servers) }
   }
@@ -40,7 +45,7 @@ view DraggableChart() {
     if event.ctrl or event.alt or event.meta { return }
 
     // Until an hour is chosen, the right arrow goes to the first.
-    from = @pointed_hour else -1
+    from = @pointed_place else -1
     to = match event.key {
       "ArrowLeft" => from - 1
       "ArrowRight" => from + 1
@@ -52,10 +57,11 @@ view DraggableChart() {
     }
 
     event.prevent_default()
-    @pointed_hour = to.clamp(0, state.load.size - 1)
+    @pointed_place = to.clamp(0, state.load.size - 1)
   }
 
   <div>
+    <div class="order"><OrderSwitch/></div>
     <LoadChart
       group={state.everyone}
       commitment={state.commitment}
@@ -65,9 +71,9 @@ view DraggableChart() {
       role="group"
       aria-label="The company's hours, to read with the arrow keys"
       on.keydown={step(event)}
-      on.blur={@pointed_hour = none}
+      on.blur={@pointed_place = none}
       on.pointermove={point(event)}
-      on.pointerleave={@pointed_hour = none}
+      on.pointerleave={@pointed_place = none}
     >
       <div
         class="grip"
@@ -91,13 +97,14 @@ view DraggableChart() {
       </div>
     </LoadChart>
     <p class="readout" aria-live="polite">
-      if @pointed_hour is some(hour) and state.load.get(hour) is some(running) {
-        "{words.hour_name(hour, state.load.size)} UTC: {describe_hour(running, state.commitment)}"
+      if @pointed_place is some(place) and @hours.get(place) is some(hour) {
+        "{words.hour_name(hour, state.load.size)} UTC: {describe_hour(state.load[hour], state.commitment)}"
         if state.current.is_adjusted {
           " This hour's price is {words.dollars(state.hourly_prices[hour])}."
         }
       } else {
-        "Servers in each hour, UTC. Drag the line, or read the hours with ← and →."
+        order = if load_chart.is_busiest_first { "busiest first" } else { "UTC" }
+        "Servers in each hour, {order}. Drag the line, or read the hours with ← and →."
       }
     </p>
   </div>

@@ -1,15 +1,36 @@
 // A group's usage, stacked hour by hour against a commitment.
 import ../rules/groups { Group, Position }
+import ../rules/ranking
 import ../state
 import ./plot
+
+// This is only a way of looking, so it isn't part of the scenario.
+pub var is_busiest_first = false
+
+pub view OrderSwitch() {
+  <label>
+    <input type="checkbox" role="switch" checked={edit @is_busiest_first}/>
+    "Busiest first"
+  </label>
+}
+
+// The hours of a load, from the left of its chart to the right.
+pub fn hours_in_order(load: [Int]) -> List<Int> {
+  if @is_busiest_first {
+    ranking.busiest_first(load)
+  } else {
+    List.filled_by(load.size, hour => Int(hour))
+  }
+}
 
 // A division's band is drawn from the axis up, and is then partly covered by those below it.
 data Layer { key id: Position, points: Text }
 
 fn layers(group: Group) -> List<Layer> {
+  order = hours_in_order(state.priced.usage.load(group))
   groups.members(group).reversed().map(member => {
     load = state.priced.usage.load(group & groups.everyone(member + 1))
-    Layer { id: state.divisions[member].id, points: plot.outline(load) }
+    Layer { id: state.divisions[member].id, points: plot.outline(order.map(hour => load[hour])) }
   })
 }
 
@@ -17,6 +38,7 @@ fn layers(group: Group) -> List<Layer> {
 pub view LoadChart(group: Group, commitment: Int, top: Int, label: Str, children: view(), ...div) {
   live hours = state.priced.usage.hours
   live stacked = layers(group)
+  live ticks = if @is_busiest_first { plot.count_ticks(@hours) } else { plot.time_ticks(@hours) }
   live level = plot.along(commitment, top)
 
   <div class="load-chart">
@@ -36,7 +58,7 @@ pub view LoadChart(group: Group, commitment: Int, top: Int, label: Str, children
           <span>{(top * line / plot.gridlines).with_commas()}</span>
         </div>
       }
-      for tick in plot.time_ticks(@hours) {
+      for tick in @ticks {
         <span class="tick" style.left="{plot.along(tick.hour, @hours)}%">{tick.label}</span>
       }
       <div class="level" style.bottom="{@level}%">children()</div>

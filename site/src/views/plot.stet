@@ -40,6 +40,17 @@ pub fn time_ticks(hours: Int) -> List<Tick> {
 expect time_ticks(24)[5] == Tick { hour: 20, label: "20:00" }
 expect time_ticks(744).last() == Tick { hour: 720, label: "Day 31" }
 
+// For hours that aren't in the order of time. A tick says how many are to its left.
+pub fn count_ticks(hours: Int) -> List<Tick> {
+  step = [1, 2, 4, 6, 12, 24, 50, 100].first_where(it => hours <= 7 * it) else 150
+  List.filled_by(hours.ceil_div(step), index => Tick {
+    hour: index * step,
+    label: "{index * step} h",
+  })
+}
+
+expect count_ticks(24)[5] == Tick { hour: 20, label: "20 h" } and count_ticks(168).size == 7
+
 // The hour under the pointer, or the nearest one if it has left the chart.
 pub fn hour_at(event: PointerEvent, hours: Int) -> Int {
   (event.x / event.width * F64(hours)).floor().to_int_clamped(0, hours - 1)
