@@ -1,5 +1,9 @@
 // The switch that moves the blend's bills toward hourly prices, and how far they've moved.
+import extra/data_table
+import ../rules/statement { Line }
 import ../state
+import ./names { Name }
+import ./words { dollars }
 
 pub view Adjuster() {
   fn turn(is_on: Bool) { state.change(it => it.is_adjusted = is_on) }
@@ -25,4 +29,28 @@ pub view Adjuster() {
       </p>
     }
   </div>
+}
+
+pub view AdjustmentTable() {
+  live columns = [
+    data_table.column("name", "Division"),
+    data_table.column("by_blend", "By the blend"),
+    data_table.column("bill", "Adjusted"),
+    data_table.column("by_hourly_prices", "By hourly prices"),
+  ]
+  live table = data_table.table(state.lines, line => "{line.id}", @columns)
+
+  <div id="adjustment">
+    <h3>"From the blend toward hourly prices"</h3>
+    <data_table.Table table={@table} label="How the bills were adjusted" cell={AdjustmentCell}/>
+  </div>
+}
+
+view AdjustmentCell(line: Line, field: Text) {
+  match field {
+    "by_blend" => if line.by_blend is some(amount) { "{dollars(amount)}" }
+    "bill" => <strong>{dollars(line.bill)}</strong>
+    "by_hourly_prices" => if line.by_hourly_prices is some(amount) { "{dollars(amount)}" }
+    else => <Name id={line.id} name={line.name}/>
+  }
 }

@@ -3,6 +3,7 @@ import ../helpers {
   bills, choose_example, choose_file, company_of, downloaded, enter, open_small, open_with,
   small_bills, three_offices,
 }
+import ../rules/examples { Example }
 import ../rules/scenario { Scenario }
 import ../rules/tariff { Tariff }
 
@@ -27,15 +28,20 @@ test "the switch moves the bills until nobody would leave, and back" {
   expect bills(tab) == ["$402.74", "$395.55", "$251.71"] and percent(tab) == ""
 }
 
-test "the table and the download gain the two bills that each one lies between" {
+test "the page and the download gain the two bills that each one lies between" {
   tab = open_with(three_offices())
   unadjusted = (tab.texts(css("#bills :is(th, td)")), downloaded(tab, "The bills"))
   tab.click(switch)
-  expect tab.texts(css("#bills th"))[3..6] == ["By the blend", "By hourly prices", "Its bill"]
-  expect tab.texts(css("#bills td")) == [
-    "East", "$560.00", "$550.00", "$402.74", "$467.50", "$405.98", "$44.08", "$154.02",
-    "West", "$550.00", "$450.00", "$395.55", "$365.50", "$394.04", "$42.78", "$155.96",
-    "Lab", "$350.00", "$250.00", "$251.71", "$217.00", "$249.98", "$27.14", "$100.02",
+  expect tab.texts(css("#bills td"))[..18] == [
+    "East", "$560.00", "$550.00", "$405.98", "$44.08", "$154.02",
+    "West", "$550.00", "$450.00", "$394.04", "$42.78", "$155.96",
+    "Lab", "$350.00", "$250.00", "$249.98", "$27.14", "$100.02",
+  ]
+  expect tab.texts(css("#adjustment :is(th, td)")) == [
+    "Division", "By the blend", "Adjusted", "By hourly prices",
+    "East", "$402.74", "$405.98", "$467.50",
+    "West", "$395.55", "$394.04", "$365.50",
+    "Lab", "$251.71", "$249.98", "$217.00",
   ]
   rows = downloaded(tab, "The bills")
   expect rows[0] == unadjusted.1[0] + ",By the blend,By hourly prices"
@@ -46,12 +52,13 @@ test "the table and the download gain the two bills that each one lies between" 
   expect (tab.texts(css("#bills :is(th, td)")), downloaded(tab, "The bills")) == unadjusted
 }
 
-test "a table that's sorted by one of those two outlasts its column" {
-  tab = open_with(Scenario { ..three_offices(), is_adjusted: true })
-  tab.click("By hourly prices")
-  expect bills(tab) == ["$249.98", "$394.04", "$405.98"]
-  tab.click(switch)
-  expect bills(tab) == ["$402.74", "$395.55", "$251.71"]
+test "nothing that the adjustment shows is cut off" {
+  set_time_limit(120s)
+  tab = open_with(Scenario { ..Example.overcommitted.scenario(), is_adjusted: true })
+  for width in [1280, 800, 360] {
+    tab.resize(width, 800)
+    expect not tab.overflows_horizontally(css("html, #bills :is(b, p, small, div:has(> table))"))
+  }
 }
 
 test "the readout gives the hour's price, while the switch is on" {

@@ -2,7 +2,7 @@
 import extra/data_table
 import ../rules/statement { Line }
 import ../state
-import ./adjuster { Adjuster }
+import ./adjuster { Adjuster, AdjustmentTable }
 import ./blend_map { BlendMap }
 import ./blender { BlendSliders }
 import ./names { Name }
@@ -24,6 +24,7 @@ pub view BillsSection() {
       </div>
     </div>
     <BillsTable/>
+    if state.current.is_adjusted { <AdjustmentTable/> }
   </section>
 }
 
@@ -32,12 +33,6 @@ view BillsTable() {
     data_table.column("name", "Division"),
     data_table.column("full_price", "At full price"),
     data_table.column("alone", "On its own"),
-    data_table.column("by_blend", "By the blend", hidden: not state.current.is_adjusted),
-    data_table.column(
-      "by_hourly_prices",
-      "By hourly prices",
-      hidden: not state.current.is_adjusted,
-    ),
     data_table.column("bill", "Its bill"),
     data_table.column("unused", "Of which waste"),
     data_table.column("discount", "Its discount"),
@@ -60,8 +55,6 @@ view BillCell(line: Line, field: Text) {
   match field {
     "full_price" => "{dollars(line.full_price)}"
     "alone" => "{dollars(line.alone)}"
-    "by_blend" => if line.by_blend is some(amount) { "{dollars(amount)}" }
-    "by_hourly_prices" => if line.by_hourly_prices is some(amount) { "{dollars(amount)}" }
     "bill" => <strong class="bill" class.loss={line.bill > line.alone}>{dollars(line.bill)}</strong>
     "unused" => "{dollars(line.unused)}"
     "discount" => "{dollars(line.discount)}"

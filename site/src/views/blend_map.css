@@ -13,3 +13,5 @@ figcaption { display: flex; flex-wrap: wrap; justify-content: center; gap: 0.1re
 .swatch { --ink: var(--loss); border-radius: 50%; }
 .swatch:not(.stable) { scale: 0.65; }
 .swatch.stable { --ink: var(--gain); opacity: 0.75; }
+
+.remedy { display: grid; justify-items: start; gap: 0.35rem; max-width: 15rem; }

@@ -95,21 +95,23 @@ view Dots() {
 
 // Offers a blend that keeps every group, or says why there's none and what would help.
 pub view Remedy() {
-  if survey.nearest_stable(@samples, state.current.blend) is some(stable) {
-    <button class="primary" on.click={state.change(it => it.blend = stable)}>
-      "Keep everyone"
-    </button>
-  } else if state.excess > 0 {
-    if state.current.is_adjusted {
-      <small>"No bills can keep everyone until the commitment is resized."</small>
+  <div class="remedy">
+    if survey.nearest_stable(@samples, state.current.blend) is some(stable) {
+      <button class="primary" on.click={state.change(it => it.blend = stable)}>
+        "Keep everyone"
+      </button>
+    } else if state.excess > 0 {
+      if state.current.is_adjusted {
+        <small>"No bills can keep everyone until the commitment is resized."</small>
+      }
+      <button class="primary" on.click={state.change(it => it.commitment = none)}>
+        "Resize the commitment"
+      </button>
+    } else {
+      <small>"No blend on the map keeps everyone."</small>
+      <button class="primary" on.click={state.change(it => it.is_adjusted = true)}>
+        "Adjust the bills"
+      </button>
     }
-    <button class="primary" on.click={state.change(it => it.commitment = none)}>
-      "Resize the commitment"
-    </button>
-  } else {
-    <small>"No blend on the map keeps everyone."</small>
-    <button class="primary" on.click={state.change(it => it.is_adjusted = true)}>
-      "Adjust the bills"
-    </button>
-  }
+  </div>
 }
