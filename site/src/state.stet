@@ -37,7 +37,10 @@ pub live load = @usage.load(@everyone)
 pub live hourly_prices = hourly.prices(@tariff, @load)
 pub live cheapest = @priced.deals[@everyone]
 pub live commitment = @current.commitment else @cheapest.commitment
-pub live settled = settlement.settle(@priced, @commitment, @current.blend, is_adjusted: @current.is_adjusted)
+
+pub live settled =
+  settlement.settle(@priced, @commitment, @current.blend, is_adjusted: @current.is_adjusted)
+
 pub live excess = @settled.invoice.total - @cheapest.cost
 pub live contributions = contribution.contributions(@priced)
 pub live lines = statement.lines(@divisions, @priced, @settled)

@@ -209,10 +209,14 @@ pub fn write_bills(lines: [Line]) -> Text {
   out.write_row(labels)
   for line in lines {
     ends = [line.by_blend, line.by_hourly_prices].filter_map(amount => amount)
-    write_amounts(edit out, line.name, [
-      line.bill, line.unused, line.full_price, line.discount, line.alone,
-      line.by_total_use, line.by_peak_use, line.by_shapley,
-    ] + ends)
+    write_amounts(
+      edit out,
+      line.name,
+      [
+        line.bill, line.unused, line.full_price, line.discount, line.alone,
+        line.by_total_use, line.by_peak_use, line.by_shapley,
+      ] + ends,
+    )
   }
 
   out.take_text()

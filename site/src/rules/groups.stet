@@ -87,6 +87,11 @@ pub spec fn sum_over(group: Group, amounts: [Int]) -> Int {
   range_list(0, amounts.size).sum(at => amount_if_member(group, amounts, at))
 }
 
+pub proof fn part_is_at_most_all(group: Group, amounts: [Int]) {
+  require every amount in amounts { amount >= 0 }
+  claim 0 <= sum_over(group, amounts) <= amounts.sum()
+}
+
 pub spec fn sum_of_chosen(chosen: [Bool], amounts: [Int]) -> Int {
   range_list(0, amounts.size)
     .sum(at => if at < chosen.size and chosen[at] { amounts[at] } else { 0 })

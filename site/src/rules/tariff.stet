@@ -80,9 +80,19 @@ fn Tariff.is_worth_raising(self, load: [Int], commitment: Int) -> Bool {
   i128(@on_demand.units) * busy_hours > i128(@committed.units) * load.size
 }
 
-// Returns the commitment with the lowest bill, and the smallest of any that tie.
+// Whether no commitment has a lower bill, and every smaller one has a higher.
+pub spec fn Tariff.is_cheapest(self, load: [Int], commitment: Size) -> Bool {
+  (every other: Size { @charge(load, commitment) <= @charge(load, other) })
+    and every smaller in 0..commitment { @charge(load, commitment) < @charge(load, smaller) }
+}
+
 pub fn Tariff.best_commitment(self, load: [Int]) -> Size {
-  claim every other: Size { @charge(load, result) <= @charge(load, other) }
+  claim @is_cheapest(load, result)
+
+  // One more server wouldn't pay for itself, and the last one did.
+  spec promised = @committed.units * load.size
+  claim @on_demand.units * load.count(servers => servers > result) <= promised
+  claim result == 0 or @on_demand.units * load.count(servers => servers > result - 1) > promised
 
   var low = 0, high = max(load.max() else 0, 0)
   while low < high {
@@ -96,7 +106,9 @@ pub fn Tariff.best_commitment(self, load: [Int]) -> Size {
     if @is_worth_raising(load, middle) { low = middle + 1 } else { high = middle }
   }
 
-  prove every other: Size { @charge(load, low) <= @charge(load, other) } by {
+  prove every other: Size {
+    @charge(load, low) + Int(other < low) <= @charge(load, other)
+  } by {
     turning_point_is_cheapest(self, load, low, other)
   }
 

@@ -6,12 +6,13 @@ proof fn turning_point_is_cheapest(tariff: Tariff, load: [Int], best: Int, other
   require not tariff.is_worth_raising(load, best)
   require best == 0 or tariff.is_worth_raising(load, best - 1)
   claim tariff.charge(load, best) <= tariff.charge(load, other)
+  claim if other < best { tariff.charge(load, best) < tariff.charge(load, other) }
 
   level = if other >= best { best } else { best - 1 }
   busy_hours = load.count(servers => servers > level)
   slope = tariff.committed.units * load.size - tariff.on_demand.units * busy_hours
   overflow_is_convex(load, best, other, level)
-  prove (other - best) * slope >= 0
+  prove (other - best) * slope >= Int(other < best)
 }
 
 proof fn overflow_is_convex(load: [Int], from: Int, to: Int, level: Int) {
