@@ -105,7 +105,7 @@ test "the largest company's exact shares don't overflow" {
   rows = List.filled(groups.max_divisions, List.filled(tariff.max_hours, tariff.max_servers))
   largest = company(rows, Tariff { on_demand: 500, committed: 500, repeats: tariff.max_repeats })
   each_bill = 50_000 * 100_000 * 744 * 366
-  way = Way(largest, Blend { total_use: 33, peak_use: 33, shapley: 34 }, hourly.bills(largest))
+  way = Way(largest, Blend { total_use: 33, peak_use: 33, shapley: 34 })
   for percent in [1, 50, 99] {
     expect way.bills_at(percent, 8 * each_bill) == List.filled(8, each_bill)
   }

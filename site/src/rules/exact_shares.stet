@@ -52,3 +52,32 @@ pub spec fn follows_blend(bills: [Cents], total: Cents, market: Market, blend: B
   bills.size == market.usage.rows.size
     and every at in 0..bills.size { is_near(bills[at], total, exact_share(market, blend, at)) }
 }
+
+// The share that's `percent` of the way from one share to another.
+pub spec fn moved(from: Ratio, to: Ratio, percent: Int) -> Ratio {
+  Ratio {
+    over: (100 - percent) * from.over * to.under + percent * to.over * from.under,
+    under: 100 * from.under * to.under,
+  }
+}
+
+// Whether the bill is less than a cent from that share of the total, with no allowance.
+pub spec fn is_within_a_cent(bill: Cents, total: Cents, share: Ratio) -> Bool {
+  -share.under < bill * share.under - total * share.over < share.under
+}
+
+// Whether the bills are `percent` of the way from the blend to the hourly bills, scaled to the
+// total.
+pub spec fn are_moved(
+  bills: [Cents],
+  total: Cents,
+  market: Market,
+  blend: Blend,
+  hourly_bills: [Cents],
+  percent: Int,
+) -> Bool {
+  hourly_bills.size == bills.size and every at in 0..bills.size {
+    hourly_share = Ratio { over: hourly_bills[at], under: hourly_bills.sum() }
+    is_within_a_cent(bills[at], total, moved(exact_share(market, blend, at), hourly_share, percent))
+  }
+}

@@ -71,6 +71,34 @@ pub fn settle(
   // allowance in `is_near`.
   claim is_adjusted or exact_shares.follows_blend(result.bills, result.invoice.total, market, blend)
 
+  // Or else they're the adjusted bills, whose claims say how far they've moved.
+  claim (result.adjustment is not none) == is_adjusted
+  claim if result.adjustment is some(adjusted) {
+    result.bills == adjusted.bills
+      and if adjust(market, result.invoice.total, blend) returns expected { adjusted == expected }
+  }
+
+  // With the adjustment, no group could save more than the excess, whatever it committed to.
+  spec excess = result.invoice.total - market.deals[usage.everyone()].cost
+  claim if is_adjusted {
+    every group in 0..=usage.everyone() {
+      every own: Size {
+        groups.sum_over(group, result.bills) - market.tariff.charge(usage.load_of(group), own)
+          <= excess
+      }
+    }
+  }
+
+  // So at the cheapest commitment nobody would leave, even for a cent.
+  claim if is_adjusted
+      and is_best_deal(
+        Deal { commitment, cost: result.invoice.total },
+        market.tariff,
+        usage.company_load(),
+      ) {
+    result.breakaways.is_empty()
+  }
+
   // Divisions with identical usage pay within a cent of each other.
   claim every a in 0..count {
     every b in 0..count {
@@ -119,6 +147,7 @@ pub fn settle(
   invoice = market.tariff.invoice(market.usage.load(market.usage.everyone()), commitment)
   adjusted = if is_adjusted { some(adjust(market, invoice.total, blend)) } else { none }
   bills = adjusted?.bills else sharing.share(invoice.total, sharing.stakes(market), blend)
+  prove groups.sum_over(0, bills) == 0 and market.deals[0].cost >= 0
   unused = sharing.split(invoice.unused, bills)
   Settlement { invoice, bills, unused, breakaways: breakaways(market, bills), adjustment: adjusted }
 }
@@ -128,13 +157,14 @@ pub proof fn any_divisions_that_would_pay_less_are_reported(
   market: Market,
   commitment: Commitment,
   blend: Blend,
+  is_adjusted: Bool,
   chosen: [Bool],
   own: Size,
 ) {
   require chosen.size == market.usage.rows.size
 
   spec alone = market.tariff.charge(market.usage.load_of_chosen(chosen), own)
-  claim if settle(market, commitment, blend) returns settled {
+  claim if settle(market, commitment, blend, is_adjusted: is_adjusted) returns settled {
     if alone < groups.sum_of_chosen(chosen, settled.bills) {
       any found in settled.breakaways { groups.stands_for(found.group, chosen) }
     }
@@ -143,8 +173,17 @@ pub proof fn any_divisions_that_would_pay_less_are_reported(
   spec group = groups.number_of(chosen)
   groups.every_choice_has_a_number(chosen)
   prove market.usage.load_of(group) == market.usage.load_of_chosen(chosen)
-  prove if settle(market, commitment, blend) returns settled {
+  prove if settle(market, commitment, blend, is_adjusted: is_adjusted) returns settled {
     groups.sum_over(group, settled.bills) == groups.sum_of_chosen(chosen, settled.bills)
+  }
+}
+
+// The adjustment sets out from the very bills that there would be without it.
+pub proof fn adjusting_starts_from_the_blend(market: Market, commitment: Commitment, blend: Blend) {
+  claim if settle(market, commitment, blend) returns plain {
+    if settle(market, commitment, blend, is_adjusted: true) returns adjusted {
+      adjusted.adjustment?.by_blend == plain.bills
+    }
   }
 }
 

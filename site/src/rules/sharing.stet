@@ -98,6 +98,42 @@ fn fractions_by(market: Market, method: Method) -> List<Int> {
   }
 
   figures = figures_for(market, method)
+  parts = fractions(figures)
+  proof are_fractions_of(market, method, figures, parts)
+  parts
+}
+
+// Whether these are the figures that the method goes by, in any unit.
+pub spec fn are_figures(figures: [Int], market: Market, method: Method) -> Bool {
+  figures.size == market.usage.rows.size
+    and (figures.sum() > 0) == not market.usage.is_idle()
+    and (measure_of_all(market, method) > 0) == not market.usage.is_idle()
+    and figures.sum() >= 0
+    and measure_of_all(market, method) >= 0
+    and every at in 0..figures.size {
+      figures[at] * measure_of_all(market, method) == measure(market, method, at) * figures.sum()
+    }
+}
+
+pub fn figures_for(market: Market, method: Method) -> List<Int> {
+  spec rows = market.usage.rows
+  claim are_figures(result, market, method)
+  claim every at in 0..rows.size {
+    result[at] >= 0 and (result[at] > 0) == rows[at].any(servers => servers > 0)
+  }
+
+  claim every a in 0..rows.size {
+    every b in 0..rows.size {
+      if market.usage.runs_no_more(a, b) { result[a] <= result[b] }
+    }
+  }
+
+  figures = match method {
+    :total_use => market.usage.rows.map(row => row.sum())
+    :peak_use => market.usage.rows.map(row => row.max() else 0)
+    :shapley => shapley.values(market)
+  }
+
   prove every a in 0..rows.size {
     every b in 0..rows.size {
       if market.usage.runs_no_more(a, b) { figures[a] <= figures[b] }
@@ -106,20 +142,10 @@ fn fractions_by(market: Market, method: Method) -> List<Int> {
     less_in_every_hour(rows[a], rows[b])
   }
 
-  parts = fractions(figures)
   spec times = if method == :shapley { shapley.factorial(rows.size) } else { 1 }
   spec per = if method == :shapley { shapley.parts_per_cent } else { 1 }
-  proof are_fractions_of(market, method, figures, times, per, parts)
-  parts
-}
-
-// What the method goes by, for each division.
-pub fn figures_for(market: Market, method: Method) -> List<Int> {
-  match method {
-    :total_use => market.usage.rows.map(row => row.sum())
-    :peak_use => market.usage.rows.map(row => row.max() else 0)
-    :shapley => shapley.values(market)
-  }
+  proof units_cancel(market, method, figures, times, per)
+  figures
 }
 
 // These are rounded up, so that only an amount of zero has a fraction of zero.

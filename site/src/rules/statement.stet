@@ -44,6 +44,15 @@ pub fn lines(divisions: [Division], market: Market, settled: Settlement) -> List
       and line.overpayment == line.bill - line.by_shapley
   }
 
+  claim every at, line in result {
+    if settled.adjustment is some(adjusted) {
+      line.by_blend == adjusted.by_blend.get(at)
+        and line.by_hourly_prices == adjusted.by_hourly_prices.get(at)
+    } else {
+      line.by_blend is none and line.by_hourly_prices is none
+    }
+  }
+
   // No commitment would make a division's own contract cheaper than `alone`, and one gives that.
   claim every at, line in result {
     (every own: Size {

@@ -216,7 +216,7 @@ proof fn nobody_costs_nothing(market: Market) {
   claim market.deals[0].cost <= 0
 }
 
-proof fn use_is_never_free(prices: tariff.Tariff, load: [Int], commitment: Size) {
+pub proof fn use_is_never_free(prices: tariff.Tariff, load: [Int], commitment: Size) {
   require load.any(servers => servers > 0)
   claim prices.charge(load, commitment) > 0
 }

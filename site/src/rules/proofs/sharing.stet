@@ -1,40 +1,44 @@
 part of sharing
 
 // The code's figures are the method's in other units, so they give the same fractions.
-proof fn are_fractions_of(
-  market: Market,
-  method: Method,
-  figures: [Int],
-  times: Int,
-  per: Int,
-  parts: [Int],
-) {
+proof fn are_fractions_of(market: Market, method: Method, figures: [Int], parts: [Int]) {
+  require are_figures(figures, market, method) and parts.size == figures.size
+  require every at in 0..parts.size { is_fraction(parts[at], figures[at], figures.sum()) }
+  claim are_fractions(parts, market, method)
+
+  all = measure_of_all(market, method)
+  if market.usage.is_idle() { return }
+  prove every at in 0..parts.size { is_fraction(parts[at], measure(market, method, at), all) } by {
+    scale_keeps_fraction(
+      parts[at],
+      figures[at],
+      figures.sum(),
+      all,
+      figures.sum(),
+      measure(market, method, at),
+      all,
+    )
+  }
+}
+
+proof fn units_cancel(market: Market, method: Method, figures: [Int], times: Int, per: Int) {
   spec rows = market.usage.rows
 
-  require figures.size == rows.size and parts.size == rows.size and times > 0 and per > 0
+  require figures.size == rows.size and times > 0 and per > 0
   require every at in 0..rows.size {
     figures[at] * times == per * measure(market, method, at)
       and figures[at] >= 0
       and (figures[at] > 0) == rows[at].any(servers => servers > 0)
   }
 
-  require every at in 0..rows.size { is_fraction(parts[at], figures[at], figures.sum()) }
-
-  claim are_fractions(parts, market, method)
+  claim are_figures(figures, market, method)
 
   measures_add_up(market, method, figures, times, per)
+  all = measure_of_all(market, method)
   prove every at in 0..rows.size {
-    is_fraction(parts[at], measure(market, method, at), measure_of_all(market, method))
+    figures[at] * all == measure(market, method, at) * figures.sum()
   } by {
-    scale_keeps_fraction(
-      parts[at],
-      figures[at],
-      figures.sum(),
-      times,
-      per,
-      measure(market, method, at),
-      measure_of_all(market, method),
-    )
+    scaling_keeps_order(figures[at] * all, measure(market, method, at) * figures.sum(), times)
   }
 }
 
