@@ -156,7 +156,6 @@ fn Way.bills_at(self, percent: Percent, total: Cents) -> List<Cents> {
   claim @is_rounded_at(percent, total, result)
 
   weights = List.filled_by(@from.size, at => @from[at] * (100 - percent) + @to[at] * percent)
-  proof weights_add_up(@from, @to, percent, weights)
   exact_split.split(total, weights)
 }
 

@@ -149,7 +149,15 @@ pub fn settle(
   bills = adjusted?.bills else sharing.share(invoice.total, sharing.stakes(market), blend)
   prove groups.sum_over(0, bills) == 0 and market.deals[0].cost >= 0
   unused = sharing.split(invoice.unused, bills)
-  Settlement { invoice, bills, unused, breakaways: breakaways(market, bills), adjustment: adjusted }
+  leaving = breakaways(market, bills)
+
+  // A group that leaves saves something, so with adjusted bills it takes an excess for one to
+  // leave.
+  prove if is_adjusted and leaving.size > 0 {
+    leaving[0].billed - leaving[0].alone.cost <= invoice.total - market.deals[usage.everyone()].cost
+  }
+
+  Settlement { invoice, bills, unused, breakaways: leaving, adjustment: adjusted }
 }
 
 // The brief's third rule again, for any divisions that someone picks, however groups are numbered.

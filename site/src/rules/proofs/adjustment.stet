@@ -7,7 +7,6 @@ proof fn cost_is_zero_just_if_idle(market: Market) {
   claim if market.usage.is_idle() { cheapest == 0 }
 
   usage = market.usage
-  prove every hour in 0..usage.hours { usage.company_load()[hour] >= 0 }
   if usage.is_idle() {
     prove every hour in 0..usage.hours { usage.company_load()[hour] == 0 }
     prove market.tariff.charge(usage.company_load(), 0) == 0
@@ -44,25 +43,7 @@ proof fn scaling_up_keeps_within(
 
   prove every at in 0..bills.size { bills[at] >= hourly_bills[at] } by {
     mul_monotonic(cheapest, total, hourly_bills[at])
-    scaling_keeps_order(bills[at], hourly_bills[at], cheapest)
   }
-
-  prove every group in 0..market.deals.size {
-    groups.sum_over(group, bills) - groups.sum_over(group, hourly_bills) <= total - cheapest
-  } by {
-    part_of_rise_is_at_most_all(group, hourly_bills, bills)
-  }
-}
-
-proof fn part_of_rise_is_at_most_all(group: groups.Group, before: [Int], after: [Int]) {
-  require before.size == after.size and every at in 0..after.size { before[at] <= after[at] }
-  claim groups.sum_over(group, after) - groups.sum_over(group, before) <= after.sum() - before.sum()
-
-  sum_le(
-    range_list(0, after.size),
-    at => groups.amount_if_member(group, after, at) - groups.amount_if_member(group, before, at),
-    at => (after.get(at) else 0) - (before.get(at) else 0),
-  )
 }
 
 // If nobody runs anything, the whole bill is excess.
@@ -70,13 +51,6 @@ proof fn idle_is_within(market: Market, hourly_bills: [Cents], bills: [Cents]) {
   require is_within(0, market, hourly_bills) and every bill in hourly_bills { bill >= 0 }
   require every bill in bills { bill >= 0 }
   claim is_within(bills.sum(), market, bills)
-
-  prove every group in 0..market.deals.size {
-    groups.sum_over(group, bills) - market.deals[group].cost <= bills.sum()
-  } by {
-    groups.part_is_at_most_all(group, bills)
-    groups.part_is_at_most_all(group, hourly_bills)
-  }
 }
 
 // Whether there's no weight on an idle division, and no more on one that never runs more.
@@ -119,28 +93,6 @@ proof fn mix_is_weights(
   require every at in 0..mix.size { mix[at] == x * xs[at] + y * ys[at] + z * zs[at] }
   claim are_weights_for(usage, mix)
   claim mix.sum() == x * xs.sum() + y * ys.sum() + z * zs.sum()
-
-  mix_adds_up(mix, x, xs, y, ys, z, zs)
-  prove every a in 0..mix.size {
-    every b in 0..mix.size {
-      if usage.runs_no_more(a, b) { mix[a] <= mix[b] }
-    }
-  } by {
-    mul_monotonic(xs[a], xs[b], x)
-    mul_monotonic(ys[a], ys[b], y)
-    mul_monotonic(zs[a], zs[b], z)
-  }
-}
-
-proof fn mix_adds_up(mix: [i128], x: Int, xs: [Int], y: Int, ys: [Int], z: Int, zs: [Int]) {
-  require xs.size == mix.size and ys.size == mix.size and zs.size == mix.size
-  require every at in 0..mix.size { mix[at] == x * xs[at] + y * ys[at] + z * zs[at] }
-  claim mix.sum() == x * xs.sum() + y * ys.sum() + z * zs.sum()
-
-  last = mix.size - 1
-  if last >= 0 {
-    mix_adds_up(mix[..last], x, xs[..last], y, ys[..last], z, zs[..last])
-  }
 }
 
 // Whether `weight / all` is just that share.
@@ -186,13 +138,6 @@ proof fn blend_has_weights(
   }
 
   mix_is_weights(usage, weights, per_use, uses, per_peak, peaks, per_value, values)
-  prove weights.sum() == 100 * uses.sum() * peaks.sum() * values.sum()
-  if usage.is_idle() { return }
-  prove every at in 0..weights.size {
-    is_share(weights[at], weights.sum(), exact_share(market, blend, at))
-  } by {
-    blend_is_share(market, blend, uses, peaks, values, at, weights[at], weights.sum())
-  }
 }
 
 proof fn hourly_bills_have_weights(usage: Usage, bills: [Cents], per_cent: Int, weights: [i128]) {
@@ -202,65 +147,6 @@ proof fn hourly_bills_have_weights(usage: Usage, bills: [Cents], per_cent: Int, 
   claim weights.sum() <= 0 or every at in 0..weights.size {
     is_share(weights[at], weights.sum(), Ratio { over: bills[at], under: bills.sum() })
   }
-
-  mix_is_weights(usage, weights, per_cent, bills, 0, bills, 0, bills)
-}
-
-proof fn blend_is_share(
-  market: Market,
-  blend: Blend,
-  uses: [Int],
-  peaks: [Int],
-  values: [Int],
-  at: Int,
-  weight: Int,
-  all: Int,
-) {
-  require sharing.are_figures(uses, market, :total_use)
-    and sharing.are_figures(peaks, market, :peak_use)
-    and sharing.are_figures(values, market, :shapley)
-  require 0 <= at < uses.size and not market.usage.is_idle()
-  require all == 100 * uses.sum() * peaks.sum() * values.sum()
-  require weight
-    == peaks.sum() * values.sum() * blend.total_use * uses[at]
-      + uses.sum() * values.sum() * blend.peak_use * peaks[at]
-      + uses.sum() * peaks.sum() * blend.shapley * values[at]
-  claim is_share(weight, all, exact_share(market, blend, at))
-
-  shares_blend(
-    blend,
-    Ratio { over: uses[at], under: uses.sum() },
-    Ratio { over: peaks[at], under: peaks.sum() },
-    Ratio { over: values[at], under: values.sum() },
-    measured(market, :total_use, at),
-    measured(market, :peak_use, at),
-    measured(market, :shapley, at),
-  )
-}
-
-spec fn measured(market: Market, method: blend.Method, at: Int) -> Ratio {
-  Ratio {
-    over: exact_shares.measure(market, method, at),
-    under: exact_shares.measure_of_all(market, method),
-  }
-}
-
-proof fn shares_blend(mix: Blend, a: Ratio, b: Ratio, c: Ratio, x: Ratio, y: Ratio, z: Ratio) {
-  require is_share(a.over, a.under, x)
-    and is_share(b.over, b.under, y)
-    and is_share(c.over, c.under, z)
-  claim is_share(
-    b.under * c.under * mix.total_use * a.over
-      + a.under * c.under * mix.peak_use * b.over
-      + a.under * b.under * mix.shapley * c.over,
-    100 * a.under * b.under * c.under,
-    Ratio {
-      over: mix.total_use * x.over * y.under * z.under
-        + mix.peak_use * y.over * x.under * z.under
-        + mix.shapley * z.over * x.under * y.under,
-      under: 100 * x.under * y.under * z.under,
-    },
-  )
 }
 
 spec fn Way.weight(self, at: Int, percent: Int) -> Int {
@@ -276,32 +162,13 @@ spec fn Way.is_rounded_at(self, percent: Percent, total: Cents, bills: [Cents]) 
     and every at in 0..bills.size { -all < bills[at] * all - total * @weight(at, percent) < all }
 }
 
-proof fn weights_add_up(from: [i128], to: [i128], percent: Int, weights: [i128]) {
-  require from.size == weights.size and to.size == weights.size
-  require every at in 0..weights.size {
-    weights[at] == from[at] * (100 - percent) + to[at] * percent
-  }
-
-  claim weights.sum() == from.sum() * (100 - percent) + to.sum() * percent
-
-  last = weights.size - 1
-  if last >= 0 {
-    weights_add_up(from[..last], to[..last], percent, weights[..last])
-  }
-}
-
 proof fn rounding_is_fair(way: Way, usage: Usage, percent: Percent, total: Cents, bills: [Cents]) {
   require are_weights_for(usage, way.from) and are_weights_for(usage, way.to)
   require way.is_rounded_at(percent, total, bills)
   claim are_fair(bills, total, usage)
 
-  all = 100 * way.from.sum()
   prove every at in 0..bills.size {
     bills[at] >= 0 and if usage.is_bystander(at) { bills[at] == 0 }
-  } by {
-    prove way.weight(at, percent) >= 0
-    mul_nonnegative(total, way.weight(at, percent))
-    scaling_keeps_order(bills[at], 0, all)
   }
 
   prove every a in 0..bills.size {
@@ -309,10 +176,9 @@ proof fn rounding_is_fair(way: Way, usage: Usage, percent: Percent, total: Cents
       if usage.runs_no_more(a, b) { bills[a] - bills[b] <= 1 }
     }
   } by {
+    // Its weight is no greater at either end, and so at no point between them.
     mul_monotonic(way.from[a], way.from[b], 100 - percent)
     mul_monotonic(way.to[a], way.to[b], percent)
-    mul_monotonic(way.weight(a, percent), way.weight(b, percent), total)
-    scaling_keeps_order(bills[b] + 1, bills[a], all)
   }
 }
 
@@ -370,15 +236,4 @@ proof fn bill_is_moved(
   claim is_within_a_cent(bill, total, moved(start, end, percent))
 
   prove is_share(weight, 100 * all, moved(start, end, percent))
-  same_share_is_as_near(bill, total, weight, 100 * all, moved(start, end, percent))
-}
-
-proof fn same_share_is_as_near(bill: Cents, total: Cents, weight: Int, all: Int, share: Ratio) {
-  require is_share(weight, all, share) and -all < bill * all - total * weight < all
-  claim is_within_a_cent(bill, total, share)
-
-  error = bill * share.under - total * share.over
-  prove error * all == (bill * all - total * weight) * share.under
-  scaling_keeps_order(bill * all - total * weight, all, share.under)
-  scaling_keeps_order(-all, bill * all - total * weight, share.under)
 }

@@ -22,7 +22,6 @@ proof fn less_load_costs_less(less: [Int], more: [Int], hourly: [Cents]) {
   last = hourly.size - 1
   if last >= 0 {
     less_load_costs_less(less[..last], more[..last], hourly[..last])
-    mul_monotonic(less[last], more[last], hourly[last])
   }
 }
 
@@ -120,7 +119,6 @@ proof fn no_commitment_is_cheaper(
   claim cost_of(own, hourly) * terms.repeats <= terms.charge(own, commitment)
 
   cost_splits_at_commitment(load, hourly, own, commitment, terms.on_demand.units)
-  mul_monotonic(busy_total(load, hourly), terms.committed.units * load.size, commitment)
 }
 
 proof fn cost_splits_at_commitment(

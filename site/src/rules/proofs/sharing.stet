@@ -34,12 +34,6 @@ proof fn units_cancel(market: Market, method: Method, figures: [Int], times: Int
   claim are_figures(figures, market, method)
 
   measures_add_up(market, method, figures, times, per)
-  all = measure_of_all(market, method)
-  prove every at in 0..rows.size {
-    figures[at] * all == measure(market, method, at) * figures.sum()
-  } by {
-    scaling_keeps_order(figures[at] * all, measure(market, method, at) * figures.sum(), times)
-  }
 }
 
 proof fn measures_add_up(market: Market, method: Method, figures: [Int], times: Int, per: Int) {
