@@ -104,8 +104,9 @@ tab, a semicolon, a bar and a comma, in that order.
 
 ## The rules that it keeps
 
-These are **proved** for any usage, prices, commitment and blend. Most are claims on `settle`, in
-[settlement.stet](site/src/rules/settlement.stet), and the first three are the brief's.
+These are **proved** for any usage, prices, commitment and blend, with the adjustment on or off. Most
+are claims on `settle`, in [settlement.stet](site/src/rules/settlement.stet), and the first three are
+the brief's.
 
 - The divisions' bills add up to the provider's bill to the cent, including unused commitment.
 - Divisions with identical usage pay within a cent of each other.
@@ -113,7 +114,7 @@ These are **proved** for any usage, prices, commitment and blend. Most are claim
   for any choice of divisions, and the group's members are proved to be just those.
 - A group that's reported really would pay less, and the amount that's given is the most that it
   could save. It's reported once, and the largest savings come first.
-- Each bill is within a cent of its exact share by the blend of the three methods, as
+- Each unadjusted bill is within a cent of its exact share by the blend of the three methods, as
   [exact_shares.stet](site/src/rules/exact_shares.stet) defines that. The page works to 16 digits, so
   the proof allows a further cent for each $10 trillion of the provider's bill. The same goes for
   the bills that each method would give by itself.
@@ -126,8 +127,16 @@ These are **proved** for any usage, prices, commitment and blend. Most are claim
   of it is in proportion to its bill, to within a cent, and is never more than that bill.
 - No bill is negative. A division that runs nothing pays nothing, unless no other runs anything either.
 - A division that never runs more than another pays at most a cent more than it.
-- A blend on the triangle counts as stable just if no group would be reported for it, and none of the
-  blends 5% apart is skipped. *Keep everyone* is given the nearest stable one, if there's any.
+- A blend on the triangle counts as stable just if no group would be reported for it unadjusted, and
+  none of the blends 5% apart is skipped. *Keep everyone* is given the nearest stable one, if any.
+- The hourly prices follow their three rules, and none is negative or over the on-demand price. The
+  hourly bills add up to the cheapest cost, and no group's come to more than it would pay alone.
+- With the adjustment on, no group could save more than the excess, with any commitment of its own. So
+  at the cheapest commitment no group would pay less alone, even by a cent.
+- At 0% the adjusted bills are just the unadjusted ones. At any other percent, each is less than a
+  cent from its exact share moved that far, with no further allowance. The bills that the page works
+  out for any smaller percent would let some group save more than the excess.
+- The order for *Busiest first* has every hour once, by falling load, and the earlier first in a tie.
 
 **The proofs stop** at the figures in site/src/rules, and are about a calculation that finishes. They
 don't cover how state.stet passes the scenario to the rules, or how a figure is drawn or downloaded.
@@ -145,8 +154,9 @@ These are **only tested**:
 
 - That nothing overflows at the largest size that the page accepts.
 - That the odd cents go to the largest remainders, and what a division earns by joining first, second
-  and so on. [A slow, exact model](site/src/rules/full_size.tests) checks those, with the bills and
-  the groups, for up to eight divisions and 744 hours.
+  and so on. [A slow, exact model](site/src/rules/full_size.tests) checks those, with the bills, the
+  groups, the hourly prices and the adjustment's percent, for up to eight divisions and 744 hours.
+- That a company that runs nothing has its bill *By hourly prices* split evenly.
 - How a slider moves the other two, and which group is being tried.
 - That adding time columns, total columns or total rows to a file never changes a bill. Generated
   sheets have to give the same usage with them as without.
@@ -166,11 +176,12 @@ These are **only tested**:
   more than the cheapest, the values are scaled up to meet the bill.
 - **Rounding** happens once, after blending. Odd cents go to the largest remainders, even if that gets
   a group reported for a cent when its exact share is no more than it would pay alone. The remainders
-  are worked out to 16 digits, so on a bill of trillions an odd cent can pass over a larger one.
+  are worked out to 16 digits, so on a bill of trillions an odd cent can pass over a larger one. Once
+  the adjustment is above 0%, they're exact.
 - **Waste** is shared in proportion to the bills. If nobody runs anything, the bill is split evenly.
 - **The triangle** tries blends 5% apart, and *Keep everyone* looks only at those dots, so both can
   miss a stable blend between them. Some companies have none, and even the Shapley value can tempt a
-  group to leave.
+  group to leave. The adjustment keeps those together too.
 - **Usage** is in whole servers, up to 100,000 a division, for 1 to 744 hours that repeat up to 366
   times in a bill. Prices are whole cents, up to $500. For finer prices, count servers in blocks.
 - **A CSV** with a new number of hours resets the repeats to as many as fit in 30 days, from 1 to 366.
