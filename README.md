@@ -16,7 +16,8 @@ It's written in Stet, whose pages are experimental. This one has only been tried
 
 1. **Enter usage.** Draw on a division's chart, type or paste under *Enter usage*, or open a CSV with
    a named column for each division and a row for each hour. *Download* has one to start from.
-2. **Set the contract.** Enter the two prices, and drag the commitment or leave it at the cheapest.
+2. **Set the contract.** Enter the two prices and any tax rate, and drag the commitment or leave it at
+   the cheapest.
 3. **Blend** total use, peak use and Shapley value, on the triangle or with the sliders. A green dot
    is a blend that no group would leave, and *Keep everyone* goes to the nearest one. If there's none,
    turn on *Adjust toward hourly prices*.
@@ -50,7 +51,7 @@ While *Adjust toward hourly prices* is on:
 - The percent is the smallest whose rounded bills let no group save more than the excess. At 0% the
   bills are just those that the switch gives when it's off, down to who pays an odd cent.
 - The page shows the percent, and each bill *By the blend* and *By hourly prices*, each rounded by
-  itself. The bills' download ends with those two columns, and the readout gives the hour's price.
+  itself. The bills' download gains those two columns, and the readout gives the hour's price.
 - The waste, discounts, headline, groups and downloads follow the adjusted bills. The triangle's dots
   go on showing unadjusted blends.
 - With an excess, no bills can keep everyone until the commitment is resized, and the page says so.
@@ -58,13 +59,42 @@ While *Adjust toward hourly prices* is on:
 The switch is part of the scenario, so it's saved, and is one step to undo. It's off in the examples
 and in work saved before it existed. Opening a file leaves it alone.
 
+## Sales tax
+
+*Tax rate* is a percent from 0 to 50, with up to three decimals after a point. Anything else, even a
+blank, is refused with a message that gives those limits, and the rate stays as it was.
+
+While it's above 0:
+
+- The provider's tax is that percent of its whole bill, to the nearest cent, and half a cent rounds
+  up. The receipt shows *Tax* and *With tax*.
+- Each division is taxed at that rate on its own bill, adjusted or not. A table shows its *Tax* and its
+  bill *With tax*, and its card says that it *Pays* the latter. The bills' download ends with those two
+  columns, after all the others.
+- Every other figure is before tax, and groups are compared before tax.
+
+What a division pays with tax keeps the brief's rules, so the taxes aren't rounded one by one:
+
+- They add up to the provider's tax. Each is rounded down, and the odd cents go to the largest
+  remainders, with the earlier division first in a tie.
+- No division pays over a cent more than one that runs at least as much in every hour, such as its
+  twin. An odd cent passes over a division that it would take further than that, and the twin is
+  rounded up if it has to be.
+- **The limit:** sometimes no way of rounding each tax up or down does both. Only then is a tax a cent
+  or more from exact, and it's always less than a cent and a half. Say that eight twins are billed
+  $0.17 in all, at 40%. Each has to pay $0.03, so the one that was billed $0.03 has no tax, and not
+  1.2 cents.
+
+The rate is part of the scenario, so it's saved, and is one step to undo. It's 0 in the examples and in
+work saved before it existed. Opening a file leaves it alone.
+
 ## Opening an example or a file
 
 - The page asks before either replaces your work. Cancel or Escape leaves everything as it was, and
   Replace is one step to undo. A file that's refused raises no question.
 - It doesn't ask when the scenario is one of the examples. Any difference in the names, their order,
-  the usage, prices, repeats, commitment, blend or adjustment makes it your work. The colors don't
-  count.
+  the usage, prices, repeats, commitment, blend, adjustment or tax rate makes it your work. The colors
+  don't count.
 
 **The limit:** there's one saved scenario. Undo brings back the one that was replaced, but not after a
 reload, 200 more changes or a change in another tab. A browser that's killed can lose the last minute
