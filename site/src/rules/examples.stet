@@ -32,6 +32,7 @@ pub fn is_example(candidate: Scenario) -> Bool {
       and example.commitment == candidate.commitment
       and example.blend == candidate.blend
       and example.is_adjusted == candidate.is_adjusted
+      and example.tax_rate == candidate.tax_rate
   })
 }
 

@@ -19,6 +19,7 @@ type Difference =
   | commitment
   | blend(Method)
   | adjustment
+  | tax_rate
 
 test "the least difference makes an example someone's own work" (
   example: Example,
@@ -41,6 +42,7 @@ test "the least difference makes an example someone's own work" (
     :blend(method) =>
       work.blend = work.blend.adjusted(method, (work.blend.percent(method) - 1).abs())
     :adjustment => work.is_adjusted = true
+    :tax_rate => work.tax_rate = 0.001
   }
 
   expect not is_example(work)

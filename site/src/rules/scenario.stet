@@ -5,6 +5,7 @@ import ./blend { Blend }
 import ./groups { Group, Position, max_divisions }
 import ./headings
 import ./market { Usage }
+import ./sales_tax { TaxRate }
 import ./tariff { Commitment, Tariff, max_hours, max_repeats, max_servers }
 
 const hours_in_a_month = 30 * 24
@@ -25,6 +26,7 @@ pub data Scenario {
   commitment: Commitment?,
   blend: Blend,
   is_adjusted: Bool = false,
+  tax_rate: TaxRate = 0,
 } where is_company(divisions)
 
 pub Scenario is Json

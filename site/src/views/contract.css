@@ -1,6 +1,6 @@
 .contract {
   display: grid;
-  grid-template-columns: repeat(4, minmax(0, 1fr)) 17.5rem;
+  grid-template-columns: repeat(5, minmax(0, 1fr)) auto;
   gap: 1rem;
   padding-top: 1rem;
   border-top: 1px solid var(--border);
@@ -20,6 +20,8 @@ dd { margin: 0; font-variant-numeric: tabular-nums; }
 
 .total { flex-direction: column; margin-block: 0.4rem; padding-block: 0.8rem; border-block: 1px dashed var(--input); }
 .total dd { font: 600 2.25rem/1.15 var(--font-heading); overflow-wrap: anywhere; }
+
+.with-tax { margin-bottom: 0.4rem; padding-bottom: 0.8rem; border-bottom: 1px dashed var(--input); font-weight: 600; }
 
 .discount { font-weight: 600; }
 .discount:not(.loss) { color: var(--gain); }

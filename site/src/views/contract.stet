@@ -1,4 +1,6 @@
 // The terms of the contract, and the provider's bill.
+import widgets/toasts
+import ../rules/sales_tax
 import ../rules/tariff { Commitment }
 import ../state
 import ./words { dollars }
@@ -9,6 +11,12 @@ pub view Contract() {
   fn follow_cheapest(is_following: Bool) {
     fixed = if is_following { none } else { some(@committed) }
     state.change(it => it.commitment = fixed)
+  }
+
+  // A field of numbers would refuse an entry without giving the limits, so this one holds text.
+  fn set_tax_rate(typed: Str) {
+    rate = sales_tax.read_rate(typed) else return toasts.show(sales_tax.rate_limits, kind: :warning)
+    state.change(it => it.tax_rate = rate)
   }
 
   <div class="contract">
@@ -24,6 +32,13 @@ pub view Contract() {
         inputmode="decimal"
         value={state.tariff.committed}
         on.change={state.change(it => it.tariff.committed = value)}
+      />
+    </Term>
+    <Term label="Tax rate" unit="% of the bill">
+      <input
+        inputmode="decimal"
+        value={sales_tax.write_rate(state.current.tax_rate)}
+        on.change={set_tax_rate(value)}
       />
     </Term>
     <Term
@@ -84,6 +99,11 @@ pub view Receipt() {
         <dt><i class="swatch on-demand"></i>"On demand"</dt><dd>{dollars(@invoice.on_demand)}</dd>
       </div>
       <div class="total"><dt>"Provider's bill"</dt><dd>{dollars(@invoice.total)}</dd></div>
+      if state.current.tax_rate > 0 {
+        tax = sales_tax.tax_on(@invoice.total, state.current.tax_rate)
+        <div><dt>"Tax"</dt><dd>{dollars(tax)}</dd></div>
+        <div class="with-tax"><dt>"With tax"</dt><dd>{dollars(@invoice.total + tax)}</dd></div>
+      }
       <div><dt>"At full price"</dt><dd>{dollars(@list_price)}</dd></div>
       <div class="discount" class.loss={@discount < 0}>
         <dt>"Discount, {words.percent(@discount, @list_price)}"</dt><dd>{dollars(@discount)}</dd>

@@ -1,0 +1,59 @@
+import test_tabs { css, open_tab }
+import ../helpers { bills, choose_example, choose_file, enter, open_small, small_bills }
+
+with test_tabs
+
+test "the receipt has the tax on the whole bill, while there's a rate" {
+  tab = open_small()
+  untaxed = tab.texts(css(".receipt :is(dt, dd)"))
+  enter(tab, "Tax rate", "20")
+  expect tab.texts(css(".receipt :is(dt, dd)"))
+    == untaxed[..8] + ["Tax", "$92.00", "With tax", "$552.00"] + untaxed[8..]
+  enter(tab, "Tax rate", "0")
+  expect tab.texts(css(".receipt :is(dt, dd)")) == untaxed
+
+  enter(tab, "Tax rate", "20")
+  enter(tab, "Commitment", "35")
+  expect tab.texts(css(".receipt dd"))
+    == ["$390.00", "$30.00", "$50.00", "$470.00", "$94.00", "$564.00", "$700.00", "$230.00"]
+}
+
+test "an entry that isn't a rate is refused with the limits, and isn't a step to undo" {
+  tab = open_small()
+  enter(tab, "Tax rate", "8.875")
+  enter(tab, "Tax rate", each("-1", "50.001", "8.8755", "abc", ""))
+  expect tab.is_visible("A tax rate is a percent from 0 to 50, with up to three decimals.")
+  expect tab.value("Tax rate") == "8.875" and tab.texts(css(".with-tax dd")) == ["$500.83"]
+  tab.click("Undo")
+  expect tab.value("Tax rate") == "0" and tab.is_disabled("Undo")
+}
+
+test "the rate is undone and saved, outlasts a file, and is 0 in an example" {
+  tab = open_tab("/")
+  expect tab.value("Tax rate") == "0"
+  enter(tab, "Tax rate", "20")
+  tab.click("Undo")
+  expect tab.value("Tax rate") == "0" and tab.is_disabled("Undo")
+  tab.click("Redo")
+  expect tab.value("Tax rate") == "20"
+  tab.reload()
+  expect tab.value("Tax rate") == "20" and open_tab("/").value("Tax rate") == "20"
+
+  choose_file(tab, "A,B\n1,2\n3,4")
+  tab.click("Replace")
+  expect bills(tab).size == 2 and tab.value("Tax rate") == "20"
+  choose_example(tab, "Follow the sun")
+  tab.click("Replace")
+  expect tab.value("Tax rate") == "0"
+}
+
+test "work that was saved before there was a rate opens at 0" {
+  tab = open_tab("/")
+  tab.store(
+    :local,
+    "scenario",
+    `{"divisions":[{"id":5,"name":"Day","usage":[30,0]},{"id":0,"name":"Night","usage":[0,20]},{"id":1,"name":"Core","usage":[10,10]}],"tariff":{"on_demand":1.00,"committed":0.60,"repeats":10},"blend":{"total_use":100,"peak_use":0,"shapley":0},"is_adjusted":false}`,
+  )
+  tab.reload()
+  expect bills(tab) == small_bills and tab.value("Tax rate") == "0"
+}
