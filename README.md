@@ -75,8 +75,8 @@ While it's above 0:
 
 What a division pays with tax keeps the brief's rules, so the taxes aren't rounded one by one:
 
-- They add up to the provider's tax. Each is rounded down, and the odd cents go to the largest
-  remainders, with the earlier division first in a tie.
+- They add up to the provider's tax. Each is rounded down, and the odd cents go one at a time to the
+  largest remainders, with the earlier division first in a tie.
 - No division pays over a cent more than one that runs at least as much in every hour, such as its
   twin. An odd cent passes over a division that it would take further than that, and the twin is
   rounded up if it has to be.

@@ -39,7 +39,7 @@ pub live cheapest = @priced.deals[@everyone]
 pub live commitment = @current.commitment else @cheapest.commitment
 
 pub live settled =
-  settlement.settle(@priced, @commitment, @current.blend, is_adjusted: @current.is_adjusted)
+  settlement.settle(@priced, @commitment, @current.blend, is_adjusted: @current.is_adjusted, tax_rate: @current.tax_rate)
 
 pub live excess = @settled.invoice.total - @cheapest.cost
 pub live contributions = contribution.contributions(@priced)

@@ -9,6 +9,7 @@ import ./examples { Example }
 import ./groups
 import ./hourly
 import ./market { Market }
+import ./sales_tax { TaxRate, Thousandths }
 import ./scenario { Division, Scenario }
 import ./settlement { Settlement }
 import ./statement
@@ -219,6 +220,51 @@ fn expect_adjusted(company: Scenario, model: Model, by_blend: [Int], settled: Se
   expect_groups(model, settled)
 }
 
+// Whether no division would pay over a cent more than one that always runs as much.
+fn keeps_order(ordered: [(Int, Int)], bills: [Int], taxes: [Int]) -> Bool {
+  ordered.all(((small, large)) => bills[small] + taxes[small] <= bills[large] + taxes[large] + 1)
+}
+
+// Tries every way of rounding the divisions' taxes up or down.
+fn expect_taxed(company: Scenario, untaxed: Settlement, taxed: Settlement) {
+  expect taxed.invoice == untaxed.invoice and taxed.bills == untaxed.bills
+  expect taxed.unused == untaxed.unused and taxed.breakaways == untaxed.breakaways
+  expect taxed.adjustment == untaxed.adjustment
+  expect (taxed.tax is none) == (company.tax_rate == 0)
+  tax = taxed.tax else return
+
+  (bills, rows) = (untaxed.bills, company.divisions.map(it => it.usage))
+  everyone = List.filled_by(bills.size, at => Int(at))
+  ordered = everyone
+    .flat_map(small => everyone.map(large => (small, large)))
+    .filter(((small, large)) => {
+      List.filled_by(rows[0].size, hour => rows[small][hour] <= rows[large][hour]).all(it => it)
+    })
+
+  exact = bills.map(bill => i128(bill) * company.tax_rate.units)
+  expect tax.total == nearest_cent(exact.sum(), 100_000) and tax.parts.sum() == tax.total
+  expect keeps_order(ordered, bills, tax.parts)
+  expect everyone.all(at => (i128(tax.parts[at]) * 100_000 - exact[at]).abs() < 150_000)
+
+  ways = all_groups(bills.size)
+    .filter(raised => raised.all(at => exact[at] % 100_000 > 0))
+    .map(raised => everyone.map(at => Int(exact[at] / 100_000) + Int(raised.has(at))))
+    .filter(taxes => keeps_order(ordered, bills, taxes))
+  if not ways.any(taxes => taxes.sum() == tax.total) { return }
+
+  // From the least of those, each odd cent goes to the largest remainder that can take it.
+  var dealt = ways.min_by(taxes => taxes.sum()) else panic("there's a way")
+  while dealt.sum() < tax.total {
+    dealt = everyone
+        .sorted_by(at => -(exact[at] % 100_000))
+        .map(taker => everyone.map(at => dealt[at] + Int(at == taker)))
+        .first_where(taxes => ways.has(taxes))
+      else panic("some division can take a cent")
+  }
+
+  expect tax.parts == dealt
+}
+
 fn nearest_cent(sum: i128, count: Int) -> Int { Int((2 * sum + count) / (2 * count)) }
 
 fn expect_matches_model(company: Scenario) {
@@ -236,6 +282,17 @@ fn expect_matches_model(company: Scenario) {
   adjusted = settlement.settle(priced, commitment, company.blend, is_adjusted: true)
   expect adjusted.invoice == invoice and settled.adjustment is none
   expect_adjusted(company, model, settled.bills, adjusted)
+
+  for untaxed in [settled, adjusted] {
+    taxed = settlement.settle(
+      priced,
+      commitment,
+      company.blend,
+      is_adjusted: untaxed.adjustment is not none,
+      tax_rate: company.tax_rate,
+    )
+    expect_taxed(company, untaxed, taxed)
+  }
 
   lines = statement.lines(company.divisions, priced, settled)
   for (mix, bills) in [
@@ -293,6 +350,7 @@ fn any_company(seed: u32, count: Int, hours: Int) -> Scenario {
       some(rng.below([9, 900, 800_001][rng.below(3)]))
     },
     blend: Blend { total_use: 100 - peak_use - shapley, peak_use, shapley },
+    tax_rate: Thousandths.units(rng.below(50_001)),
   }
 }
 
@@ -314,6 +372,7 @@ test "tiny companies match the model" (
   committed: Pennies,
   commitment: Few?,
   method: blend.Method,
+  tax_rate: TaxRate,
 ) {
   set_time_limit(120s)
   expect_matches_model(Scenario {
@@ -324,7 +383,32 @@ test "tiny companies match the model" (
     tariff: Tariff { on_demand: Usd.units(on_demand), committed: Usd.units(committed), repeats: 1 },
     commitment: commitment.map(servers => 3 * servers),
     blend: Blend.only(method),
+    tax_rate,
   })
+}
+
+// With few kinds of division and a bill of cents, twins' taxes often can't go by their remainders.
+test "the taxes of twins match the model" (seed: u32, count: groups.DivisionCount) {
+  set_time_limit(120s)
+  var rng = random.new(seed)
+  kinds = List.filled_by(1 + rng.below(4), _ => List.filled_by(2, _ => rng.below(6)))
+  company = Scenario {
+    divisions: List.filled_by(count, id => Division {
+      id,
+      name: "Division {id}",
+      usage: kinds[rng.below(kinds.size)],
+    }),
+    tariff: Tariff { on_demand: 0.03, committed: 0.01, repeats: 1 },
+    commitment: none,
+    blend: Blend.only(:total_use),
+    tax_rate: Thousandths.units(2500 * (1 + rng.below(20))),
+  }
+
+  priced = Market(company.usage(), company.tariff)
+  commitment = rng.below(30)
+  untaxed = settlement.settle(priced, commitment, company.blend)
+  taxed = settlement.settle(priced, commitment, company.blend, tax_rate: company.tax_rate)
+  expect_taxed(company, untaxed, taxed)
 }
 
 test "eight divisions over 31 days match the model" {
@@ -350,5 +434,6 @@ test "uneven divisions match the model, at nearly the largest bill" {
     tariff: Tariff { on_demand: 500, committed: 499.99, repeats: 366 },
     commitment: each(none, some(0), some(800_000)),
     blend: Blend { total_use: 17, peak_use: 31, shapley: 52 },
+    tax_rate: 49.999,
   })
 }

@@ -10,7 +10,7 @@ pub type TaxRate = Thousandths where 0 <= it <= 50
 pub const rate_limits = "A tax rate is a percent from 0 to 50, with up to three decimals."
 
 // A rate of 100% would have this many units. An exact tax is counted in this many parts of a cent.
-const whole = 100_000
+pub const whole = 100_000
 
 pub fn read_rate(typed: Str) -> TaxRate? { TaxRate.of(try Thousandths.read(unicode.trim(typed))) }
 

@@ -5,8 +5,10 @@ import ./blend { Blend }
 import ./exact_shares
 import ./groups { Group }
 import ./market { Deal, Market, is_best_deal }
+import ./sales_tax { TaxRate }
 import ./sharing
 import ./tariff { Cents, Commitment, Invoice }
+import ./tax_split
 
 // A group whose members are billed more, between them, than their own contract would cost.
 pub data Breakaway { group: Group, billed: Cents, alone: Deal }
@@ -31,13 +33,18 @@ pub spec fn is_by_saving(all: [Breakaway]) -> Bool {
   }
 }
 
-// `unused` has the part of each bill that pays for unused commitment.
+// The provider's tax, and each division's part of it.
+pub data Tax { total: Cents, parts: List<Cents> }
+
+// `unused` has the part of each bill that pays for unused commitment. There's only a `tax` if its
+// rate is above 0, and every other figure is before tax.
 pub type Settlement {
   pub readonly invoice: Invoice,
   pub readonly bills: List<Cents>,
   pub readonly unused: List<Cents>,
   pub readonly breakaways: List<Breakaway>,
   pub readonly adjustment: Adjustment?,
+  pub readonly tax: Tax?,
 }
 
 pub fn settle(
@@ -45,6 +52,7 @@ pub fn settle(
   commitment: Commitment,
   blend: Blend,
   is_adjusted: Bool = false,
+  tax_rate: TaxRate = 0,
 ) -> Settlement {
   spec usage = market.usage
   spec count = usage.rows.size
@@ -157,7 +165,16 @@ pub fn settle(
     leaving[0].billed - leaving[0].alone.cost <= invoice.total - market.deals[usage.everyone()].cost
   }
 
-  Settlement { invoice, bills, unused, breakaways: leaving, adjustment: adjusted }
+  tax = if tax_rate > 0 {
+    some(Tax {
+      total: sales_tax.tax_on(invoice.total, tax_rate),
+      parts: tax_split.split(bills, tax_rate, market.usage),
+    })
+  } else {
+    none
+  }
+
+  Settlement { invoice, bills, unused, breakaways: leaving, adjustment: adjusted, tax }
 }
 
 // The brief's third rule again, for any divisions that someone picks, however groups are numbered.

@@ -99,10 +99,11 @@ pub view Receipt() {
         <dt><i class="swatch on-demand"></i>"On demand"</dt><dd>{dollars(@invoice.on_demand)}</dd>
       </div>
       <div class="total"><dt>"Provider's bill"</dt><dd>{dollars(@invoice.total)}</dd></div>
-      if state.current.tax_rate > 0 {
-        tax = sales_tax.tax_on(@invoice.total, state.current.tax_rate)
-        <div><dt>"Tax"</dt><dd>{dollars(tax)}</dd></div>
-        <div class="with-tax"><dt>"With tax"</dt><dd>{dollars(@invoice.total + tax)}</dd></div>
+      if state.settled.tax is some(tax) {
+        <div><dt>"Tax"</dt><dd>{dollars(tax.total)}</dd></div>
+        <div class="with-tax">
+          <dt>"With tax"</dt><dd>{dollars(@invoice.total + tax.total)}</dd>
+        </div>
       }
       <div><dt>"At full price"</dt><dd>{dollars(@list_price)}</dd></div>
       <div class="discount" class.loss={@discount < 0}>
