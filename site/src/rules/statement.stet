@@ -11,7 +11,8 @@ import ./tariff { Cents }
 
 // `discount` is how far the bill is below the full price. Each `by_` field is the bill that one
 // method would give by itself, and `overpayment` is how far the bill is above that of the Shapley
-// value. `by_blend` and `by_hourly_prices` are only there if the bill was adjusted between them.
+// value. `by_blend` and `by_hourly_prices` are only there if the bill was adjusted between them,
+// and `tax` and `with_tax` if it's taxed.
 pub data Line {
   key id: Position,
   name: Text,
@@ -26,9 +27,13 @@ pub data Line {
   overpayment: Cents,
   by_blend: Cents?,
   by_hourly_prices: Cents?,
+  tax: Cents?,
+  with_tax: Cents?,
 }
 
 pub Line is fields.Fields
+
+pub fn Line.pays(self) -> Cents { @with_tax else @bill }
 
 pub fn lines(divisions: [Division], market: Market, settled: Settlement) -> List<Line> {
   require divisions.size == settled.bills.size and divisions.size == market.division_count()
@@ -104,6 +109,8 @@ pub fn lines(divisions: [Division], market: Market, settled: Settlement) -> List
       overpayment: settled.bills[at] - by_shapley[at],
       by_blend: settled.adjustment.map(it => it.by_blend[at]),
       by_hourly_prices: settled.adjustment.map(it => it.by_hourly_prices[at]),
+      tax: settled.tax.map(it => it.parts[at]),
+      with_tax: settled.tax.map(it => settled.bills[at] + it.parts[at]),
     }
   })
 }

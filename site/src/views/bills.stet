@@ -6,6 +6,7 @@ import ./adjuster { Adjuster, AdjustmentTable }
 import ./blend_map { BlendMap }
 import ./blender { BlendSliders }
 import ./names { Name }
+import ./taxes { TaxTable }
 import ./verdict { Verdict }
 import ./words { dollars }
 
@@ -25,6 +26,7 @@ pub view BillsSection() {
     </div>
     <BillsTable/>
     if state.current.is_adjusted { <AdjustmentTable/> }
+    if state.settled.tax is not none { <TaxTable/> }
   </section>
 }
 

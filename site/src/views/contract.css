@@ -30,7 +30,7 @@ dd { margin: 0; font-variant-numeric: tabular-nums; }
 .swatch.on-demand { opacity: 0.45; }
 .swatch.unused { background: var(--hatching); outline: 1px solid var(--loss); outline-offset: -1px; }
 
-@container (max-width: 50rem) {
+@container (max-width: 55rem) {
   .contract { grid-template-columns: repeat(auto-fit, minmax(7.5rem, 1fr)); }
   .follow { grid-column: 1 / -1; }
 }

@@ -16,7 +16,7 @@ pub view Divisions() {
     </hgroup>
     <ul tabindex="-1">
       for position, division in state.divisions {
-        <Card division={division} bill={state.settled.bills[position]}/>
+        <Card division={division} pays={state.lines[position].pays()}/>
       }
     </ul>
     <button disabled={state.current.is_full()} on.click={state.change(it => it.add_division())}>
@@ -29,7 +29,7 @@ pub view Divisions() {
   </aside>
 }
 
-view Card(division: Division, bill: Int) {
+view Card(division: Division, pays: Int) {
   fn rename(name: Str) {
     var renamed = copy state.current
     renamed.rename(division.id, name) catch problem { toasts.show(problem.message, kind: :warning) }
@@ -63,7 +63,7 @@ view Card(division: Division, bill: Int) {
     <Sketch division={division}/>
     <p>
       <span class="muted">"Peak {(division.usage.max() else 0).with_commas()}"</span>
-      <span>"Pays " <strong>{words.dollars(bill)}</strong></span>
+      <span>"Pays " <strong>{words.dollars(pays)}</strong></span>
     </p>
   </li>
 }
