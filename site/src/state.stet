@@ -38,8 +38,13 @@ pub live hourly_prices = hourly.prices(@tariff, @load)
 pub live cheapest = @priced.deals[@everyone]
 pub live commitment = @current.commitment else @cheapest.commitment
 
-pub live settled =
-  settlement.settle(@priced, @commitment, @current.blend, is_adjusted: @current.is_adjusted, tax_rate: @current.tax_rate)
+pub live settled = settlement.settle(
+  @priced,
+  @commitment,
+  @current.blend,
+  is_adjusted: @current.is_adjusted,
+  tax_rate: @current.tax_rate,
+)
 
 pub live excess = @settled.invoice.total - @cheapest.cost
 pub live contributions = contribution.contributions(@priced)

@@ -209,7 +209,8 @@ pub fn write_bills(lines: [Line]) -> Text {
   if lines.any(line => line.tax is not none) { labels.extend(["Tax", "With tax"]) }
   out.write_row(labels)
   for line in lines {
-    ends = [line.by_blend, line.by_hourly_prices, line.tax, line.with_tax].filter_map(amount => amount)
+    ends =
+      [line.by_blend, line.by_hourly_prices, line.tax, line.with_tax].filter_map(amount => amount)
     write_amounts(
       edit out,
       line.name,

@@ -8,7 +8,7 @@ import ./market { Deal, Market, is_best_deal }
 import ./sales_tax { TaxRate }
 import ./sharing
 import ./tariff { Cents, Commitment, Invoice }
-import ./tax_split
+import ./tax_split { are_near, keep_the_rules }
 
 // A group whose members are billed more, between them, than their own contract would cost.
 pub data Breakaway { group: Group, billed: Cents, alone: Deal }
@@ -152,6 +152,43 @@ pub fn settle(
   // The part of a bill that's put down to waste is never more than the bill.
   claim every at in 0..count { 0 <= result.unused[at] <= result.bills[at] }
 
+  // The provider's tax is on its whole bill, and the divisions' taxes add up to it.
+  claim (result.tax is not none) == (tax_rate > 0)
+  claim if result.tax is some(levied) {
+    sales_tax.is_nearest(levied.total, tax_rate, result.invoice.total)
+      and levied.parts.size == count
+      and levied.parts.sum() == levied.total
+  }
+
+  // With tax too, twins pay within a cent, and running less never costs over a cent more.
+  claim if result.tax is some(levied) {
+    every a in 0..count {
+      every b in 0..count {
+        if usage.rows[a] == usage.rows[b] or usage.runs_no_more(a, b) {
+          (result.bills[a] + levied.parts[a]) - (result.bills[b] + levied.parts[b]) <= 1
+        }
+      }
+    }
+  }
+
+  // No tax is negative, and a division that runs nothing still pays nothing.
+  claim if result.tax is some(levied) {
+    every at, part in levied.parts {
+      part >= 0 and if usage.is_bystander(at) { part == 0 }
+    }
+  }
+
+  // Each tax is that percent of its own bill, rounded up or down, if any such taxes keep the rules.
+  // Otherwise it's still less than a cent and a half away.
+  claim if result.tax is some(levied) {
+    are_near(levied.parts, result.bills, tax_rate, 3) and every other: List<Cents> {
+      if keep_the_rules(other, result.bills, tax_rate, usage)
+          and are_near(other, result.bills, tax_rate, 2) {
+        are_near(levied.parts, result.bills, tax_rate, 2)
+      }
+    }
+  }
+
   invoice = market.tariff.invoice(market.usage.load(market.usage.everyone()), commitment)
   adjusted = if is_adjusted { some(adjust(market, invoice.total, blend)) } else { none }
   bills = adjusted?.bills else sharing.share(invoice.total, sharing.stakes(market), blend)
@@ -183,13 +220,20 @@ pub proof fn any_divisions_that_would_pay_less_are_reported(
   commitment: Commitment,
   blend: Blend,
   is_adjusted: Bool,
+  tax_rate: TaxRate,
   chosen: [Bool],
   own: Size,
 ) {
   require chosen.size == market.usage.rows.size
 
   spec alone = market.tariff.charge(market.usage.load_of_chosen(chosen), own)
-  claim if settle(market, commitment, blend, is_adjusted: is_adjusted) returns settled {
+  claim if settle(
+    market,
+    commitment,
+    blend,
+    is_adjusted: is_adjusted,
+    tax_rate: tax_rate,
+  ) returns settled {
     if alone < groups.sum_of_chosen(chosen, settled.bills) {
       any found in settled.breakaways { groups.stands_for(found.group, chosen) }
     }
@@ -198,7 +242,13 @@ pub proof fn any_divisions_that_would_pay_less_are_reported(
   spec group = groups.number_of(chosen)
   groups.every_choice_has_a_number(chosen)
   prove market.usage.load_of(group) == market.usage.load_of_chosen(chosen)
-  prove if settle(market, commitment, blend, is_adjusted: is_adjusted) returns settled {
+  prove if settle(
+    market,
+    commitment,
+    blend,
+    is_adjusted: is_adjusted,
+    tax_rate: tax_rate,
+  ) returns settled {
     groups.sum_over(group, settled.bills) == groups.sum_of_chosen(chosen, settled.bills)
   }
 }
@@ -208,6 +258,31 @@ pub proof fn adjusting_starts_from_the_blend(market: Market, commitment: Commitm
   claim if settle(market, commitment, blend) returns plain {
     if settle(market, commitment, blend, is_adjusted: true) returns adjusted {
       adjusted.adjustment?.by_blend == plain.bills
+    }
+  }
+}
+
+// The rate changes no figure before tax, and no group that's reported.
+pub proof fn tax_changes_nothing_else(
+  market: Market,
+  commitment: Commitment,
+  blend: Blend,
+  is_adjusted: Bool,
+  tax_rate: TaxRate,
+) {
+  claim if settle(market, commitment, blend, is_adjusted: is_adjusted) returns untaxed {
+    if settle(
+      market,
+      commitment,
+      blend,
+      is_adjusted: is_adjusted,
+      tax_rate: tax_rate,
+    ) returns taxed {
+      taxed.invoice == untaxed.invoice
+        and taxed.bills == untaxed.bills
+        and taxed.unused == untaxed.unused
+        and taxed.breakaways == untaxed.breakaways
+        and taxed.adjustment == untaxed.adjustment
     }
   }
 }

@@ -58,6 +58,16 @@ pub fn lines(divisions: [Division], market: Market, settled: Settlement) -> List
     }
   }
 
+  claim every at, line in result {
+    if settled.tax is some(levied) {
+      line.tax == levied.parts.get(at)
+        and line.with_tax == line.pays()
+        and line.pays() == line.bill + levied.parts[at]
+    } else {
+      line.tax is none and line.with_tax is none and line.pays() == line.bill
+    }
+  }
+
   // No commitment would make a division's own contract cheaper than `alone`, and one gives that.
   claim every at, line in result {
     (every own: Size {

@@ -4,30 +4,119 @@
 // bills are a cent apart could then pay two cents apart.
 import ./adjustment { are_fair }
 import ./market { Usage }
-import ./sales_tax { TaxRate, tax_on, whole }
+import ./sales_tax { TaxRate, is_nearest, tax_on, whole }
 import ./tariff { Cents }
+
+part proofs/tax_split
+
+// Whether the taxes add up to the provider's, and none takes a division over a cent above one that
+// runs no less.
+pub spec fn keep_the_rules(taxes: [Cents], bills: [Cents], rate: TaxRate, usage: Usage) -> Bool {
+  taxes.size == bills.size
+    and bills.size == usage.rows.size
+    and is_nearest(taxes.sum(), rate, bills.sum())
+    and every a in 0..bills.size {
+      every b in 0..bills.size {
+        if usage.runs_no_more(a, b) { bills[a] + taxes[a] <= bills[b] + taxes[b] + 1 }
+      }
+    }
+}
+
+// Whether each tax is less than this many half cents from that percent of its own bill.
+pub spec fn are_near(taxes: [Cents], bills: [Cents], rate: TaxRate, half_cents: Int) -> Bool {
+  taxes.size == bills.size and every at in 0..bills.size {
+    -half_cents * 50_000 < taxes[at] * 100_000 - bills[at] * rate.units < half_cents * 50_000
+  }
+}
+
+pub fn split(bills: [Cents], rate: TaxRate, usage: Usage) -> List<Cents> {
+  proved require are_fair(bills, bills.sum(), usage)
+  claim keep_the_rules(result, bills, rate, usage) and are_near(result, bills, rate, 3)
+  claim every at, tax in result {
+    tax >= 0 and if usage.is_bystander(at) { tax == 0 }
+  }
+
+  // A tax is only a cent or more from exact if the rules leave no choice.
+  claim every other: List<Cents> {
+    if keep_the_rules(other, bills, rate, usage) and are_near(other, bills, rate, 2) {
+      are_near(result, bills, rate, 2)
+    }
+  }
+
+  payers = Payers(bills, rate, usage)
+  due = tax_on(bills.sum(), rate)
+  (raised, lowered) = (payers.raised(), payers.lowered())
+  proof scaled_sum(bills, payers.exact, rate.units)
+  proof scaled_sum_is_at_most(lowered, payers.exact)
+  spec has_rounding = any other: List<Cents> { payers.is_rounding(other) and other.sum() == due }
+  prove if has_rounding { raised.sum() <= due and payers.is_rounding(raised) }
+
+  var taxes = if raised.sum() <= due { raised } else { lowered }
+  while taxes.sum() < due {
+    invariant payers.is_level(taxes) and payers.is_close(taxes) and taxes.sum() <= due
+    invariant if has_rounding { payers.is_rounding(taxes) }
+
+    next = payers.next_to_pay(taxes)
+    taxes[next] += 1
+  }
+
+  prove every other: List<Cents> {
+    if keep_the_rules(other, bills, rate, usage) and are_near(other, bills, rate, 2) {
+      payers.is_rounding(other) and other.sum() == due
+    }
+  }
+
+  prove every at in 0..bills.size {
+    every small in 0..bills.size {
+      if usage.is_bystander(at) and payers.no_more[small][at] {
+        usage.is_bystander(small) and payers.exact[small] == 0
+      }
+    }
+  }
+
+  taxes
+}
 
 // `exact` has the taxes before rounding, and `no_more[a][b]` is true if `a` never runs more than
 // `b`.
 type Payers { bills: List<Cents>, exact: List<i128>, no_more: List<List<Bool>> }
-
-pub fn split(bills: [Cents], rate: TaxRate, usage: Usage) -> List<Cents> {
-  proved require are_fair(bills, bills.sum(), usage)
-
-  payers = Payers {
-    bills,
-    exact: bills.map(bill => i128(bill) * rate.units),
-    no_more: usage.rows.map(small => usage.rows.map(large => never_exceeds(small, large))),
+  claim @exact.size == @bills.size and @no_more.size == @bills.size
+  claim every at in 0..@bills.size {
+    @no_more[at].size == @bills.size and @no_more[at][at] and @bills[at] >= 0 and @exact[at] >= 0
+  }
+  claim every a in 0..@bills.size {
+    every b in 0..@bills.size {
+      if @no_more[a][b] {
+        @bills[a] <= @bills[b] + 1
+          and @exact[a] <= @exact[b] + whole / 2
+          and (@bills[a] > @bills[b] or @exact[a] <= @exact[b])
+          and every c in 0..@bills.size {
+            if @no_more[b][c] { @no_more[a][c] }
+          }
+      }
+    }
   }
 
-  due = tax_on(bills.sum(), rate)
-  raised = payers.raised()
-  var taxes = if raised.sum() <= due { raised } else { payers.lowered() }
-  while taxes.sum() < due { taxes[payers.next_to_pay(taxes)] += 1 }
-  taxes
+fn Payers.new(bills: [Cents], rate: TaxRate, usage: Usage) -> Payers {
+  proved require are_fair(bills, bills.sum(), usage)
+  claim result.bills == bills
+  claim every at, bill in bills { result.exact[at] == bill * rate.units }
+  claim every a in 0..bills.size {
+    every b in 0..bills.size { result.no_more[a][b] == usage.runs_no_more(a, b) }
+  }
+
+  no_more = usage.rows.map(small => usage.rows.map(large => never_exceeds(small, large)))
+  prove every a in 0..bills.size {
+    every b in 0..bills.size { no_more[a][b] == usage.runs_no_more(a, b) }
+  }
+
+  Payers { bills, exact: bills.map(bill => i128(bill) * rate.units), no_more }
 }
 
 fn never_exceeds(small: [Int], large: [Int]) -> Bool {
+  require small.size == large.size
+  claim result == every hour in 0..small.size { small[hour] <= large[hour] }
+
   for hour, servers in small {
     if servers > large[hour] { return false }
   }
@@ -35,7 +124,11 @@ fn never_exceeds(small: [Int], large: [Int]) -> Bool {
   true
 }
 
-fn Payers.all(self) -> List<Size> { List.filled_by(@bills.size, at => at) }
+fn Payers.all(self) -> List<Size> {
+  claim result.size == @bills.size and every at in 0..@bills.size { result[at] == at }
+
+  List.filled_by(@bills.size, at => at)
+}
 
 fn Payers.rounded_down(self, at: Size) -> Cents { Int(@exact[at] / whole) }
 
@@ -46,18 +139,61 @@ fn Payers.is_inverted(self, small: Size, large: Size) -> Bool {
 
 // The taxes rounded down, with a cent more for the larger division of each inverted pair.
 fn Payers.raised(self) -> List<Cents> {
-  @all().map(at => @rounded_down(at) + Int(@all().any(small => @is_inverted(small, at))))
+  claim @is_level(result) and @is_close(result)
+  claim every other: List<Cents> {
+    if @is_rounding(other) { result.sum() <= other.sum() and @is_rounding(result) }
+  }
+
+  taxes = @all().map(at => @rounded_down(at) + Int(@all().any(small => @is_inverted(small, at))))
+  prove every at in 0..@bills.size {
+    taxes[at]
+      == @exact[at] / whole + Int(any small in 0..@bills.size {
+        @no_more[small][at] and @exact[small] / whole > @exact[at] / whole
+      })
+  }
+
+  prove every other: List<Cents> {
+    if @is_rounding(other) { taxes.sum() <= other.sum() and @is_rounding(taxes) }
+  } by {
+    prove every at in 0..@bills.size { taxes[at] <= other[at] }
+  }
+
+  taxes
 }
 
 // Or, if there aren't the cents for that, with one less for the smaller division.
 fn Payers.lowered(self) -> List<Cents> {
-  @all().map(at => @rounded_down(at) - Int(@all().any(large => @is_inverted(at, large))))
+  claim @is_level(result) and @is_close(result)
+  claim every at, tax in result { tax * whole <= @exact[at] }
+
+  taxes = @all().map(at => @rounded_down(at) - Int(@all().any(large => @is_inverted(at, large))))
+  prove every at in 0..@bills.size {
+    taxes[at]
+      == @exact[at] / whole - Int(any large in 0..@bills.size {
+        @no_more[at][large] and @exact[at] / whole > @exact[large] / whole
+      })
+  }
+
+  taxes
 }
 
 // Whoever is furthest below their exact tax, of those who may take a cent. The earlier wins a tie.
 fn Payers.next_to_pay(self, taxes: [Cents]) -> Size {
-  @all().filter(at => @may_take_a_cent(at, taxes)).max_by(at => @shortfall(at, taxes[at]))
-    else panic("of those who still owe tax, the one that pays least may take a cent")
+  proved require @is_close(taxes) and taxes.sum() * whole < @exact.sum()
+  claim result < taxes.size and @owes_more(result, taxes) and @is_free(result, taxes)
+  claim every other: List<Cents> {
+    if @is_rounding(other) and taxes.sum() < other.sum() { taxes[result] * whole < @exact[result] }
+  } by {
+    someone_below_is_free(self, taxes, other)
+  }
+
+  takers = @all().filter(at => @may_take_a_cent(at, taxes))
+  prove every at in 0..taxes.size {
+    if @owes_more(at, taxes) and @is_free(at, taxes) { takers.has(at) }
+  }
+
+  prove takers.size > 0 by { someone_may_take_a_cent(self, taxes) }
+  takers.max_by(at => @shortfall(at, taxes[at])) else panic("someone may take a cent")
 }
 
 fn Payers.shortfall(self, at: Size, tax: Cents) -> i128 { @exact[at] - i128(tax) * whole }
@@ -65,6 +201,9 @@ fn Payers.shortfall(self, at: Size, tax: Cents) -> i128 { @exact[at] - i128(tax)
 // Its tax has to be below its own exact one, or that of a division that runs no more. And it
 // mustn't already pay more than a division that runs no less.
 fn Payers.may_take_a_cent(self, at: Size, taxes: [Cents]) -> Bool {
+  require at < taxes.size and taxes.size == @bills.size
+  claim result == (@owes_more(at, taxes) and @is_free(at, taxes))
+
   @all().any(small => @no_more[small][at] and @shortfall(small, taxes[at]) > 0)
     and not @all().any(large => {
       @no_more[at][large] and @bills[at] + taxes[at] > @bills[large] + taxes[large]
