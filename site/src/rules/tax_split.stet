@@ -51,6 +51,7 @@ pub fn split(bills: [Cents], rate: TaxRate, usage: Usage) -> List<Cents> {
   spec has_rounding = any other: List<Cents> { payers.is_rounding(other) and other.sum() == due }
   prove if has_rounding { raised.sum() <= due and payers.is_rounding(raised) }
 
+  // From either start no division pays over a cent too much, and each odd cent keeps it so.
   var taxes = if raised.sum() <= due { raised } else { lowered }
   while taxes.sum() < due {
     invariant payers.is_level(taxes) and payers.is_close(taxes) and taxes.sum() <= due
@@ -106,10 +107,6 @@ fn Payers.new(bills: [Cents], rate: TaxRate, usage: Usage) -> Payers {
   }
 
   no_more = usage.rows.map(small => usage.rows.map(large => never_exceeds(small, large)))
-  prove every a in 0..bills.size {
-    every b in 0..bills.size { no_more[a][b] == usage.runs_no_more(a, b) }
-  }
-
   Payers { bills, exact: bills.map(bill => i128(bill) * rate.units), no_more }
 }
 
@@ -145,12 +142,6 @@ fn Payers.raised(self) -> List<Cents> {
   }
 
   taxes = @all().map(at => @rounded_down(at) + Int(@all().any(small => @is_inverted(small, at))))
-  prove every at in 0..@bills.size {
-    taxes[at]
-      == @exact[at] / whole + Int(any small in 0..@bills.size {
-        @no_more[small][at] and @exact[small] / whole > @exact[at] / whole
-      })
-  }
 
   prove every other: List<Cents> {
     if @is_rounding(other) { taxes.sum() <= other.sum() and @is_rounding(taxes) }
@@ -166,15 +157,7 @@ fn Payers.lowered(self) -> List<Cents> {
   claim @is_level(result) and @is_close(result)
   claim every at, tax in result { tax * whole <= @exact[at] }
 
-  taxes = @all().map(at => @rounded_down(at) - Int(@all().any(large => @is_inverted(at, large))))
-  prove every at in 0..@bills.size {
-    taxes[at]
-      == @exact[at] / whole - Int(any large in 0..@bills.size {
-        @no_more[at][large] and @exact[at] / whole > @exact[large] / whole
-      })
-  }
-
-  taxes
+  @all().map(at => @rounded_down(at) - Int(@all().any(large => @is_inverted(at, large))))
 }
 
 // Whoever is furthest below their exact tax, of those who may take a cent. The earlier wins a tie.
@@ -188,10 +171,8 @@ fn Payers.next_to_pay(self, taxes: [Cents]) -> Size {
   }
 
   takers = @all().filter(at => @may_take_a_cent(at, taxes))
-  prove every at in 0..taxes.size {
-    if @owes_more(at, taxes) and @is_free(at, taxes) { takers.has(at) }
-  }
 
+  // No claim needs this step, but it shows that the split never gets stuck.
   prove takers.size > 0 by { someone_may_take_a_cent(self, taxes) }
   takers.max_by(at => @shortfall(at, taxes[at])) else panic("someone may take a cent")
 }

@@ -94,7 +94,6 @@ proof fn someone_below_is_free(payers: Payers, taxes: [Cents], other: [Cents]) {
   }
 
   if payers.is_rounding(other) and taxes.sum() < other.sum() {
-    prove any at in 0..taxes.size { taxes[at] < other[at] }
     prove every at in 0..taxes.size {
       if taxes[at] < other[at] {
         any free in 0..taxes.size { taxes[free] < other[free] and payers.is_free(free, taxes) }
