@@ -156,11 +156,17 @@ fn bills_add_up(tab: BrowserTab) -> Bool {
     == tab.texts(css(".receipt .total dd")).sum(total => cents(total))
 }
 
+fn cards_add_up(tab: BrowserTab) -> Bool {
+  due = tab.texts(css(".receipt :is(.total, .with-tax) dd")).last() else return false
+  tab.texts(css(".division p strong")).sum(paid => cents(paid)) == cents(due)
+}
+
 test "the bills on the page add up, whatever someone does" {
   set_time_limit(180s)
   tab = open_small()
+  enter(tab, "Tax rate", each("0", "8.875"))
   for _ in 0..15 {
     tab.run_random_steps(6)
-    expect bills(tab).size > 0 and bills_add_up(tab)
+    expect bills(tab).size > 0 and bills_add_up(tab) and cards_add_up(tab)
   }
 }

@@ -57,3 +57,12 @@ test "work that was saved before there was a rate opens at 0" {
   tab.reload()
   expect bills(tab) == small_bills and tab.value("Tax rate") == "0"
 }
+
+test "a saved rate that's out of bounds is never charged" {
+  tab = open_small()
+  enter(tab, "Tax rate", "8.875")
+  saved = tab.stored(:local, "scenario") else panic("it was just stored")
+  tab.store(:local, "scenario", saved.replace("8.875", each("-1", "50.001")))
+  tab.reload()
+  expect tab.value("Tax rate") == "0" and tab.has_text(css("main > .alert"), "couldn't be read")
+}
