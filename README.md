@@ -78,8 +78,8 @@ What a division pays with tax keeps the brief's rules, so the taxes aren't round
 - They add up to the provider's tax. Each is rounded down, and the odd cents go one at a time to the
   largest remainders, with the earlier division first in a tie.
 - No division pays over a cent more than one that runs at least as much in every hour, such as its
-  twin. An odd cent passes over a division that it would take further than that, and the twin is
-  rounded up if it has to be.
+  twin. An odd cent passes over a division that it would take further than that, and the
+  other is rounded up ahead of its turn if it has to be.
 - **The limit:** sometimes no way of rounding each tax up or down does both. Only then is a tax a cent
   or more from exact, and it's always less than a cent and a half. Say that eight twins are billed
   $0.17 in all, at 40%. Each has to pay $0.03, so the one that was billed $0.03 has no tax, and not
@@ -134,9 +134,9 @@ tab, a semicolon, a bar and a comma, in that order.
 
 ## The rules that it keeps
 
-These are **proved** for any usage, prices, commitment and blend, with the adjustment on or off. Most
-are claims on `settle`, in [settlement.stet](site/src/rules/settlement.stet), and the first three are
-the brief's.
+These are **proved** for any usage, prices, commitment, blend and tax rate, with the adjustment on or
+off. Most are claims on `settle`, in [settlement.stet](site/src/rules/settlement.stet), and the first
+three are the brief's. Figures are before tax, unless it says otherwise.
 
 - The divisions' bills add up to the provider's bill to the cent, including unused commitment.
 - Divisions with identical usage pay within a cent of each other.
@@ -166,6 +166,14 @@ the brief's.
 - At 0% the adjusted bills are just the unadjusted ones. At any other percent, each is less than a
   cent from its exact share moved that far, with no further allowance. The bills that the page works
   out for any smaller percent would let some group save more than the excess.
+- The provider's tax is that percent of its whole bill, to the nearest cent, with half a cent rounded
+  up. The divisions' taxes add up to it, so their bills with tax add up to the provider's.
+- With tax too, identical divisions pay within a cent of each other, one that never runs more than
+  another pays at most a cent more, and one that runs nothing pays nothing while any other runs.
+- Each division's tax is that percent of its own bill, rounded up or down, whenever any such taxes
+  could add up and keep those divisions within a cent. It's always less than a cent and a half from
+  exact, and never negative.
+- The tax rate changes no bill before tax, no waste or adjustment, and no group that's reported.
 - The order for *Busiest first* has every hour once, by falling load, and the earlier first in a tie.
 
 **The proofs stop** at the figures in site/src/rules, and are about a calculation that finishes. They
@@ -177,15 +185,18 @@ functions that open an example or a file's usage after you've answered yes to a 
 has looked and found no work of yours. How and when it looks, what the question says, and what Replace
 and Cancel then do are only tested.
 
-These are **checked at run time:** the limits on usage and prices, when those are entered, opened or
-restored, and that no arithmetic overflows. An overflow would be an error, and never a wrong bill.
+These are **checked at run time:** the limits on usage, prices and the tax rate, when those are
+entered, opened or restored, and that no arithmetic overflows. An overflow would be an error, and never
+a wrong bill.
 
 These are **only tested**:
 
 - That nothing overflows at the largest size that the page accepts.
 - That the odd cents go to the largest remainders, and what a division earns by joining first, second
   and so on. [A slow, exact model](site/src/rules/full_size.tests) checks those, with the bills, the
-  groups, the hourly prices and the adjustment's percent, for up to eight divisions and 744 hours.
+  groups, the hourly prices, the adjustment's percent and who pays an odd cent of tax, for up to eight
+  divisions and 744 hours.
+- How a tax rate is read from what's typed.
 - That a company that runs nothing has its bill *By hourly prices* split evenly.
 - How a slider moves the other two, and which group is being tried.
 - That adding time columns, total columns or total rows to a file never changes a bill. Generated
