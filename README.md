@@ -136,54 +136,66 @@ tab, a semicolon, a bar and a comma, in that order.
 
 These are **proved** for any usage, prices, commitment, blend and tax rate, with the adjustment on or
 off. Most are claims on `settle`, in [settlement.stet](site/src/rules/settlement.stet), and the first
-three are the brief's. Figures are before tax, unless it says otherwise.
+three are the brief's. Every figure is before tax, except under *Tax*.
 
 - The divisions' bills add up to the provider's bill to the cent, including unused commitment.
 - Divisions with identical usage pay within a cent of each other.
-- Every group that would pay less on its own, with any commitment at all, is reported. That holds
-  for any choice of divisions, and the group's members are proved to be just those.
+- Every group of divisions that would pay less on its own, with any commitment at all, is reported.
 - A group that's reported really would pay less, and the amount that's given is the most that it
   could save. It's reported once, and the largest savings come first.
-- Each unadjusted bill is within a cent of its exact share by the blend of the three methods, as
-  [exact_shares.stet](site/src/rules/exact_shares.stet) defines that. The page works to 16 digits, so
-  the proof allows a further cent for each $10 trillion of the provider's bill. The same goes for
-  the bills that each method would give by itself.
+- No bill is negative. A division that runs nothing pays nothing, unless nobody runs anything.
+- A division that runs no more than another in every hour pays at most a cent more than it.
+- The waste is the price of the committed servers that stood idle, hour by hour. Each division's part
+  of it is in proportion to its bill, to within a cent, and is never more than that bill.
+- *Busiest first* has every hour once, by falling load, with the earlier first in a tie.
+
+*The methods*
+
+- Each unadjusted bill is within a cent of its [exact share](site/src/rules/exact_shares.stet) by the
+  blend, and so is the bill that each method would give by itself. The page works to 16 digits, so the
+  proof allows a further cent for each $10 trillion of the provider's bill.
 - A division's Shapley value is what it adds on joining, averaged over every order. The values add up
   to the company's cheapest cost. The discount that it earned is its full price less its value, to
   the nearest cent.
-- Those who are named for the deepest discount are just the divisions that earned something, and at
-  least as large a part of their full price as any other, going by those rounded figures.
-- The waste is the price of the committed servers that stood idle, hour by hour. Each division's part
-  of it is in proportion to its bill, to within a cent, and is never more than that bill.
-- No bill is negative. A division that runs nothing pays nothing, unless no other runs anything either.
-- A division that never runs more than another pays at most a cent more than it.
-- A blend on the triangle counts as stable just if no group would be reported for it unadjusted, and
-  none of the blends 5% apart is skipped. *Keep everyone* is given the nearest stable one, if any.
-- The hourly prices follow their three rules, and none is negative or over the on-demand price. The
-  hourly bills add up to the cheapest cost, and no group's come to more than it would pay alone.
-- With the adjustment on, no group could save more than the excess, with any commitment of its own. So
-  at the cheapest commitment no group would pay less alone, even by a cent.
-- At 0% the adjusted bills are just the unadjusted ones. At any other percent, each is less than a
-  cent from its exact share moved that far, with no further allowance. The bills that the page works
-  out for any smaller percent would let some group save more than the excess.
+- The deepest discount goes to the division that earned the largest part of its full price, going by
+  those rounded figures. All who tie are named, and nobody is if nothing was earned.
+- The triangle has every blend in steps of 5%. One counts as stable exactly when its unadjusted bills
+  would get no group reported. *Keep everyone* is given the nearest stable one, if there is one.
+
+*Hourly prices and the adjustment*
+
+- The prices follow the three rules under [Hourly prices](#hourly-prices), and none is negative or over
+  the on-demand price.
+- The hourly bills add up to the cheapest cost, and charge no group more than it would pay alone. With
+  an excess, the column *By hourly prices* has them scaled up, so it can charge a group more.
+- With the adjustment on, no group could save more than the excess by leaving. So at the cheapest
+  commitment no group would pay less alone.
+- At 0% the adjusted bills are the unadjusted ones. At any other percent, each is less than a cent from
+  its exact share moved that far.
+- The percent is the smallest that works: the page's rounded bills for any smaller one would let some
+  group save more than the excess.
+
+*Tax*
+
 - The provider's tax is that percent of its whole bill, to the nearest cent, with half a cent rounded
   up. The divisions' taxes add up to it, so their bills with tax add up to the provider's.
-- With tax too, identical divisions pay within a cent of each other, one that never runs more than
-  another pays at most a cent more, and one that runs nothing pays nothing while any other runs.
-- Each division's tax is that percent of its own bill, rounded up or down, whenever any such taxes
-  could add up and keep those divisions within a cent. It's always less than a cent and a half from
-  exact, and never negative.
+- With tax too, identical divisions pay within a cent of each other, and one that runs no more than
+  another in every hour pays at most a cent more. One that runs nothing pays nothing, unless nobody
+  runs anything.
+- Each division's tax is that percent of its own bill, rounded up or down. If no such rounding can keep
+  the two rules above, a tax may be further out, but by less than a cent and a half. None is negative.
 - The tax rate changes no bill before tax, no waste or adjustment, and no group that's reported.
-- The order for *Busiest first* has every hour once, by falling load, and the earlier first in a tie.
 
-**The proofs stop** at the figures in site/src/rules, and are about a calculation that finishes. They
-don't cover how state.stet passes the scenario to the rules, or how a figure is drawn or downloaded.
-They rely on Stet's library for sorting, and for splitting an amount into whole cents.
+What's proved of groups holds only before tax. With the odd cents of tax, a group that isn't reported
+can pay slightly more than it would alone, even with the adjustment on.
 
-One more rule is **proved of the whole page,** in [app.stet](site/src/app.stet): it only calls the
-functions that open an example or a file's usage after you've answered yes to a question, or after it
-has looked and found no work of yours. How and when it looks, what the question says, and what Replace
-and Cancel then do are only tested.
+**The proofs stop** at the calculation, and hold whenever it finishes. They don't cover how usage is
+read from a file or the sheet, how what you entered is passed to the calculation, or how a figure is
+drawn or downloaded. They rely on Stet's library for sorting, and for splitting an amount into cents.
+
+One more rule is **proved of the whole page,** in [app.stet](site/src/app.stet): an example or a file
+is only opened after you've answered yes, or after the page has checked and found no work of yours.
+That the check is right, what the question says, and what Replace and Cancel then do are only tested.
 
 These are **checked at run time:** the limits on usage, prices and the tax rate, when those are
 entered, opened or restored, and that no arithmetic overflows. An overflow would be an error, and never
