@@ -51,3 +51,68 @@ These could hurt a user, worst first. README.md already names 1, 2, 4 and 6.
 
 Smaller things: a price of 501 or 0.096 is refused with only "This isn't valid", and no limits. The
 sheet can't gain hours, so a week can't be pasted over a day. *Tax rate* takes `1e1` as 10.
+
+## 2027-01-08, a second look (863d247)
+
+**Two bugs found,** both in the controls. I found none in the calculation.
+
+### Bugs
+
+Each starts from a first visit.
+
+1. **Pinching to zoom on a division's chart overwrites its usage.** On a phone, put two fingers on the
+   middle of Tokyo Retail's chart, and spread them to near its ends. I used Chromium's touch emulation,
+   390 pixels wide, with the fingers going from 30 to 130 pixels apart.
+   - **Right:** the usage stays as it was, as it does when a finger scrolls from there. Nobody who
+     pinches means to draw, and these charts fill much of a phone's first screen.
+   - **Seen:** the page didn't zoom. It set 20 of the 24 hours to 160 servers, including those between
+     the fingers, and saved that with no message. Tokyo Retail went from $22,050.16 to $33,035.31, and
+     the provider's bill from $101,739.00 to $119,403.00. Slanted and upright pinches changed it too.
+     Only Undo, before a reload, brings the hours back. A pinch on the triangle changes the blend.
+2. **With the cursor in a field, Ctrl+Z doesn't undo the last change, and can take back an older one.**
+   README.md says "Ctrl+Z undoes a change", and makes no exception. Nothing is half typed in either case.
+   - Enter 0.90 as *On-demand price*. Remove Nightly Batch, click in Tokyo Retail's name, and press
+     Ctrl+Z. **Right:** Nightly Batch comes back, and the price stays. **Seen:** Nightly Batch stayed
+     removed, and the price's field went back to 0.50. The next click elsewhere saved that price, which
+     took the bill from $107,001.00 to $98,031.00.
+   - Type 20 as *Tax rate*, and press Enter and then Ctrl+Z. **Right:** the rate is 0 and the tax goes,
+     since the rate "is one step to undo". **Seen:** the field said 0, but the receipt kept *Tax*
+     $20,347.80, and Tokyo Retail's card $26,460.19. A reload then gave 20. Leaving the field instead
+     saved 0 as a new change, so the next Ctrl+Z put the tax back on. Prices behave in the same way.
+
+### What I tried
+
+All of it was on the built page, in Chromium, and nothing else went wrong.
+
+- 390 generated companies against an exact model of my own, for figures that the last review didn't
+  list: the waste, each method's column, each group's amounts and their order, the group being tried,
+  the discounts at each turn, the headlines, the triangle's dots, *Keep everyone*, and the downloads of
+  bills, groups and prices. Thirty had bills of over 2^53 cents. I skipped a dot that could turn on a
+  tied cent.
+- 91 random runs of 30 actions with the mouse and keys, including Escape and Ctrl+Z in mid-drag. After
+  each, I compared the page with itself after undoing everything, redoing it, and reloading.
+- Work saved by the builds from before the adjustment and before tax, which opened with the same bills.
+  A tab still running the older page can't erase the rate, and says that it couldn't save.
+- The sheet: thousands separators in four languages, copying it and pasting it back, scrolling a month
+  in mid-edit, and Undo past a file. Also the print layout, a damaged save, and names that read right
+  to left or look like formulas.
+
+### For the owner to decide
+
+The seven above still stand. README.md names neither 8 nor 9.
+
+8. **A typed commitment is dropped by the click that's meant to keep it.** On a first visit, type 300 as
+   *Commitment*, and without pressing Enter, click *Use the cheapest commitment* to turn it off. It ends
+   up on, at 404 servers and $101,739.00, where 300 costs $112,455.00. There's no message, though Undo
+   gives 300. And entering 404 leaves the switch on, so a committed price of 0.10 then moves it to 504.
+   Should a commitment that was typed always hold?
+9. **A file inherits an example's commitment.** Choose *Someone promised too much*, and open
+   `A,B / 3,0 / 0,2`. It's billed for that example's 490 servers, at $105,840.00 and not $612.00. The
+   receipt shows the excess in red, but the message on opening doesn't mention the commitment. Should it?
+10. **Two more ordinary files are billed for what isn't usage,** under the limit that README.md gives. A
+    second row of headings with cost centers, as in `Hour,A,B / ,4100,4200 / 0,30,0 / 1,0,20`, becomes an
+    hour of 8,300 servers. The column `Unnamed: 0`, which pandas gives to row numbers, becomes a division.
+
+Smaller things: the sheet refuses a pasted `1,200`, though *Commitment* takes it. A refused paste names
+the row as "In 0", where the sheet shows 00:00. Headings that differ only by a line break, such as Tokyo
+and Retail on two lines and TokyoRetail, get cards with the same name.
