@@ -80,6 +80,8 @@ pub fn open_small() -> BrowserTab { open_with(small_company()) }
 
 pub fn bills(tab: BrowserTab) -> List<Text> { tab.texts(css("#bills .bill")) }
 
+pub fn provider_bill(tab: BrowserTab) -> Text { tab.texts(css(".receipt .total dd")).join(" ") }
+
 pub const small_bills: List<Text> = ["$197.14", "$131.43", "$131.43"]
 
 pub fn choose_example(tab: BrowserTab, title: Str) {
