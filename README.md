@@ -26,6 +26,11 @@ It's written in Stet, whose pages are experimental. This one has only been tried
 Ctrl+Z undoes a change, and Escape abandons a drag on a chart or the triangle. On the company's
 chart, ← and → read out the hours, and Page Up and Page Down skip 24 of them.
 
+Every name and field shows what the bills go by, except for typing that the page hasn't taken. It takes
+that at Enter, or when you leave the field. In a name or a field of the contract, Ctrl+Z and
+Ctrl+Shift+Z are Undo and Redo, unless there's such typing. Then Ctrl+Z drops all of it and nothing
+else, and Ctrl+Shift+Z does nothing. Undo and Redo in the browser's own menus only drop that typing.
+
 *Busiest first* orders the company's chart, and that of the group being tried, each by its own load,
 with the earlier hour first in a tie. Their axes then count hours. The readout and its keys follow
 that order, and name the real hour. It starts off, isn't saved or undone, and changes no figure.

@@ -3,6 +3,7 @@ import widgets/toasts
 import ../rules/sales_tax
 import ../rules/tariff { Commitment }
 import ../state
+import ./entry { Entry }
 import ./words { dollars }
 
 pub view Contract() {
@@ -77,7 +78,7 @@ pub view Contract() {
 
 view Term(label: Str, unit: Str, children: view()) {
   <div class="term">
-    <label>{label} children()</label>
+    <label>{label} <Entry>children()</Entry></label>
     <small class="muted">{unit}</small>
   </div>
 }

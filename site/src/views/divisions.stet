@@ -5,6 +5,7 @@ import widgets/toasts
 import ../rules/groups
 import ../rules/scenario { Division }
 import ../state
+import ./entry { Entry }
 import ./sketch { Sketch }
 import ./words
 
@@ -38,12 +39,14 @@ view Card(division: Division, pays: Int) {
 
   <li class="division ink-{division.id}">
     <div>
-      <input
-        aria-label="Name of {division.name}"
-        autocomplete="off"
-        value={division.name}
-        on.change={rename(value)}
-      />
+      <Entry>
+        <input
+          aria-label="Name of {division.name}"
+          autocomplete="off"
+          value={division.name}
+          on.change={rename(value)}
+        />
+      </Entry>
       <menus.Menu class="ghost icon small" aria-label="More for {division.name}">
         view label() { <Icon name={icons.ellipsis}/> }
         <menus.MenuItem

@@ -46,6 +46,25 @@ test "Ctrl+Z drops what's being typed, and then undoes the rate that was entered
   expect tab.value("Tax rate") == "0" and tax(tab) is none
 }
 
+test "Ctrl+Z goes on undoing after it has removed the division whose name had the cursor" {
+  tab = open_small()
+  enter(tab, "Tax rate", "20")
+  tab.click("Add a division")
+  tab.click("Name of New division")
+  for _ in 0..2 { tab.press("ctrl+z") }
+  expect tab.count(css(".division")) == 3 and tax(tab) is none
+}
+
+test "dropped typing gives way to what another tab has saved meanwhile" {
+  tab = open_small()
+  tab.type("Commitment", "12")
+  tab.store(:local, "scenario", json.encode(Scenario { ..small_company(), commitment: 35 }))
+  tab.press("ctrl+z")
+  expect tab.value("Commitment") == "35"
+  tab.press("tab")
+  expect tab.value("Commitment") == "35" and provider_bill(tab) == "$470.00"
+}
+
 // Each field has two texts that it takes, and one that it refuses.
 table Field  | target: Str                    | one: Str | other: Str | mistake: Str {
   first_name | ".division:nth-child(1) input" | "Dawn"   | "Noon"     | "Total"

@@ -1,0 +1,66 @@
+// Keeps a name or a field of the contract in step with the scenario. The browser has an undo of its
+// own for fields, which knows nothing of the page's, and would put old text in any of them.
+import browser
+import page
+import widgets/shortcuts
+import ../state
+
+// `children` is one input, which shows a part of the scenario and saves it at `on.change`.
+pub view Entry(children: view()) {
+  var id = page.uuid()
+
+  // What was last typed, until it's entered.
+  var typed: Text? = none
+
+  // A new key draws the input afresh, from the scenario.
+  var times_dropped = 0
+
+  live selector = "#entry-{@id} input"
+
+  fn input() -> HTMLInputElement {
+    document.query_selector(@selector)?.as<HTMLInputElement>() else panic("an entry has an input")
+  }
+
+  // A drag may have written over the typing, and a mistyped number stays there after Enter.
+  fn has_typing() -> Bool { @typed == input().value or input().matches(":invalid") }
+
+  fn drop_typing() {
+    if input().matches(":focus") { Window.focus_match(@selector, 0) }
+    @typed = none
+    @times_dropped += 1
+  }
+
+  fn note_typing(event: TextEvent) {
+    // The browser's menus still offer its own undo and redo.
+    if event.input_type.starts_with("history") { drop_typing() } else { @typed = input().value }
+  }
+
+  fn press(event: KeyEvent) {
+    match shortcuts.keys_of(event) else "" {
+      "mod+z" => if has_typing() { drop_typing() } else { state.undo_change() }
+      "mod+shift+z" => if not has_typing() { state.redo_change() }
+
+      // There's no change event if the text is as it was.
+      "enter" | "shift+enter" => {
+        @typed = none
+        return
+      }
+      else => return
+    }
+
+    event.prevent_default()
+  }
+
+  <span
+    id="entry-{@id}"
+    key={@times_dropped}
+    role="presentation"
+    style.display="contents"
+    on.input={note_typing(event)}
+    on.keydown={press(event)}
+    on.change={@typed = none}
+    on.focusout={@typed = none}
+  >
+    children()
+  </span>
+}
