@@ -1,4 +1,5 @@
 import json
+import random
 import test_tabs { BrowserTab, css, open_tab }
 import ../helpers { enter, open_small, provider_bill, small_company }
 import ../rules/sales_tax
@@ -211,10 +212,25 @@ fn check_steps(steps: [Step]) {
   expect tab.is_disabled("Redo") == model.future.is_empty()
 }
 
-test "every field shows what the bills go by, but for typing that hasn't been taken" (
-  steps: [Step; 16],
-) {
+test "every field shows what the bills go by, but for typing that hasn't been taken" {
   set_time_limit(180s)
+  var rng = random.new(each(0..6)), steps = List<Step>()
+  for _ in 0..40 {
+    field = Field.all[rng.below(Field.all.size)]
+    write = Step.write(field, Choice.all[rng.below(Choice.all.size)])
+    kinds: List<Step> = [
+      write,
+      write,
+      :go_to(field),
+      :enter,
+      :switch_adjustment,
+      :undo,
+      :undo,
+      :redo,
+    ]
+    steps.push(kinds[rng.below(kinds.size)])
+  }
+
   check_steps(steps)
 }
 
@@ -222,7 +238,8 @@ test "in each field, Ctrl+Z drops any typing, and otherwise the keys are Undo an
   set_time_limit(180s)
   field = each(Field.all)
   check_steps([
-    :write(field, :one), :enter, :switch_adjustment, :undo, :undo, :redo,
+    :write(field, :one), :enter, :switch_adjustment, :undo,
+    :write(field, :one), :enter, :undo, :redo,
     :write(field, :other), :redo, :undo, :redo,
     :write(field, :mistake), :undo, :write(field, :mistake), :enter, :undo, :undo,
   ])
