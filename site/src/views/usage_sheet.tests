@@ -1,5 +1,5 @@
 import test_tabs { BrowserTab, css }
-import ../helpers { bills, open_small }
+import ../helpers { bills, open_small, provider_bill }
 
 with test_tabs
 
@@ -129,4 +129,28 @@ test "a half-typed cell is dropped if another tab removes its division" {
   other.click("Remove")
   tab.click("Done")
   expect bills(tab) == ["$160.00", "$160.00"]
+}
+
+fn paste(tab: BrowserTab, block: Str) { tab.paste(css("dialog [role=grid]"), block) }
+
+const where_to_paste = "Nothing was pasted. The hour column only takes a block with one column for the times and one for each division. Paste a block with no times on its first division's column."
+
+test "a paste goes to the first division, and only a block with times goes on the hour column" {
+  pasted_cells: List<Text> = ["00:00", "1", "2", "3", "01:00", "4", "5", "6"]
+  pasted_bills: List<Text> = ["$38.57", "$54.00", "$69.43"]
+  tab = open_small()
+  tab.click("Enter usage")
+  paste(tab, "1\t2\t3\n4\t5\t6")
+  expect tab.texts(css("dialog td")) == pasted_cells
+  expect provider_bill(tab) == "$162.00" and bills(tab) == pasted_bills
+  expect tab.has_text(css("dialog hgroup"), "A block with times goes on the hour column.")
+
+  tab.click(css("dialog [aria-label=Undo]"))
+  tab.click(cell(1, 0))
+  paste(tab, "1\t2\t3\n4\t5\t6")
+  expect tab.is_visible(where_to_paste) and provider_bill(tab) == "$460.00"
+
+  paste(tab, "00:00\t1\t2\t3\n01:00\t4\t5\t6")
+  expect tab.texts(css("dialog td")) == pasted_cells and not tab.is_visible(where_to_paste)
+  expect provider_bill(tab) == "$162.00" and bills(tab) == pasted_bills
 }
