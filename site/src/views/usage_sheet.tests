@@ -154,3 +154,62 @@ test "a paste goes to the first division, and only a block with times goes on th
   expect tab.texts(css("dialog td")) == pasted_cells and not tab.is_visible(where_to_paste)
   expect provider_bill(tab) == "$162.00" and bills(tab) == pasted_bills
 }
+
+// A block is given by how many cells each of its rows has. Every cell is a different number, and
+// none is in the small company, so a time can't be told from usage by its looks.
+const shapes: List<List<Int>> = [
+  [1],
+  [2],
+  [3],
+  [4],
+  [5],
+  [1, 1],
+  [2, 2],
+  [3, 3],
+  [4, 4],
+  [5, 5],
+  [4, 3],
+  [3, 4],
+  [4, 4, 4],
+]
+
+test "wherever a block is pasted, all its usage goes to the right divisions, or none of it does" {
+  set_time_limit(180s)
+  (top, left) = (each(0..2), each(0..4))
+  tab = open_small()
+  tab.click("Enter usage")
+  before = tab.texts(css("dialog td"))
+  for widths in shapes {
+    block = List.filled_by(
+      widths.size,
+      row => List.filled_by(widths[row], column => "{41 + 10 * row + column}"),
+    )
+    fits = top + widths.size <= 2 and widths.all(width => left + width <= 4)
+    is_misplaced = left == 0 and widths.any(width => width != 4)
+    var expected = copy before
+    if fits and not is_misplaced {
+      for row, texts in block {
+        for column, text in texts {
+          if left + column > 0 { expected[(top + row) * 4 + left + column] = text }
+        }
+      }
+    }
+
+    tab.click(cell(top + 1, left))
+    paste(tab, block.map(texts => texts.join("\t")).join("\r\n") + "\r\n")
+    expect tab.texts(css("dialog td")) == expected
+    expect tab.is_visible(where_to_paste) == is_misplaced
+    if expected != before { tab.press("ctrl+z") }
+    expect tab.is_disabled(css("dialog [aria-label=Undo]"))
+  }
+}
+
+test "a paste starts at the left of the selected cells, whichever of them has the cursor" {
+  (from, key) = each((0, "shift+right"), (1, "shift+left"))
+  tab = open_small()
+  tab.click("Enter usage")
+  tab.click(cell(1, from))
+  tab.press(key)
+  paste(tab, each("7", "1\t2\t3"))
+  expect provider_bill(tab) == "$460.00" and tab.is_visible(where_to_paste)
+}
