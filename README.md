@@ -35,6 +35,18 @@ else, and Ctrl+Shift+Z does nothing. Undo and Redo in the browser's own menus on
 with the earlier hour first in a tie. Their axes then count hours. The readout and its keys follow
 that order, and name the real hour. It starts off, isn't saved or undone, and changes no figure.
 
+## Pasting into the sheet
+
+- The sheet opens on the first division's first hour. A paste starts at the top left of the selected
+  cells, and one that doesn't fit from there is refused.
+- A block with times goes on the hour column. A paste that starts there is taken only if each of its
+  rows has one cell for the time and one for each division. Any other is refused whole, with a message
+  that says where to paste it. That stays until the next paste or edit.
+
+**The limit:** the page never guesses from the numbers whether a block has times. On the hour column,
+the first column is dropped unread, even if it's usage. On a division's column, times such as 0, 1, 2
+are billed as servers if the block fits.
+
 ## Hourly prices
 
 Each hour has a price for a server, in whole cents. It goes by the company's cheapest commitment (the

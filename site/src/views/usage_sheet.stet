@@ -1,6 +1,9 @@
 // All the usage as a spreadsheet, to type or paste into.
+import browser
 import fields
 import extra/data_table
+import extra/data_table/cells
+import extra/data_table/clipboard_text
 import extra/data_table/grid
 import widgets/dialog
 import ../rules/scenario { Servers }
@@ -49,13 +52,41 @@ fn save(edits: [grid.Edit<HourRow>]) {
   })
 }
 
+// The hour column drops what's pasted on it, so a block there has to begin with its times.
+fn has_time_column(pasted: Str) -> Bool {
+  clipboard_text.read(pasted).all(row => row.size == 1 + state.divisions.size)
+}
+
 pub view UsageSheet(on.close) {
+  var is_paste_misplaced = false
+
   live rows = List.filled_by(state.current.hours(), hour => row_for(hour))
   live table = data_table.table(@rows, row => "{row.hour}", columns(), is_paged: false)
-  live cursor = grid.cursor(@table, can_edit: (_, field) => field != "hour", on.edit: save(value))
+  live cursor =
+    grid.cursor(@table, can_edit: (_, field) => field != "hour", on.edit: take_edits(value))
+
+  fn take_edits(edits: [grid.Edit<HourRow>]) {
+    @is_paste_misplaced = false
+    save(edits)
+  }
 
   // The dialog would otherwise start at the box that scrolls.
-  task focus_the_cursor { Window.focus(@cursor.id) }
+  task start_at_the_first_division {
+    @cursor.go_to(cells.Cell { line: 0, column: 1 })
+    Window.focus(@cursor.id)
+  }
+
+  // This hears a paste before the grid does.
+  fn check_paste(event: ClipboardEvent) {
+    pasted = event.clipboard_data?.get_data("text/plain") else ""
+    is_on_hour_column = @cursor.editing is none and @cursor.block?.left == 0
+    @is_paste_misplaced = is_on_hour_column and not has_time_column(pasted)
+    if not @is_paste_misplaced { return }
+    event.stop_propagation()
+
+    // This takes down the grid's word of what it last changed.
+    @cursor.cancel()
+  }
 
   // A cell that can't be saved holds the sheet open, until it's mended or abandoned with Escape.
   fn finish() {
@@ -74,14 +105,22 @@ pub view UsageSheet(on.close) {
   >
     <hgroup>
       <h2>"Hourly usage"</h2>
-      <p>"Type how many servers each division runs, or paste a block from a spreadsheet."</p>
+      <p>
+        "Type how many servers each division runs, or paste a block from a spreadsheet. A block with times goes on the hour column."
+      </p>
     </hgroup>
+    if @is_paste_misplaced {
+      <p class="alert warning" role="alert">
+        "Nothing was pasted. The hour column only takes a block with one column for the times and one for each division. Paste a block with no times on its first division's column."
+      </p>
+    }
     <grid.Grid
       table={@table}
       cursor={@cursor}
       label="Servers in each hour"
       class="pin-first"
       style.max-height="60dvh"
+      on.mount={element.on_paste(event => check_paste(event), capture: true)}
     >
       view cell(row, field) {
         if field == "hour" {

@@ -24,7 +24,7 @@ test "a sheet that's long enough to scroll takes keys as soon as it opens" {
   tab = test_tabs.open_tab("/")
   tab.click("Enter usage")
   expect tab.bounding_box(css("dialog [role=grid]")).height > 600.0
-  for key in ["right", "5", "enter"] { tab.press(key) }
+  for key in ["5", "enter"] { tab.press(key) }
   expect tab.texts(cell(1, 1)) == ["5"]
 }
 
@@ -143,12 +143,14 @@ test "a paste goes to the first division, and only a block with times goes on th
   paste(tab, "1\t2\t3\n4\t5\t6")
   expect tab.texts(css("dialog td")) == pasted_cells
   expect provider_bill(tab) == "$162.00" and bills(tab) == pasted_bills
+  expect tab.has_text(css("dialog"), "Changed 6 cells")
   expect tab.has_text(css("dialog hgroup"), "A block with times goes on the hour column.")
 
   tab.click(css("dialog [aria-label=Undo]"))
   tab.click(cell(1, 0))
   paste(tab, "1\t2\t3\n4\t5\t6")
   expect tab.is_visible(where_to_paste) and provider_bill(tab) == "$460.00"
+  expect not tab.has_text(css("dialog"), "Changed")
 
   paste(tab, "00:00\t1\t2\t3\n01:00\t4\t5\t6")
   expect tab.texts(css("dialog td")) == pasted_cells and not tab.is_visible(where_to_paste)
