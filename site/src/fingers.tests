@@ -1,0 +1,77 @@
+import test_tabs { BrowserTab, css, open_blank_tab }
+import ./helpers { bills }
+
+with test_tabs
+
+fn open_phone() -> BrowserTab {
+  tab = open_blank_tab()
+  tab.add_touch_screen()
+  tab.resize(390, 800)
+  tab.visit("/")
+  tab
+}
+
+// What a finger can drag, and some words near it on a phone.
+table Control | target: Str                         | neighbor: Str {
+  chart       | ".ink-0 .sketch"                    | ".divisions h2"
+  triangle    | ".blend-map svg"                    | ".blend-map small"
+  line        | ".grip"                             | "#commitment .readout"
+  slider      | "[aria-label='Weight of Peak use']" | ".method:has([aria-label$='Peak use']) b"
+}
+
+// The point that's this many pixels right of the control's middle and below it, as a step takes it.
+fn Control.point(self, tab: BrowserTab, right: F64, below: F64) -> (F64, F64) {
+  box = tab.bounding_box(css(@target))
+  drawn = tab.attribute(css(@target), "viewBox") else "0 0 {box.width} {box.height}"
+  [x, y, width, height] = drawn.words().list().filter_map(word => word.to_float())
+    else panic("a viewBox has four numbers")
+  (x + width * (0.5 + right / box.width), y + height * (0.5 + below / box.height))
+}
+
+fn Control.touch(self, tab: BrowserTab, finger: Int, right: F64) {
+  (x, y) = @point(tab, right, 0.0)
+  tab.finger_down(css(@target), x, y, finger: finger)
+}
+
+fn Control.slide(self, tab: BrowserTab, finger: Int, right: F64) {
+  (x, y) = @point(tab, right, right / 5.0)
+  tab.finger_move(css(@target), x, y, finger: finger)
+}
+
+fn Control.touch_neighbor(self, tab: BrowserTab, finger: Int) {
+  tab.finger_down(css(@neighbor), 5.0, 8.0, finger: finger)
+}
+
+test "a pinch changes no bill" {
+  set_time_limit(120s)
+  control = each(Control.all)
+  tab = open_phone()
+  before = bills(tab)
+  control.touch(tab, 1, -15.0)
+  control.touch(tab, 2, 15.0)
+  control.slide(tab, 1, -65.0)
+  control.slide(tab, 2, 65.0)
+  for finger in [1, 2] { tab.finger_up(finger: finger) }
+  expect bills(tab) == before and tab.is_disabled("Undo")
+}
+
+test "a second finger on the heading drops a stroke, and the next stroke is drawn" {
+  chart = Control.chart
+  tab = open_phone()
+  before = bills(tab)
+  chart.touch(tab, 1, -60.0)
+  chart.slide(tab, 1, -20.0)
+  expect bills(tab) != before
+  chart.touch_neighbor(tab, 2)
+  tab.finger_up(finger: 2)
+  chart.slide(tab, 1, 40.0)
+  tab.finger_up()
+  expect bills(tab) == before and tab.is_disabled("Undo")
+
+  chart.touch(tab, 1, -60.0)
+  chart.slide(tab, 1, 40.0)
+  tab.finger_up()
+  expect bills(tab) != before
+  tab.click("Undo")
+  expect bills(tab) == before and tab.is_disabled("Undo")
+}
