@@ -1,5 +1,6 @@
 import test_tabs { BrowserTab, css, open_blank_tab }
 import ./helpers { bills }
+import ./rules/blend { Method }
 
 with test_tabs
 
@@ -74,4 +75,55 @@ test "a second finger on the heading drops a stroke, and the next stroke is draw
   expect bills(tab) != before
   tab.click("Undo")
   expect bills(tab) == before and tab.is_disabled("Undo")
+}
+
+type Move = touch(Int) | touch_neighbor(Int) | slide(Int) | lift(Int) | interrupt
+
+// The second finger lands on the control or beside it, before or after the first has dragged, and
+// they leave in either order, or one comes back.
+const gestures: List<List<Move>> = [
+  [:touch(1), :slide(1), :touch(2), :slide(2), :lift(1), :slide(2), :lift(2)],
+  [:touch(1), :slide(1), :touch_neighbor(2), :slide(1), :lift(2), :slide(1), :lift(1)],
+  [:touch(1), :slide(1), :touch_neighbor(2), :lift(1), :touch(1), :lift(2), :slide(1), :lift(1)],
+  [:touch_neighbor(1), :touch(2), :lift(1), :slide(2), :lift(2)],
+  [:touch_neighbor(1), :slide(1), :touch(2), :slide(2), :lift(2), :lift(1)],
+  [:touch(1), :touch(2), :touch_neighbor(3), :lift(3), :lift(2), :slide(1), :lift(1)],
+  [:touch(1), :slide(1), :touch(2), :interrupt],
+]
+
+fn figures(tab: BrowserTab) -> List<Text> {
+  weights = Method.all.map(method => tab.value("Weight of {method.label}"))
+  bills(tab) + weights + [tab.value("Commitment")]
+}
+
+test "from a second finger until the last has lifted, the scenario is as it was before the first" {
+  set_time_limit(180s)
+  control = each(Control.all)
+  tab = open_phone()
+  before = figures(tab)
+  for gesture in gestures {
+    var touches = 0
+    for at, move in gesture {
+      right = if at % 2 == 0 { -8.0 * F64(at + 4) } else { 8.0 * F64(at + 4) }
+      match move {
+        :touch(finger) => control.touch(tab, finger, right)
+        :touch_neighbor(finger) => control.touch_neighbor(tab, finger)
+        :slide(finger) => control.slide(tab, finger, right)
+        :lift(finger) => tab.finger_up(finger: finger)
+        :interrupt => tab.cancel_touch()
+      }
+
+      if move is :touch(_) | :touch_neighbor(_) { touches += 1 }
+      if touches > 1 { expect figures(tab) == before }
+    }
+
+    expect tab.stored(:local, "scenario") is none and tab.is_disabled("Undo")
+  }
+
+  control.touch(tab, 1, 0.0)
+  control.slide(tab, 1, 60.0)
+  tab.finger_up()
+  expect figures(tab) != before
+  tab.click("Undo")
+  expect figures(tab) == before and tab.is_disabled("Undo")
 }
