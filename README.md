@@ -31,6 +31,10 @@ that at Enter, or when you leave the field. In a name or a field of the contract
 Ctrl+Shift+Z are Undo and Redo, unless there's such typing. Then Ctrl+Z drops all of it and nothing
 else, and Ctrl+Shift+Z does nothing. Undo and Redo in the browser's own menus only drop that typing.
 
+One finger draws, drags or scrolls. Once a second is down, anywhere on the page, whatever the first had
+drawn or dragged is dropped. Nothing then changes, even by a key, until every finger has lifted. A
+pinch doesn't zoom on a division's chart, the triangle, a slider or the commitment's line.
+
 *Busiest first* orders the company's chart, and that of the group being tried, each by its own load,
 with the earlier hour first in a tie. Their axes then count hours. The readout and its keys follow
 that order, and name the real hour. It starts off, isn't saved or undone, and changes no figure.

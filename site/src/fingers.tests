@@ -1,5 +1,5 @@
 import test_tabs { BrowserTab, css, open_blank_tab }
-import ./helpers { bills }
+import ./helpers { bills, choose_file, enter, provider_bill }
 import ./rules/blend { Method }
 
 with test_tabs
@@ -35,7 +35,7 @@ fn Control.touch(self, tab: BrowserTab, finger: Int, right: F64) {
 }
 
 fn Control.slide(self, tab: BrowserTab, finger: Int, right: F64) {
-  (x, y) = @point(tab, right, right / 5.0)
+  (x, y) = @point(tab, right, -right.abs() / 5.0)
   tab.finger_move(css(@target), x, y, finger: finger)
 }
 
@@ -126,4 +126,34 @@ test "from a second finger until the last has lifted, the scenario is as it was 
   expect figures(tab) != before
   tab.click("Undo")
   expect figures(tab) == before and tab.is_disabled("Undo")
+}
+
+test "keys change nothing during a pinch, and a file waits for it to end" {
+  tab = open_phone()
+  enter(tab, "Commitment", "300")
+  tab.press("ctrl+z")
+  for finger in [1, 2] { Control.line.touch(tab, finger, 20.0 * F64(finger)) }
+  tab.press("ctrl+shift+z")
+  enter(tab, "Commitment", "350")
+  choose_file(tab, "A,B\n3,0\n0,2")
+  expect tab.value("Commitment") == "404" and provider_bill(tab) == "$101,739.00"
+  for finger in [1, 2] { tab.finger_up(finger: finger) }
+  expect provider_bill(tab) == "$612.00"
+}
+
+test "a pinch ends even if what was under its fingers has gone" {
+  tab = open_phone()
+  for finger in [1, 2] { Control.chart.touch(tab, finger, 20.0 * F64(finger)) }
+  other = test_tabs.open_tab("/")
+  other.click("More for Tokyo Retail")
+  other.click("Remove")
+  expect bills(tab).size == 4
+  if each(true, false) {
+    for finger in [1, 2] { tab.finger_up(finger: finger) }
+  } else {
+    tab.cancel_touch()
+  }
+
+  enter(tab, "Commitment", "300")
+  expect tab.value("Commitment") == "300"
 }

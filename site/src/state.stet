@@ -1,6 +1,7 @@
 // The scenario, which is saved in the browser, and all that follows from it.
 import storage
 import extra/undo
+import ./fingers
 import ./rules/contribution
 import ./rules/examples { Example }
 import ./rules/hourly
@@ -17,6 +18,12 @@ live store = storage.slot("scenario", first_visit, on.outside_change: start_afre
 var draft: Scenario? = none
 
 var history = undo.History<Scenario>.new(max_steps: 200)
+
+// A pinch drops what its first finger had dragged, and nothing changes until it's over.
+live hand = fingers.watch(on.pinch: cancel())
+pub live is_pinching = @hand.is_pinching
+
+tested claim if @is_pinching { @draft is none }
 
 pub live is_unreadable = @store.is_unreadable
 pub live is_previewing = @draft is not none
@@ -64,15 +71,18 @@ pub fn change(make_change: fn(edit Scenario)) {
 
 pub fn save(changed: Scenario) {
   @draft = none
-  if changed == @saved { return }
+  if @is_pinching or changed == @saved { return }
   @history.record(@saved)
   @store.set(changed)
 }
 
-pub fn begin_preview() { @draft = @current }
+pub fn begin_preview() {
+  preview(_ => {})
+}
 
 // Shows a change without saving it, until `keep` or `cancel` is called.
 pub fn preview(make_change: fn(edit Scenario)) {
+  if @is_pinching { return }
   var changed = copy @current
   make_change(edit changed)
   @draft = changed
@@ -83,12 +93,14 @@ pub fn keep() { save(@current) }
 pub fn cancel() { @draft = none }
 
 pub fn undo_change() {
+  if @is_pinching { return }
   cancel()
   var restored = copy @saved
   if @history.undo(edit restored) { @store.set(restored) }
 }
 
 pub fn redo_change() {
+  if @is_pinching { return }
   cancel()
   var restored = copy @saved
   if @history.redo(edit restored) { @store.set(restored) }

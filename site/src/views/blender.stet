@@ -6,9 +6,18 @@ pub view BlendSliders() {
   // The blend from before the slider with the focus was first moved.
   var origin: Blend? = none
 
+  // A thumb stays with the finger that holds it, whatever its value. So the sliders are drawn afresh as
+  // a pinch begins, and whenever one is moved during it.
+  var refused_slides = 0
+
   // Each step starts from that blend, so the other two methods keep their ratio however many keys
   // are pressed, and even if the slider touches 100% on its way.
   fn slide(method: Method, percent: Percent) {
+    if state.is_pinching {
+      @refused_slides += 1
+      return
+    }
+
     saved = state.saved.blend
     var start = @origin else saved
 
@@ -25,6 +34,7 @@ pub view BlendSliders() {
       <p><strong>{method.label}</strong> " " <span class="muted">{method.meaning}</span></p>
       <b>"{percent}%"</b>
       <input
+        key={(state.is_pinching, @refused_slides)}
         type="range"
         min="0"
         max="100"

@@ -3,16 +3,21 @@ import widgets/dialog
 import widgets/toasts
 import ../state
 
-// Asks, unless there's only an example to lose.
+// Asks, unless there's only an example to lose. Nothing is saved during a pinch, so it waits for
+// one to end.
 pub fn may_replace_with(name: Str) -> Bool {
+  await until not state.is_pinching
   if not state.has_own_work() { return true }
-  await dialog.confirm(
+  is_agreed = await dialog.confirm(
     "Replace your work with “{name}”?",
     detail: "Your present work can't be brought back after a reload.",
     accept: "Replace",
     decline: "Cancel",
     is_destructive: true,
   )
+
+  await until not state.is_pinching
+  is_agreed
 }
 
 // Says what was opened, and takes down a lasting message, since that usage has gone.
