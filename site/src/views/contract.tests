@@ -1,5 +1,7 @@
 import test_tabs { css, open_tab }
-import ../helpers { bills, choose_example, choose_file, enter, open_small, small_bills }
+import ../helpers {
+  bills, choose_example, choose_file, enter, open_small, provider_bill, small_bills,
+}
 
 with test_tabs
 
@@ -65,4 +67,31 @@ test "a saved rate that's out of bounds is never charged" {
   tab.store(:local, "scenario", saved.replace("8.875", each("-1", "50.001")))
   tab.reload()
   expect tab.value("Tax rate") == "0" and tab.has_text(css("main > .alert"), "couldn't be read")
+}
+
+const switch = "Use the cheapest commitment"
+
+test "a click on the switch keeps a commitment that's being typed, unless the switch was off" {
+  tab = open_tab("/")
+  tab.type("Commitment", "300")
+  tab.click(switch)
+  expect not tab.is_checked(switch) and provider_bill(tab) == "$112,455.00"
+  tab.click("Undo")
+  expect tab.is_checked(switch) and tab.value("Commitment") == "404" and tab.is_disabled("Undo")
+  tab.click("Redo")
+  tab.type("Commitment", "350")
+  tab.click(switch)
+  expect tab.is_checked(switch) and tab.value("Commitment") == "404"
+}
+
+test "entering the commitment that's already shown fixes it, and passing through doesn't" {
+  tab = open_tab("/")
+  tab.press_in("Repeats per bill", "tab")
+  expect tab.is_focused("Commitment")
+  tab.press("tab")
+  expect tab.is_checked(switch) and tab.is_disabled("Undo")
+  enter(tab, "Commitment", "404")
+  expect not tab.is_checked(switch)
+  enter(tab, "Committed price", "0.10")
+  expect tab.value("Commitment") == "404" and provider_bill(tab) == "$43,563.00"
 }
