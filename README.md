@@ -39,6 +39,14 @@ pinch doesn't zoom on a division's chart, the triangle, a slider or the commitme
 with the earlier hour first in a tie. Their axes then count hours. The readout and its keys follow
 that order, and name the real hour. It starts off, isn't saved or undone, and changes no figure.
 
+## Fixing the commitment
+
+- Typing a commitment and entering it, by Enter or by leaving the field, turns off *Use the cheapest
+  commitment*, even if it's the figure already shown. Passing through the field changes nothing.
+- A click on that switch enters what's being typed, and then turns the switch from what it showed. If
+  it was on, it goes off at the typed figure, as one step to undo. If it was off, it goes on, and Undo
+  goes back to the typed figure first.
+
 ## Pasting into the sheet
 
 - The sheet opens on the first division's first hour. A paste starts at the top left of the selected

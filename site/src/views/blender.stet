@@ -6,8 +6,8 @@ pub view BlendSliders() {
   // The blend from before the slider with the focus was first moved.
   var origin: Blend? = none
 
-  // A thumb stays with the finger that holds it, whatever its value. So the sliders are drawn afresh as
-  // a pinch begins, and whenever one is moved during it.
+  // A thumb stays with the finger that holds it, whatever its value. So the sliders are drawn
+  // afresh as a pinch begins, and whenever one is moved during it.
   var refused_slides = 0
 
   // Each step starts from that blend, so the other two methods keep their ratio however many keys

@@ -1,4 +1,5 @@
 // The terms of the contract, and the provider's bill.
+import browser
 import widgets/toasts
 import ../rules/sales_tax
 import ../rules/tariff { Commitment }
@@ -12,6 +13,26 @@ pub view Contract() {
   fn follow_cheapest(is_following: Bool) {
     fixed = if is_following { none } else { some(@committed) }
     state.change(it => it.commitment = fixed)
+  }
+
+  // Taking the focus enters whatever is being typed, and a commitment would turn the switch off. So
+  // this goes by what the switch showed before that.
+  action turn_switch() {
+    queue if running
+
+    was_following = state.current.commitment is none
+    document.get_element_by_id("follow-cheapest")?.focus()
+
+    // The field's handler runs meanwhile.
+    await next_draw()
+    follow_cheapest(not was_following)
+  }
+
+  // The field's own `on.change` misses the figure that it already showed.
+  fn fix_commitment(typed: Str) {
+    if typed.to_int() is some(number) and Commitment.of(number) is some(servers) {
+      state.change(it => it.commitment = servers)
+    }
   }
 
   // A field of numbers would refuse an entry without giving the limits, so this one holds text.
@@ -52,19 +73,31 @@ pub view Contract() {
         on.change={state.change(it => it.tariff.repeats = value)}
       />
     </Term>
-    <Term label="Commitment" unit="servers, every hour">
+    <Term label="Commitment" unit="servers, every hour" on.enter={fix_commitment(value)}>
       <input
         inputmode="decimal"
         value={@committed}
         on.change={state.change(it => it.commitment = value)}
       />
     </Term>
-    <label class="follow">
+    // A press leaves the focus alone, or an entry could move the switch from under the pointer.
+    // allow(a11y): The keys work the switch itself.
+    <label
+      class="follow"
+      on.mousedown={event.prevent_default()}
+      on.click={
+        if event.target_is_self {
+          event.prevent_default()
+          turn_switch()
+        }
+      }
+    >
       <input
+        id="follow-cheapest"
         type="checkbox"
         role="switch"
         checked={state.current.commitment is none}
-        on.change={follow_cheapest(checked)}
+        on.change={turn_switch()}
       />
       "Use the cheapest commitment"
     </label>
@@ -76,9 +109,9 @@ pub view Contract() {
   }
 }
 
-view Term(label: Str, unit: Str, children: view()) {
+view Term(label: Str, unit: Str, children: view(), on.enter: Text) {
   <div class="term">
-    <label>{label} <Entry>children()</Entry></label>
+    <label>{label} <Entry on.enter={on.enter(value)}>children()</Entry></label>
     <small class="muted">{unit}</small>
   </div>
 }

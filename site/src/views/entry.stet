@@ -5,8 +5,10 @@ import page
 import widgets/shortcuts
 import ../state
 
-// `children` is one input, which shows a part of the scenario and saves it at `on.change`.
-pub view Entry(children: view()) {
+// `children` is one input, which shows a part of the scenario and saves it at `on.change`. The
+// browser sends no change for text that ends as it began, so `on.enter` has any that was typed,
+// just before it's entered by Enter, or if it's left without a change.
+pub view Entry(children: view(), on.enter: Text) {
   var id = page.uuid()
 
   // What was last typed, until it's entered.
@@ -35,16 +37,15 @@ pub view Entry(children: view()) {
     if event.input_type.starts_with("history") { drop_typing() } else { @typed = input().value }
   }
 
+  fn finish() {
+    if @typed.take() is some(text) and text == input().value { on.enter(text) }
+  }
+
   fn press(event: KeyEvent) {
     match shortcuts.keys_of(event) else "" {
       "mod+z" => if has_typing() { drop_typing() } else { state.undo_change() }
       "mod+shift+z" => if not has_typing() { state.redo_change() }
-
-      // There's no change event if the text is as it was.
-      "enter" | "shift+enter" => {
-        @typed = none
-        return
-      }
+      "enter" | "shift+enter" => return finish()
       else => return
     }
 
@@ -59,7 +60,7 @@ pub view Entry(children: view()) {
     on.input={note_typing(event)}
     on.keydown={press(event)}
     on.change={@typed = none}
-    on.focusout={@typed = none}
+    on.focusout={finish()}
   >
     children()
   </span>
