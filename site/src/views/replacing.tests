@@ -1,7 +1,7 @@
 import json
 import test_tabs { BrowserTab, css, open_tab, wait }
 import ../helpers {
-  bills, choose_example, choose_file, enter, open_small, small_bills, small_company,
+  bills, choose_example, choose_file, enter, open_small, provider_bill, small_bills, small_company,
 }
 
 with test_tabs
@@ -268,4 +268,32 @@ test "whatever is done, the message that lasts is the latest opening's, if it le
     wait(1m)
     expect messages(tab) == lasting
   }
+}
+
+const five_servers = "A,B\n3,0\n0,2"
+const switch = "Use the cheapest commitment"
+
+test "a file isn't billed for the commitment of the example that it replaces" {
+  tab = open_tab("/")
+  choose_example(tab, "Someone promised too much")
+  wait(1m)
+  choose_file(tab, five_servers)
+  expect tab.is_checked(switch) and tab.value("Commitment") == "2"
+  expect bills(tab) == ["$372.96", "$239.04"]
+  expect messages(tab) == "Opened 2 divisions and 2 hours. Repeats per bill is 360."
+  tab.click("Undo")
+  expect tab.value("Commitment") == "490" and provider_bill(tab) == "$107,955.00"
+}
+
+test "a file keeps the analyst's own commitment, and says so until that's dismissed" {
+  tab = open_small()
+  enter(tab, "Commitment", "35")
+  choose_file(tab, five_servers)
+  tab.click("Replace")
+  expect bills(tab) == ["$252.00", "$168.00"]
+  wait(1m)
+  expect messages(tab)
+    == "Opened 2 divisions and 2 hours. Repeats per bill is 10. The commitment is still 35 servers."
+  tab.click("Dismiss")
+  expect messages(tab) == ""
 }
