@@ -3,6 +3,7 @@ import test_tabs { BrowserTab, css, open_tab, wait }
 import ../helpers {
   bills, choose_example, choose_file, enter, open_small, provider_bill, small_bills, small_company,
 }
+import ../rules/examples { Example }
 
 with test_tabs
 
@@ -296,4 +297,46 @@ test "a file keeps the analyst's own commitment, and says so until that's dismis
     == "Opened 2 divisions and 2 hours. Repeats per bill is 10. The commitment is still 35 servers."
   tab.click("Dismiss")
   expect messages(tab) == ""
+}
+
+// What the analyst does to an example, and the commitment that a file is then opened with.
+table Work     | field: Str   | text: Str | kept: Str? {
+  nothing      | ""           | ""        | none
+  one_server   | "Commitment" | "1"       | "1 server"
+  no_servers   | "Commitment" | "0"       | "0 servers"
+  many_servers | "Commitment" | "1200"    | "1,200 servers"
+  tax_rate     | "Tax rate"   | "20"      | none
+}
+
+test "a file gets a fixed commitment only from the analyst's work, and a lasting message says so" {
+  set_time_limit(180s)
+  (example, work) = (each(Example.all), each(Work.all))
+  tab = open_tab("/")
+  choose_example(tab, example.title)
+  if work != :nothing { enter(tab, work.field, work.text) }
+  before = provider_bill(tab)
+  is_asked = work != :nothing
+  kept = if example == :overcommitted and work == :tax_rate {
+    some("490 servers")
+  } else {
+    work.kept
+  }
+
+  for sheet in [Sheet.whole, Sheet.time_column] {
+    choose_file(tab, sheet.text)
+    expect is_asking(tab) == is_asked
+    agree(tab)
+    expect tab.is_checked(switch) == (kept is none)
+    wait(1m)
+    ending = if kept is some(servers) {
+      " The commitment is still {servers}.{sheet.ending}"
+    } else {
+      "{sheet.ending}"
+    }
+
+    summary = "Opened 1 division and 1 hour. Repeats per bill is 366."
+    expect messages(tab) == if ending.is_empty() { "" } else { summary + ending }
+    tab.click("Undo")
+    expect provider_bill(tab) == before
+  }
 }
