@@ -124,6 +124,9 @@ work saved before it existed. Opening a file leaves it alone.
 - It doesn't ask when the scenario is one of the examples. Any difference in the names, their order,
   the usage, prices, repeats, commitment, blend, adjustment or tax rate makes it your work. The colors
   don't count.
+- A file that replaces an example, with no question asked, gets the cheapest commitment. Over your own
+  work a fixed commitment stays, and the message on opening says so, straight after the repeats. It
+  then lasts as one about what was left out does.
 
 **The limit:** there's one saved scenario. Undo brings back the one that was replaced, but not after a
 reload, 200 more changes or a change in another tab. A browser that's killed can lose the last minute

@@ -8,6 +8,7 @@ import ../rules/csv_files { byte_order_mark }
 import ../rules/headings
 import ../state
 import ./replacing
+import ./words
 
 action open_usage(file: File) {
   queue if running
@@ -15,13 +16,23 @@ action open_usage(file: File) {
   name = Files.name(file)
   text = await Files.read_text(file) else return refuse(name, "It isn't UTF-8 text.")
   opened = csv_files.read_usage(text) catch problem { return refuse(name, problem.message()) }
-  if not await replacing.may_replace_with(name) { return }
-  state.change(it => it.replace_usage(opened.divisions))
+  replaced = await replacing.clear_way_for(name) else return
+  state.change(it => {
+    it.replace_usage(opened.divisions)
+
+    // An example's commitment isn't the analyst's contract.
+    if replaced == :example { it.commitment = none }
+  })
+
   found = "{opened.divisions.size.with_noun("division", "divisions")} and {state.current.hours().with_noun("hour", "hours")}"
   summary = "Opened {found}. Repeats per bill is {state.tariff.repeats}."
-  left_out = opened.left_out.sentences()
-  message = ([summary] + left_out).join(" ")
-  replacing.announce(message, kind: :success, is_lasting: not left_out.is_empty())
+  var cautions = opened.left_out.sentences()
+  if state.current.commitment is some(fixed) {
+    cautions.insert(0, "The commitment is still {words.servers(fixed)}.")
+  }
+
+  message = ([summary] + cautions).join(" ")
+  replacing.announce(message, kind: :success, is_lasting: not cautions.is_empty())
 }
 
 fn refuse(name: Str, reason: Str) {

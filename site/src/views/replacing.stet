@@ -3,11 +3,13 @@ import widgets/dialog
 import widgets/toasts
 import ../state
 
-// Asks, unless there's only an example to lose. Nothing is saved during a pinch, so it waits for
-// one to end.
-pub fn may_replace_with(name: Str) -> Bool {
+pub type Replaced = example | work
+
+// Asks, unless there's only an example to lose, and gives none if the answer is no. Nothing is
+// saved during a pinch, so it waits for one to end.
+pub fn clear_way_for(name: Str) -> Replaced? {
   await until not state.is_pinching
-  if not state.has_own_work() { return true }
+  if not state.has_own_work() { return :example }
   is_agreed = await dialog.confirm(
     "Replace your work with “{name}”?",
     detail: "Your present work can't be brought back after a reload.",
@@ -17,7 +19,7 @@ pub fn may_replace_with(name: Str) -> Bool {
   )
 
   await until not state.is_pinching
-  is_agreed
+  if is_agreed { :work } else { none }
 }
 
 // Says what was opened, and takes down a lasting message, since that usage has gone.

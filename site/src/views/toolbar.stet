@@ -39,7 +39,7 @@ pub fn run_shortcut(event: KeyEvent) {
 action open_example(example: Example) {
   skip if running
 
-  if not await replacing.may_replace_with(example.title) { return }
+  if await replacing.clear_way_for(example.title) is none { return }
   state.save(example.scenario())
   replacing.announce(
     "Opened “{example.title}”. Undo brings back what you had, but only until you reload or close this page."
