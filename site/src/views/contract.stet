@@ -111,8 +111,10 @@ pub view Contract() {
 
 view Term(label: Str, unit: Str, children: view(), on.enter: Text) {
   <div class="term">
-    <label>{label} <Entry on.enter={on.enter(value)}>children()</Entry></label>
-    <small class="muted">{unit}</small>
+    <Entry on.enter={on.enter(value)}>
+      <label>{label} children()</label>
+      <small class="muted">{unit}</small>
+    </Entry>
   </div>
 }
 

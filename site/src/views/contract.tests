@@ -157,3 +157,11 @@ test "a commitment that was typed and then dropped isn't entered" {
   tab.press(each("enter", "tab"))
   expect tab.is_checked(switch) and tab.is_disabled("Undo")
 }
+
+test "each field is under its label, and leaves it room" {
+  tab = open_small()
+  labels = tab.bounding_boxes(css(".term label"))
+  for at, field in tab.bounding_boxes(css(".term input")) {
+    expect field.x == labels[at].x and field.y > labels[at].y + 10.0
+  }
+}

@@ -5,7 +5,7 @@ import page
 import widgets/shortcuts
 import ../state
 
-// `children` is one input, which shows a part of the scenario and saves it at `on.change`. The
+// `children` has one input, which shows a part of the scenario and saves it at `on.change`. The
 // browser sends no change for text that ends as it began, so `on.enter` has any that was typed,
 // just before it's entered by Enter, or if it's left without a change.
 pub view Entry(children: view(), on.enter: Text) {
