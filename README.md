@@ -247,6 +247,11 @@ These are **only tested**:
   sheets have to give the same usage with them as without.
 - That whatever names the page lets you give, downloaded usage opens again as the same divisions with
   the same usage. This is tried on generated names.
+- That every name and field shows what the bills go by. Random runs of typing, Enter, Ctrl+Z and
+  Ctrl+Shift+Z are compared with a model after each step.
+- That two fingers never change the scenario. Seven gestures are tried on each thing that can be
+  dragged, in Chromium's touch emulation and not on a real phone.
+- Where a paste lands, that a typed commitment holds, and which commitment a file gets.
 - The rest of CSV, how long its message stays, saving, undo, and all that the page draws. Page tests
   read the figures and charts back, and compare them with companies that were worked out by hand. One
   reads the names and figures of all 255 groups.
