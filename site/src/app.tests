@@ -1,5 +1,6 @@
 import test_tabs { BrowserTab, css, open_tab }
-import ./helpers { bills, enter, open_small, open_with, point_within, small_company }
+import ./helpers { bills, enter, open_small, open_with, point_within }
+import ./rules/companies { small_company }
 
 with test_tabs
 

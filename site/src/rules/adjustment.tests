@@ -1,14 +1,12 @@
+import ./companies {
+  company_of_trillions, dollar_ten_times, largest_company, market_for, market_of, small_company,
+  three_offices,
+}
 import ./examples { Example }
-import ./market { Usage }
 import ./settlement { Settlement, settle }
 import ./tariff { Commitment, Tariff }
 
-const dollar = Tariff { on_demand: 1.00, committed: 0.60, repeats: 10 }
 const by_use = Blend.only(:total_use)
-
-fn company(rows: List<List<Int>>, terms: Tariff = dollar) -> Market {
-  Market(Usage { hours: rows[0].size, rows }, terms)
-}
 
 fn adjusted(priced: Market, mix: Blend = by_use, commitment: Commitment? = none) -> Settlement {
   cheapest = priced.deals[priced.usage.everyone()].commitment
@@ -20,7 +18,7 @@ fn savings(settled: Settlement) -> List<(Int, Int)> {
 }
 
 test "the bills move just as far as it takes, and the waste follows them" {
-  offices = company([[20, 1, 30, 5, 0], [5, 5, 10, 10, 25], [5, 5, 5, 15, 5]])
+  offices = market_for(three_offices())
   settled = adjusted(offices)
   expect settled.adjustment == Adjustment {
     percent: 5,
@@ -38,13 +36,13 @@ test "the bills move just as far as it takes, and the waste follows them" {
 
 test "a blend of all three methods is moved" {
   sun = Example.follow_the_sun.scenario()
-  settled = adjusted(Market(sun.usage(), sun.tariff), sun.blend)
+  settled = adjusted(market_for(sun), sun.blend)
   expect settled.adjustment?.percent == 7 and settled.breakaways.is_empty()
   expect settled.bills == [21_944_10, 17_793_32, 30_705_21, 22_521_54, 8_774_83]
 }
 
 test "with an excess, groups may go on saving that much" {
-  small = company([[30, 0], [0, 20], [10, 10]])
+  small = market_for(small_company())
   settled = adjusted(small, commitment: 35)
   expect settled.adjustment?.percent == 37 and settled.bills == [240_31, 99_72, 129_97]
   expect savings(settled) == [(0b111, 10_00), (0b100, 9_97), (0b011, 3)]
@@ -56,27 +54,27 @@ test "with an excess, groups may go on saving that much" {
 
 test "it's the rounded bills that have to keep everyone, and not the exact shares" {
   // The first and the last would pay $23.00 alone, and their exact shares come to a little more.
-  settled = adjusted(company([[10, 5, 0], [10, 5, 0], [0, 10, 7]], Tariff { ..dollar, repeats: 1 }))
+  settled = adjusted(market_of([[10, 5, 0], [10, 5, 0], [0, 10, 7]]))
   expect settled.adjustment?.percent == 75 and settled.bills == [13_00, 13_00, 10_00]
   expect settled.breakaways.is_empty()
 }
 
 test "with no discount, everyone ends up at full price" {
-  dear = company([[30, 0], [0, 20], [10, 10]], Tariff { ..dollar, committed: 1.20 })
+  dear = market_of([[30, 0], [0, 20], [10, 10]], Tariff { ..dollar_ten_times, committed: 1.20 })
   settled = adjusted(dear, Blend.only(:peak_use))
   expect settled.adjustment?.percent == 100 and settled.bills == [300_00, 200_00, 200_00]
 }
 
 test "if nobody runs anything, both ends are an even split" {
   even: List<Int> = [30_00, 30_00]
-  expect adjusted(company([[0, 0], [0, 0]]), commitment: 5).adjustment
+  expect adjusted(market_of([[0, 0], [0, 0]], dollar_ten_times), commitment: 5).adjustment
     == Adjustment { percent: 0, bills: even, by_blend: even, by_hourly_prices: even }
 }
 
 test "at 0% an odd cent stays where the blend put it" {
   // The exact shares are 7.5 and 1.5 cents, and the blend's 16 digits break that tie for the
   // second.
-  tied = company([[5], [1]], Tariff { on_demand: 0.01, committed: 0.01, repeats: 1 })
+  tied = market_of([[5], [1]], Tariff { on_demand: 0.01, committed: 0.01, repeats: 1 })
   settled = adjusted(tied, commitment: 9)
   expect settled.adjustment?.percent == 0 and settled.bills == settle(tied, 9, by_use).bills
   expect settled.bills == [7, 2]
@@ -84,10 +82,7 @@ test "at 0% an odd cent stays where the blend put it" {
 
 test "on a bill of trillions, no group is a cent out" {
   set_time_limit(120s)
-  early = List.filled_by(744, hour => if hour < 300 { 99_997 } else { 0 })
-  late = List.filled_by(744, hour => if hour < 300 { 0 } else { 99_989 })
-  rows = [List.filled(744, 99_999)] + List.filled(4, early) + List.filled(3, late)
-  huge = company(rows, Tariff { on_demand: 500, committed: 312.34, repeats: 366 })
+  huge = market_for(company_of_trillions())
   expect hourly.prices(huge.tariff, huge.usage.load(255))
     == List.filled(300, 500_00) + List.filled(120, 185_55) + List.filled(324, 185_54)
 
@@ -102,8 +97,7 @@ test "on a bill of trillions, no group is a cent out" {
 
 test "the largest company's exact shares don't overflow" {
   set_time_limit(120s)
-  rows = List.filled(groups.max_divisions, List.filled(tariff.max_hours, tariff.max_servers))
-  largest = company(rows, Tariff { on_demand: 500, committed: 500, repeats: tariff.max_repeats })
+  largest = market_for(largest_company())
   each_bill = 50_000 * 100_000 * 744 * 366
   way = Way(largest, Blend { total_use: 33, peak_use: 33, shapley: 34 })
   for percent in [1, 50, 99] {

@@ -1,7 +1,7 @@
-const dollar = Tariff { on_demand: 1.00, committed: 0.60, repeats: 1 }
+import ./companies { market_of }
 
 test "a day shift and a night shift only earn a discount together" {
-  market = Market(Usage { hours: 2, rows: [[10, 0], [0, 10]] }, dollar)
+  market = market_of([[10, 0], [0, 10]])
   expect market.deals == [
     Deal { commitment: 0, cost: 0 },
     Deal { commitment: 0, cost: 1000 },

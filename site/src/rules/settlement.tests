@@ -1,12 +1,9 @@
+import ./companies { largest_company, market_for, market_of }
 import ./market { Usage }
 import ./tariff { Tariff }
 
-const dollar = Tariff { on_demand: 1.00, committed: 0.60, repeats: 1 }
-
 // One division is steady and costs $12 alone. The other has a spike, and costs $30.
-fn steady_and_spiky() -> Market {
-  Market(Usage { hours: 2, rows: [[10, 10], [30, 0]] }, dollar)
-}
+fn steady_and_spiky() -> Market { market_of([[10, 10], [30, 0]]) }
 
 test "by total use, a steady division pays for another's spike, and is reported" {
   settled = settle(steady_and_spiky(), 10, Blend.only(:total_use))
@@ -32,7 +29,7 @@ test "the eighth division is in its groups, and no division is in another's" {
   // The one steady division pays for the others' spikes, wherever it stands.
   steady: groups.Position = each(0..8)
   rows: List<List<Int>> = List.filled_by(8, at => if at == steady { [10, 10] } else { [30, 0] })
-  settled = settle(Market(Usage { hours: 2, rows }, dollar), 10, Blend.only(:total_use))
+  settled = settle(market_of(rows), 10, Blend.only(:total_use))
   expect groups.members(settled.breakaways[0].group) == [steady]
 
   // Any group with it would leave, short of the whole company.
@@ -42,9 +39,7 @@ test "the eighth division is in its groups, and no division is in another's" {
 
 test "the largest bill doesn't overflow" {
   set_time_limit(120s)
-  rows = List.filled(groups.max_divisions, List.filled(tariff.max_hours, tariff.max_servers))
-  dearest = Tariff { on_demand: 500, committed: 500, repeats: tariff.max_repeats }
-  largest = Market(Usage { hours: tariff.max_hours, rows }, dearest)
+  largest = market_for(largest_company())
   settled = settle(largest, 800_000, Blend { total_use: 33, peak_use: 33, shapley: 34 })
   expect settled.bills == List.filled(8, 50_000 * 100_000 * 744 * 366)
 }

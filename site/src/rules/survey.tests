@@ -1,8 +1,9 @@
+import ./companies { market_for }
 import ./examples { Example }
 
 test "each sample agrees with the settlement for its blend" {
   company = each(Example.follow_the_sun, Example.day_and_night).scenario()
-  priced = Market(company.usage(), company.tariff)
+  priced = market_for(company)
   cheapest = priced.deals[priced.usage.everyone()]
   found = samples(priced, cheapest.commitment)
   expect Set.of(found.map(sample => sample.blend)).size == 231

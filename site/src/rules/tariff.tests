@@ -1,8 +1,8 @@
-const dollar = Tariff { on_demand: 1.00, committed: 0.60, repeats: 1 }
+import ./companies { dollar, dollar_ten_times }
 
 test "an invoice has the used and unused commitment, and the rest on demand" {
   // Five servers cover 2 + 5 + 5 + 0 hours, idle for 3 + 5, and leave 4 over.
-  expect Tariff { ..dollar, repeats: 10 }.invoice([2, 5, 9, 0], 5)
+  expect dollar_ten_times.invoice([2, 5, 9, 0], 5)
     == Invoice { used: 7200, unused: 4800, on_demand: 4000, total: 16000 }
 }
 

@@ -1,11 +1,8 @@
 import test_tabs { BrowserTab, css, open_tab }
-import ../helpers {
-  bills, choose_example, choose_file, company_of, downloaded, enter, open_small, open_with,
-  small_bills, three_offices,
-}
+import ../helpers { bills, choose_example, choose_file, downloaded, enter, open_small, open_with }
+import ../rules/companies { company_of_trillions, small_bills, three_offices }
 import ../rules/examples { Example }
 import ../rules/scenario { Scenario }
-import ../rules/tariff { Tariff }
 
 with test_tabs
 
@@ -189,17 +186,7 @@ test "opening a file leaves the switch on, even for a company that runs nothing"
 
 test "a bill of trillions keeps everyone in the page too" {
   set_time_limit(120s)
-  early = List.filled_by(744, hour => if hour < 300 { 99_997 } else { 0 })
-  late = List.filled_by(744, hour => if hour < 300 { 0 } else { 99_989 })
-  tab = open_with(Scenario {
-    ..company_of([
-      ("A", List.filled(744, 99_999)),
-      ("B", early), ("C", early), ("D", early), ("E", early),
-      ("F", late), ("G", late), ("H", late),
-    ]),
-    tariff: Tariff { on_demand: 500, committed: 312.34, repeats: 366 },
-  })
-
+  tab = open_with(company_of_trillions())
   tab.click(switch)
   expect percent(tab) == "100%" and keeps_everyone(tab)
   expect bills(tab)

@@ -1,6 +1,7 @@
 import test_tabs { BrowserTab, css }
-import ../helpers { bills, enter, open_small, open_with, point_within, small_company }
+import ../helpers { bills, enter, open_small, open_with, point_within }
 import ../rules/blend { Blend, Method }
+import ../rules/companies { small_company }
 import ../rules/scenario { Scenario }
 
 with test_tabs

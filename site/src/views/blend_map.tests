@@ -1,6 +1,7 @@
 import test_tabs { css }
-import ../helpers { bills, enter, open_small, open_with, small_company }
+import ../helpers { bills, enter, open_small, open_with }
 import ../rules/blend { Blend }
+import ../rules/companies { small_company }
 import ../rules/examples { Example }
 import ../rules/scenario { Division, Scenario }
 

@@ -1,5 +1,6 @@
 import test_tabs { css }
-import ../helpers { doubling_company, enter, names_running, open_small, open_with }
+import ../helpers { enter, open_small, open_with }
+import ../rules/companies { doubling_company, names_running }
 import ../rules/examples { Example }
 import ../rules/scenario { Scenario }
 

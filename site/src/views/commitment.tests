@@ -1,5 +1,6 @@
 import test_tabs { css }
-import ../helpers { enter, open_small, open_with, point_within, small_company }
+import ../helpers { enter, open_small, open_with, point_within }
+import ../rules/companies { small_company }
 import ../rules/scenario { Division, Scenario }
 
 with test_tabs

@@ -1,9 +1,9 @@
 import json
 import test_tabs { BrowserTab, css, open_tab }
 import ../helpers {
-  bills, choose_example, choose_file, enter, open_small, open_with, provider_bill, small_bills,
-  small_company,
+  bills, choose_example, choose_file, enter, open_small, open_with, provider_bill,
 }
+import ../rules/companies { small_bills, small_company }
 import ../rules/scenario { Scenario }
 
 with test_tabs

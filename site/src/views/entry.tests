@@ -1,7 +1,8 @@
 import json
 import random
 import test_tabs { BrowserTab, css, open_tab }
-import ../helpers { enter, open_small, provider_bill, small_company }
+import ../helpers { enter, open_small, provider_bill }
+import ../rules/companies { small_company }
 import ../rules/sales_tax
 import ../rules/scenario { Scenario }
 

@@ -1,8 +1,6 @@
 import test_tabs { BrowserTab, css }
-import ../helpers {
-  bills, choose_file, doubling_company, downloaded, enter, names_running, open_small, open_with,
-  small_company, three_offices,
-}
+import ../helpers { bills, choose_file, downloaded, enter, open_small, open_with }
+import ../rules/companies { doubling_company, names_running, small_company, three_offices }
 import ../rules/scenario { Division }
 
 with test_tabs

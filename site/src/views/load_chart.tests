@@ -1,5 +1,6 @@
 import test_tabs { BrowserTab, css }
-import ../helpers { bills, company_of, downloaded, open_with, point_within, three_offices }
+import ../helpers { bills, downloaded, open_with, point_within }
+import ../rules/companies { company_of, three_offices }
 import ../rules/scenario { Scenario }
 import ./plot { outline }
 

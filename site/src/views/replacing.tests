@@ -1,8 +1,7 @@
 import json
 import test_tabs { BrowserTab, css, open_tab, wait }
-import ../helpers {
-  bills, choose_example, choose_file, enter, open_small, provider_bill, small_bills, small_company,
-}
+import ../helpers { bills, choose_example, choose_file, enter, open_small, provider_bill }
+import ../rules/companies { small_bills, small_company }
 import ../rules/examples { Example }
 
 with test_tabs

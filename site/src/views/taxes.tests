@@ -1,6 +1,7 @@
 import test_tabs { BrowserTab, css }
-import ../helpers { bills, company_of, downloaded, enter, open_with, small_company, three_offices }
+import ../helpers { bills, downloaded, enter, open_with }
 import ../rules/blend { Blend }
+import ../rules/companies { company_of, largest_company, small_company, three_offices }
 import ../rules/examples { Example }
 import ../rules/scenario { Scenario }
 import ../rules/tariff { Tariff }
@@ -133,11 +134,7 @@ test "the cards follow a division that's removed or duplicated" {
 
 test "the largest bill is taxed to the cent" {
   set_time_limit(120s)
-  tab = open_with(Scenario {
-    ..company_of(List.filled_by(8, at => ("Division {at}", List.filled(744, 100_000)))),
-    tariff: Tariff { on_demand: 500, committed: 500, repeats: 366 },
-  })
-
+  tab = open_with(largest_company())
   enter(tab, "Tax rate", "8.875")
   expect receipt(tab)[1..] == ["$9,666,792,000,000.00", "$118,588,392,000,000.00"]
   expect cards(tab) == List<Text>.filled(8, "$14,823,549,000,000.00")
