@@ -1,21 +1,20 @@
 import test_tabs { BrowserTab, css, open_tab }
-import ./helpers { bills, enter, open_small, open_with, point_within }
-import ./rules/companies { small_company }
+import ./helpers {
+  bills, cards, cheapest_switch, enter, open_example, open_small, open_with, point_within,
+  provider_bill, receipt, remove_division, shifts, shifts_bills,
+}
+import ./rules/companies { small_bills, small_company }
 
 with test_tabs
 
 test "opening an example can be undone and redone" {
   tab = open_small()
   expect tab.is_disabled("Undo") and tab.is_disabled("Redo")
-  tab.click("Examples")
-  tab.click("Two day shifts and a night shift")
-  tab.click("Replace")
+  open_example(tab, shifts)
   expect tab.has_text(css("body"), "only until you reload or close this page")
-
-  // A month of 100 committed servers is $21,600, and 100 more by day are $18,000.
-  expect bills(tab) == ["$13,200.00", "$13,200.00", "$13,200.00"]
+  expect bills(tab) == shifts_bills
   tab.press("ctrl+z")
-  expect bills(tab) == ["$197.14", "$131.43", "$131.43"]
+  expect bills(tab) == small_bills
   tab.click("Redo")
   expect bills(tab)[0] == "$13,200.00"
 }
@@ -27,7 +26,7 @@ test "a whole drag is one step to undo" {
   for down in [0.4, 0.3, 0.25] { point_within(tab, "#commitment .plot", 0.5, down) }
   tab.pointer_up()
   tab.click("Undo")
-  expect tab.is_checked("Use the cheapest commitment") and tab.is_disabled("Undo")
+  expect tab.is_checked(cheapest_switch) and tab.is_disabled("Undo")
 }
 
 test "Escape ends a drag for good, though the pointer goes on moving" {
@@ -83,8 +82,7 @@ test "a stroke doesn't bring back a division that another tab removes meanwhile"
   second = open_tab("/")
   first.point_at(css(".ink-0 .sketch"), 0.5, -10.0)
   first.pointer_down()
-  second.click("More for Day")
-  second.click("Remove")
+  remove_division(second, "Day")
   first.point_at(css(".ink-0 .sketch"), 1.5, -5.0)
   first.pointer_up()
   expect bills(first) == ["$160.00", "$160.00"] and bills(second) == bills(first)
@@ -153,13 +151,12 @@ fn cents(shown: Str) -> Int {
 }
 
 fn bills_add_up(tab: BrowserTab) -> Bool {
-  bills(tab).sum(bill => cents(bill))
-    == tab.texts(css(".receipt .total dd")).sum(total => cents(total))
+  bills(tab).sum(bill => cents(bill)) == cents(provider_bill(tab))
 }
 
 fn cards_add_up(tab: BrowserTab) -> Bool {
-  due = tab.texts(css(".receipt :is(.total, .with-tax) dd")).last() else return false
-  tab.texts(css(".division p strong")).sum(paid => cents(paid)) == cents(due)
+  due = receipt(tab).amount("With tax") else provider_bill(tab)
+  cards(tab).sum(paid => cents(paid)) == cents(due)
 }
 
 test "the bills on the page add up, whatever someone does" {

@@ -1,5 +1,5 @@
-import test_tabs { BrowserTab, css, open_blank_tab }
-import ./helpers { bills, choose_file, enter, provider_bill }
+import test_tabs { BrowserTab, css, open_blank_tab, open_tab }
+import ./helpers { bills, choose_file, enter, provider_bill, remove_division, weight }
 import ./rules/blend { Method }
 
 with test_tabs
@@ -92,7 +92,7 @@ const gestures: List<List<Move>> = [
 ]
 
 fn figures(tab: BrowserTab) -> List<Text> {
-  weights = Method.all.map(method => tab.value("Weight of {method.label}"))
+  weights = Method.all.map(method => "{weight(tab, method)}")
   bills(tab) + weights + [tab.value("Commitment")]
 }
 
@@ -144,9 +144,8 @@ test "keys change nothing during a pinch, and a file waits for it to end" {
 test "a pinch ends even if what was under its fingers has gone" {
   tab = open_phone()
   for finger in [1, 2] { Control.chart.touch(tab, finger, 20.0 * F64(finger)) }
-  other = test_tabs.open_tab("/")
-  other.click("More for Tokyo Retail")
-  other.click("Remove")
+  other = open_tab("/")
+  remove_division(other, "Tokyo Retail")
   expect bills(tab).size == 4
   if each(true, false) {
     for finger in [1, 2] { tab.finger_up(finger: finger) }

@@ -1,5 +1,5 @@
-import test_tabs { BrowserTab, css }
-import ../helpers { bills, enter, open_small, open_with, point_within }
+import test_tabs { css }
+import ../helpers { bills, enter, open_small, open_with, percents, point_within, weight }
 import ../rules/blend { Blend, Method }
 import ../rules/companies { small_company }
 import ../rules/scenario { Scenario }
@@ -30,7 +30,7 @@ test "the sliders blend the methods, and always add up to 100%" {
   tab.type("Weight of Shapley value", "40")
   tab.press("tab")
   tab.reload()
-  expect tab.texts(css(".method b")) == ["0%", "60%", "40%"]
+  expect percents(tab) == ["0%", "60%", "40%"]
   expect bills(tab) == ["$226.00", "$140.00", "$94.00"]
 }
 
@@ -39,10 +39,10 @@ test "a slider that touches 100% on its way keeps the ratio of the other two" {
   slider = "[aria-label='Weight of Shapley value']"
   point_within(tab, slider, 0.999, 0.5)
   tab.pointer_down()
-  expect tab.texts(css(".method b")) == ["0%", "0%", "100%"]
+  expect percents(tab) == ["0%", "0%", "100%"]
   point_within(tab, slider, 0.5, 0.5)
   tab.pointer_up()
-  expect tab.texts(css(".method b")) == ["50%", "0%", "50%"]
+  expect percents(tab) == ["50%", "0%", "50%"]
 }
 
 test "arrow keys keep the ratio of the other two methods" {
@@ -52,7 +52,7 @@ test "arrow keys keep the ratio of the other two methods" {
   })
 
   for _ in 0..8 { tab.press_in("Weight of Shapley value", "right") }
-  expect tab.texts(css(".method b")) == ["45%", "27%", "28%"]
+  expect percents(tab) == ["45%", "27%", "28%"]
 }
 
 test "no run of keys on a slider takes the other two from their ratio" {
@@ -71,17 +71,13 @@ test "no run of keys on a slider takes the other two from their ratio" {
   }
 }
 
-fn weight(tab: BrowserTab, method: Method) -> Int {
-  tab.value("Weight of {method.label}").to_int() else panic("a slider holds a number")
-}
-
 test "a slider goes on from a blend that Undo has brought back" {
   tab = open_small()
   tab.press_in("Weight of Peak use", "end")
   tab.press_in("Weight of Shapley value", "right")
-  expect tab.texts(css(".method b")) == ["0%", "99%", "1%"]
+  expect percents(tab) == ["0%", "99%", "1%"]
   for key in ["ctrl+z", "ctrl+z", "right"] { tab.press(key) }
-  expect tab.texts(css(".method b")) == ["99%", "0%", "1%"]
+  expect percents(tab) == ["99%", "0%", "1%"]
 }
 
 test "a slide that the browser interrupts is dropped" {
@@ -90,9 +86,9 @@ test "a slide that the browser interrupts is dropped" {
   box = tab.bounding_box(slider)
   tab.finger_down(slider, 8.0, box.height / 2.0)
   tab.finger_move(slider, box.width / 2.0, box.height / 2.0)
-  expect tab.texts(css(".method b")) == ["50%", "0%", "50%"]
+  expect percents(tab) == ["50%", "0%", "50%"]
   tab.cancel_touch()
-  expect tab.texts(css(".method b")) == ["100%", "0%", "0%"] and tab.value(slider) == "0"
+  expect percents(tab) == ["100%", "0%", "0%"] and tab.value(slider) == "0"
 }
 
 test "a finger that scrolls the page from a slider leaves the blend alone" {
@@ -101,7 +97,7 @@ test "a finger that scrolls the page from a slider leaves the blend alone" {
   tab.finger_down(slider, 200.0, 8.0)
   tab.finger_move(slider, 200.0, -150.0)
   tab.finger_up()
-  expect tab.texts(css(".method b")) == ["100%", "0%", "0%"] and tab.is_disabled("Undo")
+  expect percents(tab) == ["100%", "0%", "0%"] and tab.is_disabled("Undo")
 }
 
 test "two long names that differ only at the end can be told apart" {

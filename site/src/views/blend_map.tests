@@ -1,5 +1,5 @@
 import test_tabs { css }
-import ../helpers { bills, enter, open_small, open_with }
+import ../helpers { bills, enter, open_small, open_with, percents }
 import ../rules/blend { Blend }
 import ../rules/companies { small_company }
 import ../rules/examples { Example }
@@ -22,11 +22,11 @@ test "dragging on the map sets the blend, and stops at its edge" {
   tab = open_small()
   tab.point_at(css(".blend-map svg"), 170.0, 278.0)
   tab.pointer_down()
-  expect tab.texts(css(".method b")) == ["50%", "50%", "0%"]
+  expect percents(tab) == ["50%", "50%", "0%"]
   tab.point_at(css(".blend-map svg"), 400.0, 300.0)
   tab.pointer_up()
   tab.point_at(css(".blend-map svg"), 170.0, 150.0)
-  expect tab.texts(css(".method b")) == ["0%", "100%", "0%"]
+  expect percents(tab) == ["0%", "100%", "0%"]
   expect tab.attribute(css(".marker"), "cx") == "310"
 }
 
@@ -75,7 +75,7 @@ test "Keep everyone goes to the green dot that's nearest the current blend" {
   tab = open_with(steady_and_spiky(blend))
   expect tab.is_visible("1 group would pay less alone")
   tab.click("Keep everyone")
-  expect tab.texts(css(".method b")).join(" ") == nearest
+  expect percents(tab).join(" ") == nearest
   expect tab.is_visible("No group would pay less alone")
 }
 

@@ -1,5 +1,5 @@
 import test_tabs { css }
-import ../helpers { enter, open_small, open_with }
+import ../helpers { cheapest_switch, enter, open_small, open_with }
 import ../rules/companies { doubling_company, names_running }
 import ../rules/examples { Example }
 import ../rules/scenario { Scenario }
@@ -63,7 +63,7 @@ test "all 255 groups can be reached, and a shorter list doesn't leave an empty p
   }
 
   expect seen.size == 255
-  tab.click("Use the cheapest commitment")
+  tab.click(cheapest_switch)
   expect tab.count(css("#breakaways .row-link")) > 0
 }
 

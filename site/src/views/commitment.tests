@@ -1,36 +1,34 @@
 import test_tabs { css }
-import ../helpers { enter, open_small, open_with, point_within }
-import ../rules/companies { small_company }
-import ../rules/scenario { Division, Scenario }
+import ../helpers {
+  cheapest_switch, enter, open_small, open_with, point_within, provider_bill, readout, receipt,
+}
+import ../rules/companies { company_of }
 
 with test_tabs
 
 test "the receipt follows the commitment and the prices" {
   tab = open_small()
   expect tab.value("Commitment") == "30"
-  expect tab.texts(css(".receipt dd"))
-    == ["$360.00", "$0.00", "$100.00", "$460.00", "$700.00", "$240.00"]
+  expect receipt(tab).amounts == ["$360.00", "$0.00", "$100.00", "$460.00", "$700.00", "$240.00"]
   expect tab.is_visible("Discount, 34.3%")
 
   enter(tab, "Commitment", "35")
-  expect tab.texts(css(".receipt dd"))
-    == ["$390.00", "$30.00", "$50.00", "$470.00", "$700.00", "$230.00"]
+  expect receipt(tab).amounts == ["$390.00", "$30.00", "$50.00", "$470.00", "$700.00", "$230.00"]
   expect tab.is_visible("Committing to 30 servers would cost $10.00 less.")
 
   enter(tab, "On-demand price", "2")
   enter(tab, "Committed price", "0.5")
   enter(tab, "Repeats per bill", "1")
   tab.reload()
-  expect tab.texts(css(".receipt dd"))
-    == ["$32.50", "$2.50", "$10.00", "$45.00", "$140.00", "$95.00"]
+  expect receipt(tab).amounts == ["$32.50", "$2.50", "$10.00", "$45.00", "$140.00", "$95.00"]
 
-  tab.click("Use the cheapest commitment")
+  tab.click(cheapest_switch)
   expect tab.value("Commitment") == "40" and tab.count(css(".receipt p")) == 0
 }
 
 test "a commitment stays put once it has stopped following the cheapest" {
   tab = open_small()
-  tab.click("Use the cheapest commitment")
+  tab.click(cheapest_switch)
   enter(tab, "Committed price", "1.50")
   expect tab.value("Commitment") == "30" and tab.is_visible("Discount, −42.9%")
   expect tab.has_text(css("#commitment .alert"), "there's no discount to earn")
@@ -40,7 +38,7 @@ test "an entry that isn't a price leaves the bill alone" {
   tab = open_small()
   for mistake in ["", "0", "-1", "cheap", "0.001", "501"] {
     enter(tab, "On-demand price", mistake)
-    expect tab.texts(css(".receipt .total dd")) == ["$460.00"]
+    expect provider_bill(tab) == "$460.00"
   }
 }
 
@@ -83,29 +81,29 @@ test "the arrow keys describe an hour, as pointing does" {
   tab.press("right")
   expect tab.is_visible("01:00 UTC: 30 servers running, 0 paid for and unused.")
   tab.press("tab")
-  expect tab.has_text(css(".readout"), "Servers in each hour") and tab.is_disabled("Undo")
+  expect readout(tab).starts_with("Servers in each hour") and tab.is_disabled("Undo")
 }
 
 test "the keys reach every hour that the pointer does, and stop at the ends" {
   set_time_limit(120s)
   hours = 26
   usage = List.filled_by(hours, hour => Int(hour))
-  tab = open_with(Scenario { ..small_company(), divisions: [Division { id: 0, name: "A", usage }] })
+  tab = open_with(company_of([("A", usage)]))
   var pointed = List<Text>()
   for hour in 0..hours {
     point_within(tab, "#commitment .plot", (F64(hour) + 0.5) / F64(hours), 0.95)
-    pointed.extend(tab.texts(css(".readout")))
+    pointed.push(readout(tab))
   }
 
   expect Set.of(pointed).size == hours
   tab.press_in(css("#commitment .plot"), "home")
   for hour in 0..hours {
-    expect tab.texts(css(".readout")) == [pointed[hour]]
+    expect readout(tab) == pointed[hour]
     tab.press("right")
   }
 
   for (key, hour) in [("left", 24), ("pageup", 0), ("left", 0), ("pagedown", 24), ("end", 25)] {
     tab.press(key)
-    expect tab.texts(css(".readout")) == [pointed[hour]]
+    expect readout(tab) == pointed[hour]
   }
 }

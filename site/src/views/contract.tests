@@ -1,7 +1,8 @@
 import json
 import test_tabs { BrowserTab, css, open_tab }
 import ../helpers {
-  bills, choose_example, choose_file, enter, open_small, open_with, provider_bill,
+  bills, cheapest_switch, enter, open_example, open_file, open_small, open_with, provider_bill,
+  receipt,
 }
 import ../rules/companies { small_bills, small_company }
 import ../rules/scenario { Scenario }
@@ -10,16 +11,16 @@ with test_tabs
 
 test "the receipt has the tax on the whole bill, while there's a rate" {
   tab = open_small()
-  untaxed = tab.texts(css(".receipt :is(dt, dd)"))
+  untaxed = receipt(tab)
   enter(tab, "Tax rate", "20")
-  expect tab.texts(css(".receipt :is(dt, dd)"))
-    == untaxed[..8] + ["Tax", "$92.00", "With tax", "$552.00"] + untaxed[8..]
+  expect receipt(tab).labels == untaxed.labels[..4] + ["Tax", "With tax"] + untaxed.labels[4..]
+  expect receipt(tab).amounts == untaxed.amounts[..4] + ["$92.00", "$552.00"] + untaxed.amounts[4..]
   enter(tab, "Tax rate", "0")
-  expect tab.texts(css(".receipt :is(dt, dd)")) == untaxed
+  expect receipt(tab) == untaxed
 
   enter(tab, "Tax rate", "20")
   enter(tab, "Commitment", "35")
-  expect tab.texts(css(".receipt dd"))
+  expect receipt(tab).amounts
     == ["$390.00", "$30.00", "$50.00", "$470.00", "$94.00", "$564.00", "$700.00", "$230.00"]
 }
 
@@ -28,7 +29,7 @@ test "an entry that isn't a rate is refused with the limits, and isn't a step to
   enter(tab, "Tax rate", "8.875")
   enter(tab, "Tax rate", each("-1", "50.001", "8.8755", "abc", ""))
   expect tab.is_visible("A tax rate is a percent from 0 to 50, with up to three decimals.")
-  expect tab.value("Tax rate") == "8.875" and tab.texts(css(".with-tax dd")) == ["$500.83"]
+  expect tab.value("Tax rate") == "8.875" and receipt(tab).amount("With tax") == "$500.83"
   tab.click("Undo")
   expect tab.value("Tax rate") == "0" and tab.is_disabled("Undo")
 }
@@ -44,11 +45,9 @@ test "the rate is undone and saved, outlasts a file, and is 0 in an example" {
   tab.reload()
   expect tab.value("Tax rate") == "20" and open_tab("/").value("Tax rate") == "20"
 
-  choose_file(tab, "A,B\n1,2\n3,4")
-  tab.click("Replace")
+  open_file(tab, "A,B\n1,2\n3,4")
   expect bills(tab).size == 2 and tab.value("Tax rate") == "20"
-  choose_example(tab, "Follow the sun")
-  tab.click("Replace")
+  open_example(tab, "Follow the sun")
   expect tab.value("Tax rate") == "0"
 }
 
@@ -72,19 +71,19 @@ test "a saved rate that's out of bounds is never charged" {
   expect tab.value("Tax rate") == "0" and tab.has_text(css("main > .alert"), "couldn't be read")
 }
 
-const switch = "Use the cheapest commitment"
-
 test "a click on the switch keeps a commitment that's being typed, unless the switch was off" {
   tab = open_tab("/")
   tab.type("Commitment", "300")
-  tab.click(switch)
-  expect not tab.is_checked(switch) and provider_bill(tab) == "$112,455.00"
+  tab.click(cheapest_switch)
+  expect not tab.is_checked(cheapest_switch) and provider_bill(tab) == "$112,455.00"
   tab.click("Undo")
-  expect tab.is_checked(switch) and tab.value("Commitment") == "404" and tab.is_disabled("Undo")
+  expect tab.is_checked(cheapest_switch)
+    and tab.value("Commitment") == "404"
+    and tab.is_disabled("Undo")
   tab.click("Redo")
   tab.type("Commitment", "350")
-  tab.click(switch)
-  expect tab.is_checked(switch) and tab.value("Commitment") == "404"
+  tab.click(cheapest_switch)
+  expect tab.is_checked(cheapest_switch) and tab.value("Commitment") == "404"
 }
 
 test "entering the commitment that's already shown fixes it, and passing through doesn't" {
@@ -92,9 +91,9 @@ test "entering the commitment that's already shown fixes it, and passing through
   tab.press_in("Repeats per bill", "tab")
   expect tab.is_focused("Commitment")
   tab.press("tab")
-  expect tab.is_checked(switch) and tab.is_disabled("Undo")
+  expect tab.is_checked(cheapest_switch) and tab.is_disabled("Undo")
   enter(tab, "Commitment", "404")
-  expect not tab.is_checked(switch)
+  expect not tab.is_checked(cheapest_switch)
   enter(tab, "Committed price", "0.10")
   expect tab.value("Commitment") == "404" and provider_bill(tab) == "$43,563.00"
 }
@@ -137,7 +136,8 @@ test "a commitment that's entered holds, and a click turns the switch from what 
       else => if showed_on { some(entered else 30) } else { none }
     }
 
-    expect saved_commitment(tab) == expected and tab.is_checked(switch) == (expected is none)
+    expect saved_commitment(tab) == expected
+      and tab.is_checked(cheapest_switch) == (expected is none)
 
     // Turning the switch on is a step of its own, after that of a new figure.
     if expected != entered and entered != start {
@@ -155,7 +155,7 @@ test "a commitment that was typed and then dropped isn't entered" {
   tab.type("Commitment", each("30", "35"))
   tab.press("ctrl+z")
   tab.press(each("enter", "tab"))
-  expect tab.is_checked(switch) and tab.is_disabled("Undo")
+  expect tab.is_checked(cheapest_switch) and tab.is_disabled("Undo")
 }
 
 test "each field is under its label, and leaves it room" {

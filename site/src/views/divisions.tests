@@ -1,5 +1,5 @@
 import test_tabs { css }
-import ../helpers { bills, enter, open_small }
+import ../helpers { bills, duplicate_division, enter, open_small, remove_division }
 
 with test_tabs
 
@@ -11,8 +11,7 @@ test "each card has its division's peak and bill" {
 
 test "a duplicate pays what its twin does" {
   tab = open_small()
-  tab.click("More for Night")
-  tab.click("Duplicate")
+  duplicate_division(tab, "Night")
 
   // The usage is now 40 and 50, which costs $580, and is shared 3 : 2 : 2 : 2.
   expect bills(tab) == ["$193.33", "$128.89", "$128.89", "$128.89"]
@@ -28,11 +27,9 @@ test "new divisions pay nothing, and stop at eight" {
 test "removing divisions leaves the group on trial with its other members" {
   tab = open_small()
   tab.click("Include Day")
-  tab.click("More for Day")
-  tab.click("Remove")
+  remove_division(tab, "Day")
   expect tab.texts(css("#trial [aria-pressed=true]")) == ["Core"]
-  tab.click("More for Core")
-  tab.click("Remove")
+  remove_division(tab, "Core")
   expect bills(tab) == ["$200.00"]
   tab.click("More for Night")
   expect tab.is_disabled("Remove")

@@ -1,7 +1,7 @@
 import json
 import random
 import test_tabs { BrowserTab, css, open_tab }
-import ../helpers { enter, open_small, provider_bill }
+import ../helpers { adjustment_switch, enter, open_small, provider_bill, receipt, remove_division }
 import ../rules/companies { small_company }
 import ../rules/sales_tax
 import ../rules/scenario { Scenario }
@@ -12,8 +12,7 @@ test "Ctrl+Z in a name takes back the last change, and not an older price" {
   tab = open_tab("/")
   enter(tab, "On-demand price", "0.90")
   expect provider_bill(tab) == "$109,323.00"
-  tab.click("More for Nightly Batch")
-  tab.click("Remove")
+  remove_division(tab, "Nightly Batch")
   expect provider_bill(tab) == "$107,001.00"
   tab.click("Name of Tokyo Retail")
   tab.press("ctrl+z")
@@ -26,26 +25,23 @@ test "Ctrl+Z in a name takes back the last change, and not an older price" {
   expect provider_bill(tab) == "$107,001.00"
 }
 
-fn tax(tab: BrowserTab) -> Text? {
-  rows = tab.texts(css(".receipt :is(dt, dd)"))
-  rows[try rows.find("Tax") + 1]
-}
-
 test "Ctrl+Z drops what's being typed, and then undoes the rate that was entered" {
   tab = open_tab("/")
   enter(tab, "Tax rate", "20")
-  expect tax(tab) == "$20,347.80"
+  expect receipt(tab).amount("Tax") == "$20,347.80"
   tab.press("ctrl+z")
-  expect tab.value("Tax rate") == "0" and tax(tab) is none and tab.is_disabled("Undo")
+  expect tab.value("Tax rate") == "0"
+    and receipt(tab).amount("Tax") is none
+    and tab.is_disabled("Undo")
   tab.press("ctrl+shift+z")
-  expect tab.value("Tax rate") == "20" and tax(tab) == "$20,347.80"
+  expect tab.value("Tax rate") == "20" and receipt(tab).amount("Tax") == "$20,347.80"
   tab.type("Tax rate", "15")
   tab.press("ctrl+z")
-  expect tab.value("Tax rate") == "20" and tax(tab) == "$20,347.80"
+  expect tab.value("Tax rate") == "20" and receipt(tab).amount("Tax") == "$20,347.80"
   tab.press("ctrl+z")
-  expect tab.value("Tax rate") == "0" and tax(tab) is none
+  expect tab.value("Tax rate") == "0" and receipt(tab).amount("Tax") is none
   tab.reload()
-  expect tab.value("Tax rate") == "0" and tax(tab) is none
+  expect tab.value("Tax rate") == "0" and receipt(tab).amount("Tax") is none
 }
 
 test "Ctrl+Z goes on undoing after it has removed the division whose name had the cursor" {
@@ -54,7 +50,7 @@ test "Ctrl+Z goes on undoing after it has removed the division whose name had th
   tab.click("Add a division")
   tab.click("Name of New division")
   for _ in 0..2 { tab.press("ctrl+z") }
-  expect tab.count(css(".division")) == 3 and tax(tab) is none
+  expect tab.count(css(".division")) == 3 and receipt(tab).amount("Tax") is none
 }
 
 test "dropped typing gives way to what another tab has saved meanwhile" {
@@ -164,7 +160,7 @@ fn Model.follow(edit self, tab: BrowserTab, step: Step) {
       if holds_text or @typing != :mistake { @take_typing() }
     }
     :switch_adjustment => {
-      tab.press_in("Adjust toward hourly prices", "space")
+      tab.press_in(adjustment_switch, "space")
       tab.focus(css(@cursor.target))
       @take_typing()
       @save(Scenario { ..@now, is_adjusted: not @now.is_adjusted })

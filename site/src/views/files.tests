@@ -1,14 +1,14 @@
 import test_tabs { BrowserTab, css }
-import ../helpers { bills, choose_file, downloaded, enter, open_small, open_with }
-import ../rules/companies { doubling_company, names_running, small_company, three_offices }
+import ../helpers {
+  a_and_b_bills, bills, choose_file, downloaded, enter, open_file, open_small, open_with,
+  provider_bill,
+}
+import ../rules/companies {
+  doubling_company, names_running, small_bills, small_company, three_offices,
+}
 import ../rules/scenario { Division }
 
 with test_tabs
-
-fn open_file(tab: BrowserTab, contents: [u8]) {
-  choose_file(tab, contents)
-  tab.click("Replace")
-}
 
 test "a file replaces the divisions, and is repeated to make a month" {
   tab = open_small()
@@ -99,10 +99,6 @@ fn open_whole_day() -> BrowserTab {
 
 fn names(tab: BrowserTab) -> List<Text> { tab.texts(css("#bills .name")) }
 
-// For usage of 10, 4, 4 and 3, 4, 4. Eight committed servers make a month's bill $4,656, which is
-// shared 18 : 11.
-const right_bills: List<Text> = ["$2,889.93", "$1,766.07"]
-
 test "a spreadsheet's times and totals aren't billed" {
   tab = open_whole_day()
   open_file(
@@ -115,7 +111,7 @@ test "a spreadsheet's times and totals aren't billed" {
       "A,HOUR OF DAY,B\n10,0,3\n4,1,4\n4,2,4",
     ),
   )
-  expect bills(tab) == right_bills
+  expect bills(tab) == a_and_b_bills
   expect names(tab) == ["A", "B"] and tab.value("Repeats per bill") == "240"
 }
 
@@ -150,7 +146,7 @@ test "the message says that blank rows weren't taken for hours" {
 test "a heading that only starts like a time or a total is a division" {
   tab = open_whole_day()
   open_file(tab, "Hour,Time Tracking,Total Rewards\n0,10,3\n1,4,4\n2,4,4")
-  expect bills(tab) == right_bills and names(tab) == ["Time Tracking", "Total Rewards"]
+  expect bills(tab) == a_and_b_bills and names(tab) == ["Time Tracking", "Total Rewards"]
 }
 
 test "times and totals don't count toward the limits" {
@@ -163,7 +159,7 @@ test "times and totals don't count toward the limits" {
   tab = open_whole_day()
   open_file(tab, "{text}Grand Total,{",14880000".repeat(8)},119040000\n")
   expect bills(tab) == List.filled(8, "$8,928,000.00")
-  expect tab.texts(css(".receipt .total dd")) == ["$71,424,000.00"]
+  expect provider_bill(tab) == "$71,424,000.00"
   expect tab.value("Repeats per bill") == "1"
   expect tab.is_visible(
     "Opened 8 divisions and 744 hours. Repeats per bill is 1. Left out 3 columns: “Date”, “Hour”, “Grand Total”. Left out 1 total row."
@@ -197,7 +193,7 @@ test "a division can't take a name that a file would leave out" {
   for _ in 0..2 { tab.click("Undo") }
   expect tab.is_disabled("Undo")
   open_file(tab, usage.join("\n"))
-  expect bills(tab) == right_bills and names(tab) == ["Day", "B"]
+  expect bills(tab) == a_and_b_bills and names(tab) == ["Day", "B"]
 }
 
 fn open_saved_with(name: Str) -> BrowserTab {
@@ -211,7 +207,7 @@ fn open_saved_with(name: Str) -> BrowserTab {
 test "saved work keeps a division that's named like a time or a total" {
   name = each("Total", "Hour (UTC)")
   tab = open_saved_with(name)
-  expect names(tab) == [name, "Night", "Core"] and bills(tab) == ["$197.14", "$131.43", "$131.43"]
+  expect names(tab) == [name, "Night", "Core"] and bills(tab) == small_bills
 }
 
 test "downloading such a division warns that it won't open again" {

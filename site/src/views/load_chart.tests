@@ -1,23 +1,21 @@
 import test_tabs { BrowserTab, css }
-import ../helpers { bills, downloaded, open_with, point_within }
+import ../helpers { bills, cheapest_switch, downloaded, open_with, point_within, readout }
 import ../rules/companies { company_of, three_offices }
 import ../rules/scenario { Scenario }
 import ./plot { outline }
 
 with test_tabs
 
-const switch = "Busiest first"
+const order_switch = "Busiest first"
 
 fn drawn(tab: BrowserTab, chart: Str, id: Int) -> Text? {
   tab.attribute(css("#{chart} polygon.ink-{id}"), "points")
 }
 
-fn readout(tab: BrowserTab) -> Text { tab.texts(css(".readout"))[0] }
-
 test "every band of the company's chart goes by the company's load" {
   tab = open_with(three_offices())
   expect drawn(tab, "commitment", 2) == outline([30, 11, 45, 30, 30])
-  tab.click(switch)
+  tab.click(order_switch)
   expect drawn(tab, "commitment", 2) == outline([45, 30, 30, 30, 11])
   expect drawn(tab, "commitment", 1) == outline([40, 25, 15, 25, 6])
   expect drawn(tab, "commitment", 0) == outline([30, 20, 5, 0, 1])
@@ -25,7 +23,7 @@ test "every band of the company's chart goes by the company's load" {
 
 test "the group being tried goes by its own load" {
   tab = open_with(three_offices())
-  tab.click(switch)
+  tab.click(order_switch)
   tab.click("Include West")
   expect drawn(tab, "trial", 2) == outline([30, 25, 15, 10, 10])
   tab.click("Include Lab")
@@ -34,18 +32,18 @@ test "the group being tried goes by its own load" {
 
 test "both axes count hours" {
   tab = open_with(three_offices())
-  tab.click(switch)
+  tab.click(order_switch)
   for chart in ["commitment", "trial"] {
     expect tab.texts(css("#{chart} .tick")) == ["0 h", "1 h", "2 h", "3 h", "4 h"]
   }
 
-  tab.click(switch)
+  tab.click(order_switch)
   expect tab.texts(css("#trial .tick")) == ["00:00", "01:00", "02:00", "03:00", "04:00"]
 }
 
 test "the keys follow the order, and the readout has the real hour and its price" {
   tab = open_with(Scenario { ..three_offices(), is_adjusted: true })
-  tab.click(switch)
+  tab.click(order_switch)
   tab.press_in(css("#commitment .plot"), "home")
   for expected in [
     "02:00 UTC: 45 servers running, 15 of them on demand. This hour's price is $1.00.",
@@ -61,7 +59,7 @@ test "the keys follow the order, and the readout has the real hour and its price
 
 test "on a month, Page Down skips 24 places, and the readout names the real day" {
   tab = open_with(company_of([("Rising", List.filled_by(744, hour => Int(hour)))]))
-  tab.click(switch)
+  tab.click(order_switch)
   expect tab.texts(css("#commitment .tick")) == ["0 h", "150 h", "300 h", "450 h", "600 h"]
   for (key, start) in [
     ("home", "Day 31 23:00 UTC: 743 servers"),
@@ -75,7 +73,7 @@ test "on a month, Page Down skips 24 places, and the readout names the real day"
 
 test "the pointer follows the order, and can still drag the commitment" {
   tab = open_with(three_offices())
-  tab.click(switch)
+  tab.click(order_switch)
   point_within(tab, "#commitment .plot", 0.1, 0.5)
   expect readout(tab) == "02:00 UTC: 45 servers running, 15 of them on demand."
   tab.pointer_down()
@@ -88,14 +86,14 @@ test "the pointer follows the order, and can still drag the commitment" {
 test "it changes no figure, and isn't saved or undone" {
   tab = open_with(three_offices())
   before = (bills(tab), downloaded(tab, "The hourly prices"), tab.stored(:local, "scenario"))
-  expect not tab.is_checked(switch)
-  tab.click(switch)
+  expect not tab.is_checked(order_switch)
+  tab.click(order_switch)
   expect (bills(tab), downloaded(tab, "The hourly prices"), tab.stored(:local, "scenario"))
     == before
   expect tab.is_disabled("Undo")
-  tab.click("Use the cheapest commitment")
+  tab.click(cheapest_switch)
   tab.click("Undo")
-  expect tab.is_checked(switch)
+  expect tab.is_checked(order_switch)
   tab.reload()
-  expect not tab.is_checked(switch)
+  expect not tab.is_checked(order_switch)
 }

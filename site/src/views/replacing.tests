@@ -1,12 +1,14 @@
 import json
 import test_tabs { BrowserTab, css, open_tab, wait }
-import ../helpers { bills, choose_example, choose_file, enter, open_small, provider_bill }
+import ../helpers {
+  a_and_b_bills, bills, cheapest_switch, choose_example, choose_file, enter, is_asking, messages,
+  open_example, open_file, open_small, provider_bill, shifts, shifts_bills,
+}
 import ../rules/companies { small_bills, small_company }
 import ../rules/examples { Example }
 
 with test_tabs
 
-const shifts = "Two day shifts and a night shift"
 const long_file = "Hour,A,B,Total\n0,10,3,13\n,,,\n1,4,4,8\n2,4,4,8\nTotal,18,11,29"
 
 test "a look at an example or a file doesn't cost the work" {
@@ -15,13 +17,6 @@ test "a look at an example or a file doesn't cost the work" {
   tab.reload()
   expect bills(tab) == small_bills
 }
-
-const shifts_bills: List<Text> = ["$13,200.00", "$13,200.00", "$13,200.00"]
-const long_file_bills: List<Text> = ["$2,889.93", "$1,766.07"]
-
-fn is_asking(tab: BrowserTab) -> Bool { tab.count(css("dialog.confirm")) > 0 }
-
-fn messages(tab: BrowserTab) -> Text { tab.texts(css(".toast > span")).join(" / ") }
 
 test "the question names the example or the file, warns of a reload, and starts at Cancel" {
   tab = open_small()
@@ -40,8 +35,7 @@ test "Escape keeps the work, and replacing it is one step to undo" {
   expect not is_asking(tab) and tab.is_focused("Examples")
   tab.reload()
   expect bills(tab) == small_bills
-  choose_example(tab, shifts)
-  tab.click("Replace")
+  open_example(tab, shifts)
   expect bills(tab) == shifts_bills
   tab.click("Undo")
   expect bills(tab) == small_bills and tab.is_disabled("Undo")
@@ -58,7 +52,7 @@ test "cancelling leaves what's saved, and what Undo and Redo would do" {
   // The page's shortcuts mustn't act behind the question.
   tab.press("ctrl+z")
   if each(true, false) { tab.click("Cancel") } else { tab.press(each("escape", "enter")) }
-  expect not is_asking(tab) and messages(tab) == ""
+  expect not is_asking(tab) and messages(tab).is_empty()
   expect bills(tab) == small_bills and tab.stored(:local, "scenario") == saved
   tab.click("Redo")
   expect tab.value("Repeats per bill") == "20" and tab.is_disabled("Redo")
@@ -72,9 +66,8 @@ test "a file can be chosen again after Cancel" {
   choose_file(tab, long_file)
   tab.click("Cancel")
   expect tab.value(css("input[type=file]")) == ""
-  choose_file(tab, long_file)
-  tab.click("Replace")
-  expect bills(tab) == long_file_bills and tab.value("Repeats per bill") == "240"
+  open_file(tab, long_file)
+  expect bills(tab) == a_and_b_bills and tab.value("Repeats per bill") == "240"
   tab.click("Undo")
   expect bills(tab) == small_bills and tab.is_disabled("Undo")
 }
@@ -151,7 +144,7 @@ test "what another tab does during the question is kept by Cancel, and undone to
     first.click("Cancel")
   } else {
     first.click("Replace")
-    expect bills(second) == long_file_bills
+    expect bills(second) == a_and_b_bills
     first.click("Undo")
   }
 
@@ -171,25 +164,21 @@ test "the word of what was left out stays until it's dismissed" {
   tab = open_small()
   choose_file(tab, long_file)
   tab.click("Cancel")
-  choose_file(tab, long_file)
-  tab.click("Replace")
+  open_file(tab, long_file)
   expect tab.is_visible(long_file_message)
   wait(10m)
   expect tab.is_visible(long_file_message)
   tab.click(each("Dismiss", "OK"))
-  expect messages(tab) == "" and bills(tab) == long_file_bills
+  expect messages(tab).is_empty() and bills(tab) == a_and_b_bills
 }
 
 test "the next file takes that message down, and its own goes by itself if nothing was left out" {
   tab = open_small()
-  for text in [long_file, "A,B\n10,3\n4,4"] {
-    choose_file(tab, text)
-    tab.click("Replace")
-  }
+  for text in [long_file, "A,B\n10,3\n4,4"] { open_file(tab, text) }
 
-  expect messages(tab) == "Opened 2 divisions and 2 hours. Repeats per bill is 360."
+  expect messages(tab) == ["Opened 2 divisions and 2 hours. Repeats per bill is 360."]
   wait(10s)
-  expect messages(tab) == ""
+  expect messages(tab).is_empty()
 }
 
 test "that message outlasts the sheet, and another tab's edit" {
@@ -199,7 +188,7 @@ test "that message outlasts the sheet, and another tab's edit" {
   tab.press("escape")
   enter(open_tab("/"), "Repeats per bill", "20")
   wait(10m)
-  expect tab.count(css("dialog")) == 0 and messages(tab) == long_file_message
+  expect tab.count(css("dialog")) == 0 and messages(tab) == [long_file_message]
 }
 
 test "a message that names very many columns fits a phone, so that it can be dismissed" {
@@ -211,7 +200,7 @@ test "a message that names very many columns fits a phone, so that it can be dis
   expect box.x >= 0.0 and box.x + box.width <= 360.0
   expect box.y >= 0.0 and box.y + box.height <= 640.0
   tab.click("Dismiss")
-  expect messages(tab) == ""
+  expect messages(tab).is_empty()
 }
 
 // Each of these files has one hour, and `ending` is what its message says was left out.
@@ -242,7 +231,7 @@ test "whatever is done, the message that lasts is the latest opening's, if it le
       :open(sheet) => {
         choose_file(tab, sheet.text)
         agree(tab)
-        summary = tab.texts(css(".toast > span")).last() else ""
+        summary = messages(tab).last() else ""
         expect summary.starts_with("Opened") and summary.ends_with("366.{sheet.ending}")
         lasting = if sheet.ending.is_empty() { "" } else { summary }
       }
@@ -266,21 +255,20 @@ test "whatever is done, the message that lasts is the latest opening's, if it le
     }
 
     wait(1m)
-    expect messages(tab) == lasting
+    expect messages(tab).join(" / ") == lasting
   }
 }
 
 const five_servers = "A,B\n3,0\n0,2"
-const switch = "Use the cheapest commitment"
 
 test "a file isn't billed for the commitment of the example that it replaces" {
   tab = open_tab("/")
   choose_example(tab, "Someone promised too much")
   wait(1m)
   choose_file(tab, five_servers)
-  expect tab.is_checked(switch) and tab.value("Commitment") == "2"
+  expect tab.is_checked(cheapest_switch) and tab.value("Commitment") == "2"
   expect bills(tab) == ["$372.96", "$239.04"]
-  expect messages(tab) == "Opened 2 divisions and 2 hours. Repeats per bill is 360."
+  expect messages(tab) == ["Opened 2 divisions and 2 hours. Repeats per bill is 360."]
   tab.click("Undo")
   expect tab.value("Commitment") == "490" and provider_bill(tab) == "$107,955.00"
 }
@@ -288,14 +276,14 @@ test "a file isn't billed for the commitment of the example that it replaces" {
 test "a file keeps the analyst's own commitment, and says so until that's dismissed" {
   tab = open_small()
   enter(tab, "Commitment", "35")
-  choose_file(tab, five_servers)
-  tab.click("Replace")
+  open_file(tab, five_servers)
   expect bills(tab) == ["$252.00", "$168.00"]
   wait(1m)
-  expect messages(tab)
-    == "Opened 2 divisions and 2 hours. Repeats per bill is 10. The commitment is still 35 servers."
+  expect messages(tab) == [
+    "Opened 2 divisions and 2 hours. Repeats per bill is 10. The commitment is still 35 servers.",
+  ]
   tab.click("Dismiss")
-  expect messages(tab) == ""
+  expect messages(tab).is_empty()
 }
 
 // What the analyst does to an example, and the commitment that a file is then opened with.
@@ -325,7 +313,7 @@ test "a file gets a fixed commitment only from the analyst's work, and a lasting
     choose_file(tab, sheet.text)
     expect is_asking(tab) == is_asked
     agree(tab)
-    expect tab.is_checked(switch) == (kept is none)
+    expect tab.is_checked(cheapest_switch) == (kept is none)
     wait(1m)
     ending = if kept is some(servers) {
       " The commitment is still {servers}.{sheet.ending}"
@@ -334,7 +322,7 @@ test "a file gets a fixed commitment only from the analyst's work, and a lasting
     }
 
     summary = "Opened 1 division and 1 hour. Repeats per bill is 366."
-    expect messages(tab) == if ending.is_empty() { "" } else { summary + ending }
+    expect messages(tab).join(" / ") == if ending.is_empty() { "" } else { summary + ending }
     tab.click("Undo")
     expect provider_bill(tab) == before
   }

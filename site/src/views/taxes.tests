@@ -1,5 +1,8 @@
 import test_tabs { BrowserTab, css }
-import ../helpers { bills, downloaded, enter, open_with }
+import ../helpers {
+  adjustment_switch, bills, cards, downloaded, duplicate_division, enter, open_with, receipt,
+  remove_division,
+}
 import ../rules/blend { Blend }
 import ../rules/companies { company_of, largest_company, small_company, three_offices }
 import ../rules/examples { Example }
@@ -10,18 +13,13 @@ with test_tabs
 
 fn by_peak_use() -> Scenario { Scenario { ..small_company(), blend: Blend.only(:peak_use) } }
 
-fn cards(tab: BrowserTab) -> List<Text> { tab.texts(css(".division p strong")) }
-
 fn taxes(tab: BrowserTab) -> List<Text> { tab.texts(css("#taxes td:nth-child(3)")) }
-
-// The provider's bill, its tax, and the two together.
-fn receipt(tab: BrowserTab) -> List<Text> { tab.texts(css(".receipt dd"))[3..6] }
 
 test "the cards, a table and the download have the tax, until the rate is 0 again" {
   tab = open_with(by_peak_use())
   (page, rows) = (tab.texts(css("aside, main")), downloaded(tab, "The bills"))
   enter(tab, "Tax rate", "20")
-  expect receipt(tab) == ["$460.00", "$92.00", "$552.00"]
+  expect receipt(tab).amounts[3..6] == ["$460.00", "$92.00", "$552.00"]
   expect tab.texts(css("#taxes :is(th, td)")) == [
     "Division", "Before tax", "Tax", "With tax",
     "Day", "$230.00", "$46.00", "$276.00",
@@ -46,7 +44,7 @@ test "the cards, a table and the download have the tax, until the rate is 0 agai
 
 test "an adjusted bill is the one that's taxed" {
   tab = open_with(Scenario { ..by_peak_use(), tax_rate: 20 })
-  tab.click("Adjust toward hourly prices")
+  tab.click(adjustment_switch)
   expect bills(tab) == ["$300.00", "$40.00", "$120.00"]
   expect cards(tab) == ["$360.00", "$48.00", "$144.00"]
   expect tab.is_visible("No group would pay less alone")
@@ -77,7 +75,7 @@ test "the rate changes no other figure or download" {
 test "unused commitment is taxed too, but shown before tax" {
   tab = open_with(Scenario { ..by_peak_use(), tax_rate: 20 })
   enter(tab, "Commitment", "35")
-  expect receipt(tab) == ["$470.00", "$94.00", "$564.00"]
+  expect receipt(tab).amounts[3..6] == ["$470.00", "$94.00", "$564.00"]
   expect cards(tab) == ["$282.00", "$188.00", "$94.00"]
   expect tab.has_text(css(".sum"), "including $30.00 of unused commitment")
   expect tab.texts(css("#breakaways td"))
@@ -88,7 +86,7 @@ test "unused commitment is taxed too, but shown before tax" {
 test "a rate with three decimals" {
   tab = open_with(three_offices())
   enter(tab, "Tax rate", "9.975")
-  expect receipt(tab)[1] == "$104.74" and taxes(tab) == ["$40.17", "$39.46", "$25.11"]
+  expect receipt(tab).amount("Tax") == "$104.74" and taxes(tab) == ["$40.17", "$39.46", "$25.11"]
   expect cards(tab) == ["$442.91", "$435.01", "$276.82"] and tab.is_visible("Lab would save $1.71.")
 }
 
@@ -97,7 +95,7 @@ test "half a cent rounds up, and a refused rate leaves what's paid" {
   tab = open_with(Scenario { ..company_of([("Solo", [1])]), tariff: dime })
   for (rate, paid) in [("5", "$0.11"), ("4.999", "$0.10"), ("50", "$0.15")] {
     enter(tab, "Tax rate", rate)
-    expect cards(tab) == [paid] and receipt(tab)[2] == paid
+    expect cards(tab) == [paid] and receipt(tab).amount("With tax") == paid
   }
 
   for mistake in ["-1", "50.001", "8.8755", "abc"] {
@@ -115,17 +113,16 @@ test "twins whose bills are a cent apart don't pay two cents apart" {
   })
 
   // The exact taxes are 10.6 and 10.4 cents.
-  expect bills(tab) == ["$0.53", "$0.52"] and receipt(tab) == ["$1.05", "$0.21", "$1.26"]
+  expect bills(tab) == ["$0.53", "$0.52"]
+    and receipt(tab).amounts[3..6] == ["$1.05", "$0.21", "$1.26"]
   expect cards(tab) == ["$0.63", "$0.63"]
 }
 
 test "the cards follow a division that's removed or duplicated" {
   tab = open_with(Scenario { ..small_company(), tax_rate: 50 })
-  tab.click("More for Day")
-  tab.click("Remove")
+  remove_division(tab, "Day")
   expect cards(tab) == ["$240.00", "$240.00"]
-  tab.click("More for Core")
-  tab.click("Duplicate")
+  duplicate_division(tab, "Core")
 
   // The exact taxes are $73.335, $73.335 and $73.33.
   expect bills(tab) == ["$146.67", "$146.67", "$146.66"]
@@ -136,7 +133,7 @@ test "the largest bill is taxed to the cent" {
   set_time_limit(120s)
   tab = open_with(largest_company())
   enter(tab, "Tax rate", "8.875")
-  expect receipt(tab)[1..] == ["$9,666,792,000,000.00", "$118,588,392,000,000.00"]
+  expect receipt(tab).amounts[4..6] == ["$9,666,792,000,000.00", "$118,588,392,000,000.00"]
   expect cards(tab) == List<Text>.filled(8, "$14,823,549,000,000.00")
   enter(tab, "Tax rate", "50")
   expect downloaded(tab, "The bills")[8].ends_with(",6807600000000.00,20422800000000.00")

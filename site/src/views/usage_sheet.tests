@@ -1,11 +1,13 @@
-import test_tabs { BrowserTab, css }
-import ../helpers { bills, open_small, provider_bill }
+import test_tabs { BrowserTab, css, open_tab }
+import ../helpers { bills, open_small, provider_bill, remove_division }
 
 with test_tabs
 
 fn cell(row: Int, column: Int) -> Text {
   css("dialog tbody tr[aria-rowindex='{row + 1}'] td:nth-child({column + 1})")
 }
+
+fn paste(tab: BrowserTab, block: Str) { tab.paste(css("dialog [role=grid]"), block) }
 
 test "a typed number changes that hour of that division" {
   tab = open_small()
@@ -21,7 +23,7 @@ test "a typed number changes that hour of that division" {
 }
 
 test "a sheet that's long enough to scroll takes keys as soon as it opens" {
-  tab = test_tabs.open_tab("/")
+  tab = open_tab("/")
   tab.click("Enter usage")
   expect tab.bounding_box(css("dialog [role=grid]")).height > 600.0
   for key in ["5", "enter"] { tab.press(key) }
@@ -88,7 +90,7 @@ test "a block can be pasted, cleared and undone" {
   tab = open_small()
   tab.click("Enter usage")
   tab.click(cell(1, 2))
-  tab.paste(css("dialog [role=grid]"), "1\t2\n3\t4\n")
+  paste(tab, "1\t2\n3\t4\n")
   expect tab.texts(css("dialog td")) == ["00:00", "30", "1", "2", "01:00", "0", "3", "4"]
   tab.click(cell(1, 1))
   tab.press("delete")
@@ -103,7 +105,7 @@ test "a paste with a bad cell changes nothing" {
   tab.click("Enter usage")
   tab.click(cell(1, 1))
   for mistake in ["-1", "2.5", "lots", "100001"] {
-    tab.paste(css("dialog [role=grid]"), "7\t{mistake}")
+    paste(tab, "7\t{mistake}")
     expect tab.texts(css("dialog td"))[..4] == ["00:00", "30", "0", "10"]
   }
 }
@@ -113,7 +115,7 @@ test "each of eight columns belongs to its own division" {
   for _ in 0..5 { tab.click("Add a division") }
   tab.click("Enter usage")
   tab.click(cell(1, 1))
-  tab.paste(css("dialog [role=grid]"), "41\t42\t43\t44\t45\t46\t47\t48")
+  paste(tab, "41\t42\t43\t44\t45\t46\t47\t48")
   expect tab.texts(css("dialog td"))[1..9] == List.filled_by(8, at => "{41 + at}")
   tab.click("Done")
   expect tab.texts(css(".division .muted")) == List.filled_by(8, at => "Peak {41 + at}")
@@ -121,17 +123,14 @@ test "each of eight columns belongs to its own division" {
 
 test "a half-typed cell is dropped if another tab removes its division" {
   tab = open_small()
-  other = test_tabs.open_tab("/")
+  other = open_tab("/")
   tab.click("Enter usage")
   tab.click(cell(1, 1))
   tab.press("7")
-  other.click("More for Day")
-  other.click("Remove")
+  remove_division(other, "Day")
   tab.click("Done")
   expect bills(tab) == ["$160.00", "$160.00"]
 }
-
-fn paste(tab: BrowserTab, block: Str) { tab.paste(css("dialog [role=grid]"), block) }
 
 const where_to_paste = "Nothing was pasted. The hour column only takes a block with one column for the times and one for each division. Paste a block with no times on its first division's column."
 
