@@ -17,6 +17,10 @@ pub const shifts_bills: List<Text> = ["$13,200.00", "$13,200.00", "$13,200.00"]
 // committed servers make a month's bill $4,656, which is shared 18 : 11.
 pub const a_and_b_bills: List<Text> = ["$2,889.93", "$1,766.07"]
 
+// That usage, with something of each kind that a file leaves out.
+pub const long_file = "Hour,A,B,Total\n0,10,3,13\n,,,\n1,4,4,8\n2,4,4,8\nTotal,18,11,29"
+pub const long_file_message = "Opened 2 divisions and 3 hours. Repeats per bill is 240. Left out 2 columns: “Hour”, “Total”. Left out 1 total row. Left out 1 blank row. An idle hour needs a 0 for each division."
+
 pub fn open_with(company: Scenario) -> BrowserTab {
   tab = open_tab("/")
   tab.store(:local, "scenario", json.encode(company))
@@ -72,6 +76,8 @@ pub fn is_asking(tab: BrowserTab) -> Bool { tab.count(css("dialog.confirm")) > 0
 pub fn messages(tab: BrowserTab) -> List<Text> { tab.texts(css(".toast > span")) }
 
 pub fn bills(tab: BrowserTab) -> List<Text> { tab.texts(css("#bills .bill")) }
+
+pub fn billed_names(tab: BrowserTab) -> List<Text> { tab.texts(css("#bills .name")) }
 
 // What each division's card says that it pays.
 pub fn cards(tab: BrowserTab) -> List<Text> { tab.texts(css(".division p strong")) }

@@ -1,62 +1,8 @@
 import test_tabs { css }
-import ../helpers {
-  cheapest_switch, enter, open_small, open_with, point_within, provider_bill, readout, receipt,
-}
+import ../helpers { open_small, open_with, point_within, readout }
 import ../rules/companies { company_of }
 
 with test_tabs
-
-test "the receipt follows the commitment and the prices" {
-  tab = open_small()
-  expect tab.value("Commitment") == "30"
-  expect receipt(tab).amounts == ["$360.00", "$0.00", "$100.00", "$460.00", "$700.00", "$240.00"]
-  expect tab.is_visible("Discount, 34.3%")
-
-  enter(tab, "Commitment", "35")
-  expect receipt(tab).amounts == ["$390.00", "$30.00", "$50.00", "$470.00", "$700.00", "$230.00"]
-  expect tab.is_visible("Committing to 30 servers would cost $10.00 less.")
-
-  enter(tab, "On-demand price", "2")
-  enter(tab, "Committed price", "0.5")
-  enter(tab, "Repeats per bill", "1")
-  tab.reload()
-  expect receipt(tab).amounts == ["$32.50", "$2.50", "$10.00", "$45.00", "$140.00", "$95.00"]
-
-  tab.click(cheapest_switch)
-  expect tab.value("Commitment") == "40" and tab.count(css(".receipt p")) == 0
-}
-
-test "a commitment stays put once it has stopped following the cheapest" {
-  tab = open_small()
-  tab.click(cheapest_switch)
-  enter(tab, "Committed price", "1.50")
-  expect tab.value("Commitment") == "30" and tab.is_visible("Discount, −42.9%")
-  expect tab.has_text(css("#commitment .alert"), "there's no discount to earn")
-}
-
-test "an entry that isn't a price leaves the bill alone" {
-  tab = open_small()
-  for mistake in ["", "0", "-1", "cheap", "0.001", "501"] {
-    enter(tab, "On-demand price", mistake)
-    expect provider_bill(tab) == "$460.00"
-  }
-}
-
-test "the chart stacks each division on those before it, in its own color" {
-  tab = open_small()
-  expect tab.attribute(css("#commitment polygon.ink-5"), "points") == "0,0 0,-30 1,-30 1,0 2,0 2,0"
-  expect tab.attribute(css("#commitment polygon.ink-0"), "points")
-    == "0,0 0,-30 1,-30 1,-20 2,-20 2,0"
-  expect tab.attribute(css("#commitment polygon.ink-1:first-child"), "points")
-    == "0,0 0,-40 1,-40 1,-30 2,-30 2,0"
-  expect tab.texts(css("#commitment .gridline")) == ["0", "15", "30", "45", "60"]
-  expect tab.attribute(css("#commitment .level"), "style") == "bottom: 50%;"
-
-  enter(tab, "Commitment", "45")
-  expect tab.attribute(css("#commitment .level"), "style") == "bottom: 75%;"
-  expect tab.attribute(css("#commitment .promised"), "style") == "height: 75%;"
-  expect tab.attribute(css("#commitment .above"), "style") == "bottom: 75%;"
-}
 
 test "dragging the line changes the commitment, and pointing only describes an hour" {
   tab = open_small()

@@ -1,5 +1,7 @@
 import test_tabs { BrowserTab, css }
-import ../helpers { bills, cheapest_switch, downloaded, open_with, point_within, readout }
+import ../helpers {
+  bills, cheapest_switch, downloaded, enter, open_small, open_with, point_within, readout,
+}
 import ../rules/companies { company_of, three_offices }
 import ../rules/scenario { Scenario }
 import ./plot { outline }
@@ -10,6 +12,22 @@ const order_switch = "Busiest first"
 
 fn drawn(tab: BrowserTab, chart: Str, id: Int) -> Text? {
   tab.attribute(css("#{chart} polygon.ink-{id}"), "points")
+}
+
+test "the chart stacks each division on those before it, in its own color" {
+  tab = open_small()
+  expect tab.attribute(css("#commitment polygon.ink-5"), "points") == "0,0 0,-30 1,-30 1,0 2,0 2,0"
+  expect tab.attribute(css("#commitment polygon.ink-0"), "points")
+    == "0,0 0,-30 1,-30 1,-20 2,-20 2,0"
+  expect tab.attribute(css("#commitment polygon.ink-1:first-child"), "points")
+    == "0,0 0,-40 1,-40 1,-30 2,-30 2,0"
+  expect tab.texts(css("#commitment .gridline")) == ["0", "15", "30", "45", "60"]
+  expect tab.attribute(css("#commitment .level"), "style") == "bottom: 50%;"
+
+  enter(tab, "Commitment", "45")
+  expect tab.attribute(css("#commitment .level"), "style") == "bottom: 75%;"
+  expect tab.attribute(css("#commitment .promised"), "style") == "height: 75%;"
+  expect tab.attribute(css("#commitment .above"), "style") == "bottom: 75%;"
 }
 
 test "every band of the company's chart goes by the company's load" {
@@ -83,7 +101,7 @@ test "the pointer follows the order, and can still drag the commitment" {
   expect readout(tab) == "01:00 UTC: 11 servers running, 34 paid for and unused."
 }
 
-test "it changes no figure, and isn't saved or undone" {
+test "Busiest first changes no figure, and isn't saved or undone" {
   tab = open_with(three_offices())
   before = (bills(tab), downloaded(tab, "The hourly prices"), tab.stored(:local, "scenario"))
   expect not tab.is_checked(order_switch)

@@ -1,10 +1,10 @@
-import test_tabs { BrowserTab, css }
+import test_tabs { BrowserTab, css, open_tab }
 import ../helpers {
-  adjustment_switch, bills, cards, downloaded, duplicate_division, enter, open_with, receipt,
-  remove_division,
+  adjustment_switch, bills, cards, downloaded, duplicate_division, enter, open_example, open_file,
+  open_small, open_with, receipt, remove_division,
 }
 import ../rules/blend { Blend }
-import ../rules/companies { company_of, largest_company, small_company, three_offices }
+import ../rules/companies { company_of, largest_company, small_bills, small_company, three_offices }
 import ../rules/examples { Example }
 import ../rules/scenario { Scenario }
 import ../rules/tariff { Tariff }
@@ -14,6 +14,21 @@ with test_tabs
 fn by_peak_use() -> Scenario { Scenario { ..small_company(), blend: Blend.only(:peak_use) } }
 
 fn taxes(tab: BrowserTab) -> List<Text> { tab.texts(css("#taxes td:nth-child(3)")) }
+
+test "the receipt has the tax on the whole bill, while there's a rate" {
+  tab = open_small()
+  untaxed = receipt(tab)
+  enter(tab, "Tax rate", "20")
+  expect receipt(tab).labels == untaxed.labels[..4] + ["Tax", "With tax"] + untaxed.labels[4..]
+  expect receipt(tab).amounts == untaxed.amounts[..4] + ["$92.00", "$552.00"] + untaxed.amounts[4..]
+  enter(tab, "Tax rate", "0")
+  expect receipt(tab) == untaxed
+
+  enter(tab, "Tax rate", "20")
+  enter(tab, "Commitment", "35")
+  expect receipt(tab).amounts
+    == ["$390.00", "$30.00", "$50.00", "$470.00", "$94.00", "$564.00", "$700.00", "$230.00"]
+}
 
 test "the cards, a table and the download have the tax, until the rate is 0 again" {
   tab = open_with(by_peak_use())
@@ -137,6 +152,53 @@ test "the largest bill is taxed to the cent" {
   expect cards(tab) == List<Text>.filled(8, "$14,823,549,000,000.00")
   enter(tab, "Tax rate", "50")
   expect downloaded(tab, "The bills")[8].ends_with(",6807600000000.00,20422800000000.00")
+}
+
+test "an entry that isn't a rate is refused with the limits, and isn't a step to undo" {
+  tab = open_small()
+  enter(tab, "Tax rate", "8.875")
+  enter(tab, "Tax rate", each("-1", "50.001", "8.8755", "abc", ""))
+  expect tab.is_visible("A tax rate is a percent from 0 to 50, with up to three decimals.")
+  expect tab.value("Tax rate") == "8.875" and receipt(tab).amount("With tax") == "$500.83"
+  tab.click("Undo")
+  expect tab.value("Tax rate") == "0" and tab.is_disabled("Undo")
+}
+
+test "the rate is undone and saved, outlasts a file, and is 0 in an example" {
+  tab = open_tab("/")
+  expect tab.value("Tax rate") == "0"
+  enter(tab, "Tax rate", "20")
+  tab.click("Undo")
+  expect tab.value("Tax rate") == "0" and tab.is_disabled("Undo")
+  tab.click("Redo")
+  expect tab.value("Tax rate") == "20"
+  tab.reload()
+  expect tab.value("Tax rate") == "20" and open_tab("/").value("Tax rate") == "20"
+
+  open_file(tab, "A,B\n1,2\n3,4")
+  expect bills(tab).size == 2 and tab.value("Tax rate") == "20"
+  open_example(tab, "Follow the sun")
+  expect tab.value("Tax rate") == "0"
+}
+
+test "work that was saved before there was a rate opens at 0" {
+  tab = open_tab("/")
+  tab.store(
+    :local,
+    "scenario",
+    `{"divisions":[{"id":5,"name":"Day","usage":[30,0]},{"id":0,"name":"Night","usage":[0,20]},{"id":1,"name":"Core","usage":[10,10]}],"tariff":{"on_demand":1.00,"committed":0.60,"repeats":10},"blend":{"total_use":100,"peak_use":0,"shapley":0},"is_adjusted":false}`,
+  )
+  tab.reload()
+  expect bills(tab) == small_bills and tab.value("Tax rate") == "0"
+}
+
+test "a saved rate that's out of bounds is never charged" {
+  tab = open_small()
+  enter(tab, "Tax rate", "8.875")
+  saved = tab.stored(:local, "scenario") else panic("it was just stored")
+  tab.store(:local, "scenario", saved.replace("8.875", each("-1", "50.001")))
+  tab.reload()
+  expect tab.value("Tax rate") == "0" and tab.has_text(css("main > .alert"), "couldn't be read")
 }
 
 test "nothing that the tax adds is cut off" {

@@ -1,0 +1,102 @@
+import json
+import test_tabs { BrowserTab, css, open_tab }
+import ../helpers { cheapest_switch, enter, open_small, open_with, provider_bill }
+import ../rules/companies { small_company }
+import ../rules/scenario { Scenario }
+
+with test_tabs
+
+test "a commitment stays put once it has stopped following the cheapest" {
+  tab = open_small()
+  tab.click(cheapest_switch)
+  enter(tab, "Committed price", "1.50")
+  expect tab.value("Commitment") == "30" and tab.is_visible("Discount, −42.9%")
+  expect tab.has_text(css("#commitment .alert"), "there's no discount to earn")
+}
+
+test "a click on the switch keeps a commitment that's being typed, unless the switch was off" {
+  tab = open_tab("/")
+  tab.type("Commitment", "300")
+  tab.click(cheapest_switch)
+  expect not tab.is_checked(cheapest_switch) and provider_bill(tab) == "$112,455.00"
+  tab.click("Undo")
+  expect tab.is_checked(cheapest_switch)
+    and tab.value("Commitment") == "404"
+    and tab.is_disabled("Undo")
+  tab.click("Redo")
+  tab.type("Commitment", "350")
+  tab.click(cheapest_switch)
+  expect tab.is_checked(cheapest_switch) and tab.value("Commitment") == "404"
+}
+
+test "entering the commitment that's already shown fixes it, and passing through doesn't" {
+  tab = open_tab("/")
+  tab.press_in("Repeats per bill", "tab")
+  expect tab.is_focused("Commitment")
+  tab.press("tab")
+  expect tab.is_checked(cheapest_switch) and tab.is_disabled("Undo")
+  enter(tab, "Commitment", "404")
+  expect not tab.is_checked(cheapest_switch)
+  enter(tab, "Committed price", "0.10")
+  expect tab.value("Commitment") == "404" and provider_bill(tab) == "$43,563.00"
+}
+
+// Ways to finish with the field.
+type Way = enter | tab_away | click_away | click_switch | click_label | tap_switch | enter_and_click
+
+fn Way.finish(self, tab: BrowserTab) {
+  match self {
+    :enter => tab.press("enter")
+    :tab_away => tab.press("tab")
+    :click_away => tab.click(css("#commitment h2"))
+    :click_switch => tab.click(css(".follow input"))
+    :click_label => tab.click(css(".follow"))
+    :tap_switch => tab.tap(css(".follow input"))
+    :enter_and_click => {
+      tab.press("enter")
+      tab.click(css(".follow input"))
+    }
+  }
+}
+
+fn saved_commitment(tab: BrowserTab) -> Int? {
+  saved = tab.stored(:local, "scenario") else panic("it was stored when the test began")
+  json.decode<Scenario>(saved).commitment
+}
+
+test "a commitment that's entered holds, and a click turns the switch from what it showed" {
+  set_time_limit(180s)
+  (way, was_on) = (each(Way.all), each(true, false))
+  start: Int? = if was_on { none } else { some(30) }
+  tab = open_with(Scenario { ..small_company(), commitment: start })
+  for typed in ["", "30", "35", "lots"] {
+    if typed.is_empty() { tab.focus("Commitment") } else { tab.type("Commitment", typed) }
+    way.finish(tab)
+    entered = if typed.to_int() is some(servers) { some(servers) } else { start }
+    showed_on = if way == :enter_and_click { entered is none } else { was_on }
+    expected = match way {
+      :enter | :tab_away | :click_away => entered
+      else => if showed_on { some(entered else 30) } else { none }
+    }
+
+    expect saved_commitment(tab) == expected
+      and tab.is_checked(cheapest_switch) == (expected is none)
+
+    // Turning the switch on is a step of its own, after that of a new figure.
+    if expected != entered and entered != start {
+      tab.click("Undo")
+      expect saved_commitment(tab) == entered
+    }
+
+    if saved_commitment(tab) != start { tab.click("Undo") }
+    expect saved_commitment(tab) == start and tab.is_disabled("Undo")
+  }
+}
+
+test "a commitment that was typed and then dropped isn't entered" {
+  tab = open_small()
+  tab.type("Commitment", each("30", "35"))
+  tab.press("ctrl+z")
+  tab.press(each("enter", "tab"))
+  expect tab.is_checked(cheapest_switch) and tab.is_disabled("Undo")
+}
