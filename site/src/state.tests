@@ -1,5 +1,5 @@
 import test_tabs { css, open_tab }
-import ./helpers { bills, enter, open_example, open_small, shifts, shifts_bills }
+import ./helpers { bills, enter, open_example, open_small, provider_bill, shifts, shifts_bills }
 import ./rules/companies { small_bills }
 
 with test_tabs
@@ -14,6 +14,16 @@ test "opening an example can be undone and redone" {
   expect bills(tab) == small_bills
   tab.click("Redo")
   expect bills(tab)[0] == "$13,200.00"
+}
+
+test "Undo reaches back 200 changes" {
+  set_time_limit(180s)
+  tab = open_small()
+  for repeats in 11..=211 { enter(tab, "Repeats per bill", "{repeats}") }
+  expect provider_bill(tab) == "$9,706.00"
+  for _ in 0..200 { tab.click("Undo") }
+  expect tab.is_disabled("Undo")
+  expect tab.value("Repeats per bill") == "11" and provider_bill(tab) == "$506.00"
 }
 
 test "two tabs keep each other's changes, and neither can undo the other's" {

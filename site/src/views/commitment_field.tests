@@ -41,6 +41,26 @@ test "entering the commitment that's already shown fixes it, and passing through
   expect tab.value("Commitment") == "404" and provider_bill(tab) == "$43,563.00"
 }
 
+test "Shift+Enter enters the commitment that's already shown" {
+  tab = open_tab("/")
+  tab.type("Commitment", "404")
+  tab.press("shift+enter")
+  expect not tab.is_checked(cheapest_switch) and provider_bill(tab) == "$101,739.00"
+}
+
+test "a commitment may have a thousands separator" {
+  tab = open_tab("/")
+  enter(tab, "Commitment", "1,200")
+  expect not tab.is_checked(cheapest_switch) and provider_bill(tab) == "$259,200.00"
+}
+
+test "a commitment that's too large stays in the field, and changes nothing" {
+  tab = open_tab("/")
+  enter(tab, "Commitment", "800001")
+  expect tab.value("Commitment") == "800001" and tab.is_checked(cheapest_switch)
+  expect provider_bill(tab) == "$101,739.00" and tab.is_disabled("Undo")
+}
+
 // Ways to finish with the field.
 type Way = enter | tab_away | click_away | click_switch | click_label | tap_switch | enter_and_click
 

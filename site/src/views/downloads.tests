@@ -1,5 +1,7 @@
 import test_tabs { BrowserTab, css }
-import ../helpers { billed_names, bills, downloaded, enter, open_small, open_with }
+import ../helpers {
+  adjustment_switch, billed_names, bills, downloaded, enter, open_small, open_with,
+}
 import ../rules/companies {
   doubling_company, names_running, small_bills, small_company, three_offices,
 }
@@ -23,6 +25,40 @@ test "the downloads have what the page shows" {
   ]
   expect downloaded(tab, "The usage, to edit and open again")
     == ["Hour,Day,Night,Core", "0,30,0,10", "1,0,20,10"]
+}
+
+fn open_adjusted_and_taxed() -> BrowserTab {
+  tab = open_small()
+  enter(tab, "Commitment", "35")
+  tab.click(adjustment_switch)
+  enter(tab, "Tax rate", "20")
+  tab
+}
+
+const adjusted_and_taxed_rows: List<Text> = [
+  "Division,Bill,Of which waste,At full price,Discount,On its own,By total use,By peak use,By Shapley value,By the blend,By hourly prices,Tax,With tax",
+  "Day,240.31,15.34,300.00,59.69,300.00,201.43,235.00,224.78,201.43,306.52,48.06,288.37",
+  "Night,99.72,6.36,200.00,100.28,200.00,134.29,156.67,122.61,134.29,40.87,19.95,119.67",
+  "Core,129.97,8.30,200.00,70.03,120.00,134.28,78.33,122.61,134.28,122.61,25.99,155.96",
+]
+
+test "with the adjustment and tax, each amount of the bills is under its own label" {
+  expect downloaded(open_adjusted_and_taxed(), "The bills") == adjusted_and_taxed_rows
+}
+
+fn names_and_last_column(tab: BrowserTab, table: Str) -> Text {
+  tab.texts(css("#{table} td:is(:first-child, :last-child)")).join(" ")
+}
+
+test "the tables of taxes and of the adjustment can be sorted, and the download keeps its order" {
+  tab = open_adjusted_and_taxed()
+  tab.click(css("#taxes th button", text: "With tax"))
+  expect names_and_last_column(tab, "taxes") == "Night $119.67 Core $155.96 Day $288.37"
+  tab.click(css("#taxes th button", text: "With tax"))
+  expect names_and_last_column(tab, "taxes") == "Day $288.37 Core $155.96 Night $119.67"
+  tab.click(css("#adjustment th button", text: "By hourly prices"))
+  expect names_and_last_column(tab, "adjustment") == "Night $40.87 Core $122.61 Day $306.52"
+  expect downloaded(tab, "The bills") == adjusted_and_taxed_rows
 }
 
 test "the download has all 255 groups, each with its own members and figures" {

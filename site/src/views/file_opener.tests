@@ -40,6 +40,20 @@ test "a bad file changes nothing, and the page says why" {
   expect bills(tab).size == 3 and tab.is_disabled("Undo")
 }
 
+test "a file of the wrong shape is refused with the reason, and no question" {
+  (text, reason) = each(
+    ("A,a\n1,2", "Two of its columns are called “a”."),
+    ("A,B\n1,2\n3", "Line 3 doesn't have one cell for each column."),
+    ("A,B\n1,\"2", "Line 2 isn't valid CSV."),
+    ("1,2\n3,4", "Its first row has to have a name for each division."),
+    ("A,B,C,D,E,F,G,H,I\n1,1,1,1,1,1,1,1,1", "It has more than 8 divisions."),
+  )
+  tab = open_small()
+  choose_file(tab, text)
+  expect messages(tab) == ["usage.csv wasn't opened. {reason}"] and not is_asking(tab)
+  expect provider_bill(tab) == "$460.00" and tab.is_disabled("Undo")
+}
+
 test "the largest company's bills are exact in the page too" {
   set_time_limit(120s)
   tab = open_small()

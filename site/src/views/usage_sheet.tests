@@ -156,6 +156,19 @@ test "a paste goes to the first division, and only a block with times goes on th
   expect provider_bill(tab) == "$162.00" and bills(tab) == pasted_bills
 }
 
+test "the message about a misplaced paste stays until an edit is entered" {
+  tab = open_small()
+  tab.click("Enter usage")
+  tab.press("left")
+  paste(tab, "1\t2\t3\n4\t5\t6")
+  expect tab.is_visible(where_to_paste) and provider_bill(tab) == "$460.00"
+  for key in ["right", "5"] { tab.press(key) }
+  expect tab.is_visible(where_to_paste)
+  tab.press("enter")
+  expect not tab.is_visible(where_to_paste) and provider_bill(tab) == "$330.00"
+  expect tab.texts(css("dialog td")) == ["00:00", "5", "0", "10", "01:00", "0", "20", "10"]
+}
+
 // A block is given by how many cells each of its rows has. Every cell is a different number, and
 // none is in the small company, so a time can't be told from usage by its looks.
 const shapes: List<List<Int>> = [
