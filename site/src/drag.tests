@@ -75,6 +75,20 @@ test "a right click changes nothing, and nor does a press on the line that doesn
   expect bills(tab) == small_bills and tab.is_checked(cheapest_switch) and tab.is_disabled("Undo")
 }
 
+test "a mouse and a finger can drag at once, and letting go of either keeps both" {
+  set_time_limit(120s)
+  tab = open_small()
+  Pull.night.start(tab)
+  tab.finger_down(css(".ink-1 .sketch"), 0.5, -5.0)
+  tab.point_at(css(".ink-0 .sketch"), 0.5, -15.0)
+  tab.finger_up()
+  Pull.night.move_on_and_let_go(tab)
+  expect tab.attribute(css(".ink-0 .sketch polygon"), "points") == outline([15, 20])
+  expect tab.attribute(css(".ink-1 .sketch polygon"), "points") == outline([5, 10])
+  tab.click("Undo")
+  expect bills(tab) == small_bills and tab.is_disabled("Undo")
+}
+
 test "however a finger's drag ends, the page shows what it has saved" {
   set_time_limit(120s)
   (target, start, end) = each(

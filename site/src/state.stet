@@ -1,7 +1,7 @@
 // The scenario, which is saved in the browser, and all that follows from it.
 import storage
 import extra/undo
-import ./fingers
+import ./drag
 import ./rules/contribution
 import ./rules/examples { Example }
 import ./rules/hourly
@@ -14,24 +14,14 @@ const first_visit = Example.follow_the_sun.scenario()
 
 live store = storage.slot("scenario", first_visit, on.outside_change: start_afresh())
 
-// The scenario as it stands in the middle of a drag, which isn't saved until that ends.
-var draft: Scenario? = none
-
 var history = undo.History<Scenario>.new(max_steps: 200)
 
-// A pinch drops what its first finger had dragged, and nothing changes until it's over.
-live hand = fingers.watch(on.pinch: cancel())
-pub live is_pinching = @hand.is_pinching
-
-tested claim if @is_pinching { @draft is none }
-
 pub live is_unreadable = @store.is_unreadable
-pub live is_previewing = @draft is not none
 pub live can_undo = @history.can_undo()
 pub live can_redo = @history.can_redo()
 
 pub live saved = @store.value
-pub live current = @draft else @saved
+pub live current = drag.draft else @saved
 
 // Pricing every group is the slow part. These steps keep a new blend or commitment from redoing it.
 pub live divisions = @current.divisions
@@ -69,45 +59,28 @@ pub fn change(make_change: fn(edit Scenario)) {
   save(changed)
 }
 
-pub fn save(changed: Scenario) {
-  @draft = none
-  if @is_pinching or changed == @saved { return }
-  @history.record(@saved)
-  @store.set(changed)
-}
+pub fn save(changed: Scenario) { take_step(:save(changed)) }
+pub fn undo_change() { take_step(:undo) }
+pub fn redo_change() { take_step(:redo) }
 
-pub fn begin_preview() {
-  preview(_ => {})
-}
+type Step = save(Scenario) | undo | redo
 
-// Shows a change without saving it, until `keep` or `cancel` is called.
-pub fn preview(make_change: fn(edit Scenario)) {
-  if @is_pinching { return }
-  var changed = copy @current
-  make_change(edit changed)
-  @draft = changed
-}
+// Nothing else writes the saved scenario, so none of its changes can happen during a pinch.
+fn take_step(step: Step) {
+  drag.drop()
+  if drag.is_pinching { return }
+  var next = copy @saved
+  match step {
+    :save(changed) => @history.change(edit next, it => it = changed)
+    :undo => @history.undo(edit next)
+    :redo => @history.redo(edit next)
+  }
 
-pub fn keep() { save(@current) }
-
-pub fn cancel() { @draft = none }
-
-pub fn undo_change() {
-  if @is_pinching { return }
-  cancel()
-  var restored = copy @saved
-  if @history.undo(edit restored) { @store.set(restored) }
-}
-
-pub fn redo_change() {
-  if @is_pinching { return }
-  cancel()
-  var restored = copy @saved
-  if @history.redo(edit restored) { @store.set(restored) }
+  if next != @saved { @store.set(next) }
 }
 
 // Another tab has saved, so finishing a drag or undoing here would erase its work.
 fn start_afresh() {
-  cancel()
+  drag.drop()
   @history.clear()
 }

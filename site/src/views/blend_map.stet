@@ -1,5 +1,6 @@
 // A triangle with a method at each corner and a dot for each blend between them, which shows the
 // blends that nobody would leave.
+import ../drag
 import ../rules/blend { Blend, Method }
 import ../rules/survey { Sample }
 import ../state
@@ -32,46 +33,31 @@ fn follow(event: PointerEvent) {
     (dot.x - x).hypot(dot.y - y)
   }) else return
 
-  state.preview(it => it.blend = nearest.blend)
+  drag.move(:triangle, it => it.blend = nearest.blend)
 }
 
 pub view BlendMap() {
-  var is_dragging = false
-
   live marker = place(state.current.blend)
 
   <figure class="blend-map">
-    <svg
-      viewBox="0 0 {width} {height}"
-      role="img"
-      aria-label="A map of the blends. {@samples.count(sample => sample.temptation == 0)} of {@samples.size} keep every group."
-      on.pointerdown={
-        if event.button == 0 {
-          @is_dragging = true
-          follow(event)
+    <drag.Area handle={:triangle} on.drag={follow(value.to)}>
+      <svg
+        viewBox="0 0 {width} {height}"
+        role="img"
+        aria-label="A map of the blends. {@samples.count(sample => sample.temptation == 0)} of {@samples.size} keep every group."
+      >
+        <Dots/>
+        for method in Method.all {
+          <text
+            x={corner(method).x}
+            y={corner(method).y + if method == :shapley { -20.0 } else { 30.0 }}
+          >
+            {method.label}
+          </text>
         }
-      }
-      on.pointermove={if @is_dragging and state.is_previewing { follow(event) }}
-      on.pointerup={
-        @is_dragging = false
-        state.keep()
-      }
-      on.pointercancel={
-        @is_dragging = false
-        state.cancel()
-      }
-    >
-      <Dots/>
-      for method in Method.all {
-        <text
-          x={corner(method).x}
-          y={corner(method).y + if method == :shapley { -20.0 } else { 30.0 }}
-        >
-          {method.label}
-        </text>
-      }
-      <circle class="marker" cx={@marker.x} cy={@marker.y} r="10"/>
-    </svg>
+        <circle class="marker" cx={@marker.x} cy={@marker.y} r="10"/>
+      </svg>
+    </drag.Area>
     <figcaption>
       <span><i class="swatch stable"></i>"Everyone stays"</span>
       <span><i class="swatch"></i>"A group would leave"</span>

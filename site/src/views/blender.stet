@@ -1,4 +1,5 @@
 // The controls that set the blend.
+import ../drag
 import ../rules/blend { Blend, Method, Percent }
 import ../state
 
@@ -13,7 +14,7 @@ pub view BlendSliders() {
   // Each step starts from that blend, so the other two methods keep their ratio however many keys
   // are pressed, and even if the slider touches 100% on its way.
   fn slide(method: Method, percent: Percent) {
-    if state.is_pinching {
+    if drag.is_pinching {
       @refused_slides += 1
       return
     }
@@ -25,7 +26,8 @@ pub view BlendSliders() {
     if start.adjusted(method, saved.percent(method)) != saved { start = saved }
     @origin = start
     adjusted = start.adjusted(method, percent)
-    state.preview(it => it.blend = adjusted)
+    drag.begin(:slider)
+    drag.move(:slider, it => it.blend = adjusted)
   }
 
   for method in Method.all {
@@ -34,15 +36,15 @@ pub view BlendSliders() {
       <p><strong>{method.label}</strong> " " <span class="muted">{method.meaning}</span></p>
       <b>"{percent}%"</b>
       <input
-        key={(state.is_pinching, @refused_slides)}
+        key={(drag.is_pinching, @refused_slides)}
         type="range"
         min="0"
         max="100"
         aria-label="Weight of {method.label}"
         value={percent}
         on.input={slide(method, value)}
-        on.change={state.keep()}
-        on.pointercancel={state.cancel()}
+        on.change={drag.keep()}
+        on.pointercancel={drag.drop()}
         on.blur={@origin = none}
       />
     </div>

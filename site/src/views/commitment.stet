@@ -1,5 +1,6 @@
 // The company's usage against its commitment, which can be dragged.
 import icons { Icon }
+import ../drag
 import ../rules/tariff
 import ../state
 import ./contract { Contract, Receipt }
@@ -24,8 +25,6 @@ pub view CommitmentSection() {
 }
 
 view DraggableChart() {
-  var is_dragging = false
-
   // This counts from the chart's left, so it's only the hour itself if they're in the order of
   // time.
   var pointed_place: Int? = none
@@ -38,7 +37,7 @@ view DraggableChart() {
   fn point(event: PointerEvent) {
     @pointed_place = plot.hour_at(event, state.load.size)
     servers = min(plot.servers_at(event, @top), tariff.max_commitment)
-    if @is_dragging and state.is_previewing { state.preview(it => it.commitment = servers) }
+    drag.move(:line, it => it.commitment = servers)
   }
 
   fn step(event: KeyEvent) {
@@ -75,26 +74,10 @@ view DraggableChart() {
       on.pointermove={point(event)}
       on.pointerleave={@pointed_place = none}
     >
-      <div
-        class="grip"
-        on.pointerdown={
-          if event.button == 0 {
-            @is_dragging = true
-            state.begin_preview()
-          }
-        }
-        on.pointermove={}
-        on.pointerup={
-          @is_dragging = false
-          state.keep()
-        }
-        on.pointercancel={
-          @is_dragging = false
-          state.cancel()
-        }
-      >
+      // The grip moves with the line, so it's the chart that measures where the pointer is.
+      <drag.Area handle={:line} class="grip">
         <span><Icon name={icons.chevrons_up_down}/>{words.servers(state.commitment)}</span>
-      </div>
+      </drag.Area>
     </LoadChart>
     <p class="readout" aria-live="polite">
       if @pointed_place is some(place) and @hours.get(place) is some(hour) {

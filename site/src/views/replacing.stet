@@ -1,6 +1,7 @@
 // What an example and a file have in common, as each takes the place of the work.
 import widgets/dialog
 import widgets/toasts
+import ../drag
 import ../state
 
 pub type Replaced = example | work
@@ -8,7 +9,7 @@ pub type Replaced = example | work
 // Asks, unless there's only an example to lose, and gives none if the answer is no. Nothing is
 // saved during a pinch, so it waits for one to end.
 pub fn clear_way_for(name: Str) -> Replaced? {
-  await until not state.is_pinching
+  await until not drag.is_pinching
   if not state.has_own_work() { return :example }
   is_agreed = await dialog.confirm(
     "Replace your work with “{name}”?",
@@ -18,7 +19,7 @@ pub fn clear_way_for(name: Str) -> Replaced? {
     is_destructive: true,
   )
 
-  await until not state.is_pinching
+  await until not drag.is_pinching
   if is_agreed { :work } else { none }
 }
 

@@ -2,6 +2,7 @@
 import icons { Icon }
 import widgets/menus
 import widgets/shortcuts { Command }
+import ../drag
 import ../rules/examples { Example }
 import ../state
 import ./files { FileButtons }
@@ -21,7 +22,7 @@ const dragging_commands: List<Command<Shortcut>> = [
 
 var listener = shortcuts.Listener()
 
-live commands = if state.is_previewing {
+live commands = if drag.is_under_way {
   dragging_commands + editing_commands
 } else {
   editing_commands
@@ -32,7 +33,7 @@ pub fn run_shortcut(event: KeyEvent) {
   match shortcut {
     :undo => state.undo_change()
     :redo => state.redo_change()
-    :cancel_drag => state.cancel()
+    :cancel_drag => drag.drop()
   }
 }
 
