@@ -48,6 +48,14 @@ test "Shift+Enter enters the commitment that's already shown" {
   expect not tab.is_checked(cheapest_switch) and provider_bill(tab) == "$101,739.00"
 }
 
+test "the figure that's typed again holds, though another tab has changed the commitment meanwhile" {
+  tab = open_small()
+  tab.type("Commitment", "30")
+  tab.store(:local, "scenario", json.encode(Scenario { ..small_company(), commitment: 35 }))
+  tab.press(each("enter", "tab"))
+  expect tab.value("Commitment") == "30" and saved_commitment(tab) == 30
+}
+
 test "a commitment may have a thousands separator" {
   tab = open_tab("/")
   enter(tab, "Commitment", "1,200")
@@ -59,6 +67,16 @@ test "a commitment that's too large stays in the field, and changes nothing" {
   enter(tab, "Commitment", "800001")
   expect tab.value("Commitment") == "800001" and tab.is_checked(cheapest_switch)
   expect provider_bill(tab) == "$101,739.00" and tab.is_disabled("Undo")
+}
+
+test "a mistake that's typed again doesn't fix the commitment" {
+  tab = open_small()
+  mistake = each("800001", "")
+  for key in ["enter", "enter", "tab"] {
+    tab.type("Commitment", mistake)
+    tab.press(key)
+    expect tab.is_checked(cheapest_switch) and tab.is_disabled("Undo")
+  }
 }
 
 // Ways to finish with the field.

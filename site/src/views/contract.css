@@ -6,9 +6,7 @@
   border-top: 1px solid var(--border);
 }
 
-.term input:invalid { border-color: var(--loss); outline-color: var(--loss); }
-
-.follow { align-self: center; }
+.contract :global(input:invalid) { border-color: var(--loss); outline-color: var(--loss); }
 
 .receipt { padding: 1.1rem; border-radius: var(--radius); background: var(--paper); }
 .receipt dl { display: grid; grid-template-columns: 1fr; gap: 0.5rem; margin: 0; }
@@ -32,5 +30,4 @@ dd { margin: 0; font-variant-numeric: tabular-nums; }
 
 @container (max-width: 55rem) {
   .contract { grid-template-columns: repeat(auto-fit, minmax(7.5rem, 1fr)); }
-  .follow { grid-column: 1 / -1; }
 }

@@ -1,40 +1,12 @@
 // The terms of the contract, and the provider's bill.
-import browser
 import widgets/toasts
 import ../rules/sales_tax
-import ../rules/tariff { Commitment }
 import ../state
+import ./commitment_field { CommitmentField }
 import ./entry { Entry }
 import ./words { dollars }
 
 pub view Contract() {
-  live committed: Commitment = state.commitment
-
-  fn follow_cheapest(is_following: Bool) {
-    fixed = if is_following { none } else { some(@committed) }
-    state.change(it => it.commitment = fixed)
-  }
-
-  // Taking the focus enters whatever is being typed, and a commitment would turn the switch off. So
-  // this goes by what the switch showed before that.
-  action turn_switch() {
-    queue if running
-
-    was_following = state.current.commitment is none
-    document.get_element_by_id("follow-cheapest")?.focus()
-
-    // The field's handler runs meanwhile.
-    await next_draw()
-    follow_cheapest(not was_following)
-  }
-
-  // The field's own `on.change` misses the figure that it already showed.
-  fn fix_commitment(typed: Str) {
-    if typed.to_int() is some(number) and Commitment.of(number) is some(servers) {
-      state.change(it => it.commitment = servers)
-    }
-  }
-
   // A field of numbers would refuse an entry without giving the limits, so this one holds text.
   fn set_tax_rate(typed: Str) {
     rate = sales_tax.read_rate(typed) else return toasts.show(sales_tax.rate_limits, kind: :warning)
@@ -73,34 +45,7 @@ pub view Contract() {
         on.change={state.change(it => it.tariff.repeats = value)}
       />
     </Term>
-    <Term label="Commitment" unit="servers, every hour" on.enter={fix_commitment(value)}>
-      <input
-        inputmode="decimal"
-        value={@committed}
-        on.change={state.change(it => it.commitment = value)}
-      />
-    </Term>
-    // A press leaves the focus alone, or an entry could move the switch from under the pointer.
-    // allow(a11y): The keys work the switch itself.
-    <label
-      class="follow"
-      on.mousedown={event.prevent_default()}
-      on.click={
-        if event.target_is_self {
-          event.prevent_default()
-          turn_switch()
-        }
-      }
-    >
-      <input
-        id="follow-cheapest"
-        type="checkbox"
-        role="switch"
-        checked={state.current.commitment is none}
-        on.change={turn_switch()}
-      />
-      "Use the cheapest commitment"
-    </label>
+    <CommitmentField/>
   </div>
   if state.tariff.committed >= state.tariff.on_demand {
     <p class="alert warning">
@@ -109,9 +54,9 @@ pub view Contract() {
   }
 }
 
-view Term(label: Str, unit: Str, children: view(), on.enter: Text) {
+view Term(label: Str, unit: Str, children: view()) {
   <div class="term">
-    <Entry on.enter={on.enter(value)}>
+    <Entry>
       <label>{label} children()</label>
       <small class="muted">{unit}</small>
     </Entry>

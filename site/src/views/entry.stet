@@ -5,14 +5,18 @@ import page
 import widgets/shortcuts
 import ../state
 
-// `children` has one input, which shows a part of the scenario and saves it at `on.change`. The
-// browser sends no change for text that ends as it began, so `on.enter` has any that was typed,
-// just before it's entered by Enter, or if it's left without a change.
-pub view Entry(children: view(), on.enter: Text) {
+// `children` has one input, which shows a part of the scenario and saves it at `on.change`.
+//
+// The browser sends no change if the text ends as it began. To hear of that too, pass the `figure`
+// that the input shows. `on.retype` gives it back when it's been typed again and entered.
+pub view Entry(children: view(), figure: Int? = none, on.retype: Int) {
   var id = page.uuid()
 
   // What was last typed, until it's entered.
   var typed: Text? = none
+
+  // The figure that was showing when the typing began. The scenario's may have changed since.
+  var typed_over: Int? = none
 
   // A new key draws the input afresh, from the scenario.
   var times_dropped = 0
@@ -38,7 +42,9 @@ pub view Entry(children: view(), on.enter: Text) {
   }
 
   fn finish() {
-    if @typed.take() is some(text) and text == input().value { on.enter(text) }
+    text = @typed.take() else return
+    number = @typed_over else return
+    if text == input().value and text == "{number}" { on.retype(number) }
   }
 
   fn press(event: KeyEvent) {
@@ -57,6 +63,7 @@ pub view Entry(children: view(), on.enter: Text) {
     key={@times_dropped}
     role="presentation"
     style.display="contents"
+    on.beforeinput={if not has_typing() { @typed_over = figure }}
     on.input={note_typing(event)}
     on.keydown={press(event)}
     on.change={@typed = none}
