@@ -21,7 +21,7 @@ pub data Adjustment {
 }
 
 // Whether no group's bills come to more than `excess` above its own deal.
-pub spec fn is_within(excess: Cents, market: Market, bills: [Cents]) -> Bool {
+pub spec fn savings_are_at_most(excess: Cents, market: Market, bills: [Cents]) -> Bool {
   every group in 0..market.deals.size {
     groups.sum_over(group, bills) - market.deals[group].cost <= excess
   }
@@ -47,7 +47,7 @@ pub fn adjust(market: Market, total: Cents, blend: Blend) -> Adjustment {
   claim are_fair(result.bills, total, market.usage)
 
   // No group could save more than the excess. At 100% the code doesn't even look.
-  claim is_within(total - cheapest, market, result.bills)
+  claim savings_are_at_most(total - cheapest, market, result.bills)
 
   // The two ends are the unadjusted bills, and the hourly bills scaled up to the total.
   claim if sharing.stakes(market) returns stakes {
@@ -72,7 +72,7 @@ pub fn adjust(market: Market, total: Cents, blend: Blend) -> Adjustment {
   }
 
   // No smaller percent would do.
-  claim (result.percent == 0) == is_within(total - cheapest, market, result.by_blend)
+  claim (result.percent == 0) == savings_are_at_most(total - cheapest, market, result.by_blend)
   claim if result.percent > 0 {
     if Way(market, blend) returns way { way.falls_short_until(result.percent, market, total) }
   }
@@ -82,14 +82,14 @@ pub fn adjust(market: Market, total: Cents, blend: Blend) -> Adjustment {
   by_blend = sharing.share(total, sharing.stakes(market), blend)
   by_hourly_prices = sharing.split(total, hourly_bills)
   proof cost_is_zero_just_if_idle(market)
-  proof scaling_up_keeps_within(market, hourly_bills, total, by_hourly_prices)
+  proof scaling_up_limits_savings(market, hourly_bills, total, by_hourly_prices)
   prove are_fair(by_blend, total, market.usage)
   prove are_fair(by_hourly_prices, total, market.usage)
   if none_saves_over(excess, market, by_blend) {
     return Adjustment { percent: 0, bills: by_blend, by_blend, by_hourly_prices }
   }
 
-  prove not market.usage.is_idle() by { idle_is_within(market, hourly_bills, by_blend) }
+  prove not market.usage.is_idle() by { idling_limits_savings(market, hourly_bills, by_blend) }
 
   // Rounding can make one percent do where the next doesn't, so they're tried in turn.
   way = Way(market, blend)
@@ -108,7 +108,7 @@ pub fn adjust(market: Market, total: Cents, blend: Blend) -> Adjustment {
 }
 
 fn none_saves_over(excess: Cents, market: Market, bills: [Cents]) -> Bool {
-  claim result == is_within(excess, market, bills)
+  claim result == savings_are_at_most(excess, market, bills)
 
   for group, alone in market.deals {
     if groups.total(group, bills) - alone.cost > excess { return false }
@@ -164,7 +164,7 @@ spec fn Way.falls_short_until(self, percent: Int, market: Market, total: Cents) 
   excess = total - market.deals[market.usage.everyone()].cost
   every smaller: Percent {
     if 0 < smaller < percent {
-      if @bills_at(smaller, total) returns bills { not is_within(excess, market, bills) }
+      if @bills_at(smaller, total) returns bills { not savings_are_at_most(excess, market, bills) }
     }
   }
 }

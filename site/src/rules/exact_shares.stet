@@ -41,7 +41,7 @@ pub spec fn exact_share(market: Market, blend: Blend, division: Int) -> Ratio {
 pub const cents_per_cent_of_error = 1_000_000_000_000_000
 
 // Whether the bill is less than a cent from that share of the total, apart from that allowance.
-pub spec fn is_near(bill: Cents, total: Cents, share: Ratio) -> Bool {
+pub spec fn is_near_exact_share(bill: Cents, total: Cents, share: Ratio) -> Bool {
   error = bill * share.under - total * share.over
   share.under > 0
     and max(error, -error) * cents_per_cent_of_error
@@ -49,8 +49,9 @@ pub spec fn is_near(bill: Cents, total: Cents, share: Ratio) -> Bool {
 }
 
 pub spec fn follows_blend(bills: [Cents], total: Cents, market: Market, blend: Blend) -> Bool {
-  bills.size == market.usage.rows.size
-    and every at in 0..bills.size { is_near(bills[at], total, exact_share(market, blend, at)) }
+  bills.size == market.usage.rows.size and every at in 0..bills.size {
+    is_near_exact_share(bills[at], total, exact_share(market, blend, at))
+  }
 }
 
 // The share that's `percent` of the way from one share to another.

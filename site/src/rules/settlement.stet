@@ -8,7 +8,9 @@ import ./market { Deal, Market, is_best_deal }
 import ./sales_tax { TaxRate }
 import ./sharing
 import ./tariff { Cents, Commitment, Invoice }
-import ./tax_split { are_near, keep_the_rules }
+import ./tax_split {
+  add_up_and_keep_order, are_rounded_from_exact, are_under_a_cent_and_a_half_from_exact,
+}
 
 // A group whose members are billed more, between them, than their own contract would cost.
 pub data Breakaway { group: Group, billed: Cents, alone: Deal }
@@ -76,7 +78,7 @@ pub fn settle(
   }
 
   // Each bill is the division's share by the blend of the three methods, to within a cent and the
-  // allowance in `is_near`.
+  // allowance in `is_near_exact_share`.
   claim is_adjusted or exact_shares.follows_blend(result.bills, result.invoice.total, market, blend)
 
   // Or else they're the adjusted bills, whose claims say how far they've moved.
@@ -155,7 +157,7 @@ pub fn settle(
   // The provider's tax is on its whole bill, and the divisions' taxes add up to it.
   claim (result.tax is not none) == (tax_rate > 0)
   claim if result.tax is some(levied) {
-    sales_tax.is_nearest(levied.total, tax_rate, result.invoice.total)
+    sales_tax.is_tax_to_nearest_cent(levied.total, tax_rate, result.invoice.total)
       and levied.parts.size == count
       and levied.parts.sum() == levied.total
   }
@@ -181,12 +183,13 @@ pub fn settle(
   // Each tax is that percent of its own bill, rounded up or down, if any such taxes keep the rules.
   // Otherwise it's still less than a cent and a half away.
   claim if result.tax is some(levied) {
-    are_near(levied.parts, result.bills, tax_rate, 3) and every other: List<Cents> {
-      if keep_the_rules(other, result.bills, tax_rate, usage)
-          and are_near(other, result.bills, tax_rate, 2) {
-        are_near(levied.parts, result.bills, tax_rate, 2)
+    are_under_a_cent_and_a_half_from_exact(levied.parts, result.bills, tax_rate)
+      and every other: List<Cents> {
+        if add_up_and_keep_order(other, result.bills, tax_rate, usage)
+            and are_rounded_from_exact(other, result.bills, tax_rate) {
+          are_rounded_from_exact(levied.parts, result.bills, tax_rate)
+        }
       }
-    }
   }
 
   invoice = market.tariff.invoice(market.usage.load(market.usage.everyone()), commitment)

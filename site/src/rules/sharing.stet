@@ -3,7 +3,9 @@
 // The methods are blended as fine fractions, and only the result is rounded to cents. Blending
 // three rounded bills would round twice, and could leave identical divisions two cents apart.
 import ./blend { Blend, Method }
-import ./exact_shares { Ratio, exact_share, follows_blend, is_near, measure, measure_of_all }
+import ./exact_shares {
+  Ratio, exact_share, follows_blend, is_near_exact_share, measure, measure_of_all,
+}
 import ./market { Market }
 import ./shapley
 import ./tariff { Cents, Usd }
@@ -11,7 +13,7 @@ import ./tariff { Cents, Usd }
 part proofs/sharing
 
 // A fraction of 1 is this many parts. A hundred times as many still fit in an Int.
-const whole = 10_000_000_000_000_000
+const parts_in_one = 10_000_000_000_000_000
 
 type Fraction = Int where it >= 0
 
@@ -31,7 +33,11 @@ pub spec fn Stake.is_at_most(self, other: Stake) -> Bool {
 
 // Whether `fraction` is `part / all`, rounded up.
 spec fn is_fraction(fraction: Int, part: Int, all: Int) -> Bool {
-  if all == 0 { fraction == 0 } else { part * whole <= fraction * all < part * whole + all }
+  if all == 0 {
+    fraction == 0
+  } else {
+    part * parts_in_one <= fraction * all < part * parts_in_one + all
+  }
 }
 
 spec fn are_fractions(parts: [Int], market: Market, method: Method) -> Bool {
@@ -162,7 +168,11 @@ fn fractions(amounts: [Int]) -> List<Int> {
   claim every at in 0..amounts.size { is_fraction(result[at], amounts[at], amounts.sum()) }
 
   sum = amounts.sum()
-  amounts.map(amount => if sum == 0 { 0 } else { Int((i128(amount) * whole + sum - 1) / sum) })
+  amounts.map(amount => if sum == 0 {
+    0
+  } else {
+    Int((i128(amount) * parts_in_one + sum - 1) / sum)
+  })
 }
 
 pub fn share(amount: Cents, stakes: [Stake], blend: Blend) -> List<Cents> {

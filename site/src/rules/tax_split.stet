@@ -4,17 +4,22 @@
 // bills are a cent apart could then pay two cents apart.
 import ./adjustment { are_fair }
 import ./market { Usage }
-import ./sales_tax { TaxRate, is_nearest, tax_on, whole }
+import ./sales_tax { TaxRate, is_tax_to_nearest_cent, tax_on, tax_parts_per_cent }
 import ./tariff { Cents }
 
 part proofs/tax_split
 
 // Whether the taxes add up to the provider's, and none takes a division over a cent above one that
 // runs no less.
-pub spec fn keep_the_rules(taxes: [Cents], bills: [Cents], rate: TaxRate, usage: Usage) -> Bool {
+pub spec fn add_up_and_keep_order(
+  taxes: [Cents],
+  bills: [Cents],
+  rate: TaxRate,
+  usage: Usage,
+) -> Bool {
   taxes.size == bills.size
     and bills.size == usage.rows.size
-    and is_nearest(taxes.sum(), rate, bills.sum())
+    and is_tax_to_nearest_cent(taxes.sum(), rate, bills.sum())
     and every a in 0..bills.size {
       every b in 0..bills.size {
         if usage.runs_no_more(a, b) { bills[a] + taxes[a] <= bills[b] + taxes[b] + 1 }
@@ -22,24 +27,37 @@ pub spec fn keep_the_rules(taxes: [Cents], bills: [Cents], rate: TaxRate, usage:
     }
 }
 
-// Whether each tax is less than this many half cents from that percent of its own bill.
-pub spec fn are_near(taxes: [Cents], bills: [Cents], rate: TaxRate, half_cents: Int) -> Bool {
+// Whether each tax is that percent of its own bill, rounded up or down.
+pub spec fn are_rounded_from_exact(taxes: [Cents], bills: [Cents], rate: TaxRate) -> Bool {
   taxes.size == bills.size and every at in 0..bills.size {
-    -half_cents * 50_000 < taxes[at] * 100_000 - bills[at] * rate.units < half_cents * 50_000
+    -100_000 < taxes[at] * 100_000 - bills[at] * rate.units < 100_000
+  }
+}
+
+// Whether each tax is less than a cent and a half from that percent of its own bill.
+pub spec fn are_under_a_cent_and_a_half_from_exact(
+  taxes: [Cents],
+  bills: [Cents],
+  rate: TaxRate,
+) -> Bool {
+  taxes.size == bills.size and every at in 0..bills.size {
+    -150_000 < taxes[at] * 100_000 - bills[at] * rate.units < 150_000
   }
 }
 
 pub fn split(bills: [Cents], rate: TaxRate, usage: Usage) -> List<Cents> {
   proved require are_fair(bills, bills.sum(), usage)
-  claim keep_the_rules(result, bills, rate, usage) and are_near(result, bills, rate, 3)
+  claim add_up_and_keep_order(result, bills, rate, usage)
+    and are_under_a_cent_and_a_half_from_exact(result, bills, rate)
   claim every at, tax in result {
     tax >= 0 and if usage.is_bystander(at) { tax == 0 }
   }
 
   // A tax is only a cent or more from exact if the rules leave no choice.
   claim every other: List<Cents> {
-    if keep_the_rules(other, bills, rate, usage) and are_near(other, bills, rate, 2) {
-      are_near(result, bills, rate, 2)
+    if add_up_and_keep_order(other, bills, rate, usage)
+        and are_rounded_from_exact(other, bills, rate) {
+      are_rounded_from_exact(result, bills, rate)
     }
   }
 
@@ -54,7 +72,7 @@ pub fn split(bills: [Cents], rate: TaxRate, usage: Usage) -> List<Cents> {
   // From either start no division pays over a cent too much, and each odd cent keeps it so.
   var taxes = if raised.sum() <= due { raised } else { lowered }
   while taxes.sum() < due {
-    invariant payers.is_level(taxes) and payers.is_close(taxes) and taxes.sum() <= due
+    invariant payers.is_level(taxes) and payers.is_near_exact_taxes(taxes) and taxes.sum() <= due
     invariant if has_rounding { payers.is_rounding(taxes) }
 
     next = payers.next_to_pay(taxes)
@@ -62,7 +80,8 @@ pub fn split(bills: [Cents], rate: TaxRate, usage: Usage) -> List<Cents> {
   }
 
   prove every other: List<Cents> {
-    if keep_the_rules(other, bills, rate, usage) and are_near(other, bills, rate, 2) {
+    if add_up_and_keep_order(other, bills, rate, usage)
+        and are_rounded_from_exact(other, bills, rate) {
       payers.is_rounding(other) and other.sum() == due
     }
   }
@@ -89,7 +108,7 @@ type Payers { bills: List<Cents>, exact: List<i128>, no_more: List<List<Bool>> }
     every b in 0..@bills.size {
       if @no_more[a][b] {
         @bills[a] <= @bills[b] + 1
-          and @exact[a] <= @exact[b] + whole / 2
+          and @exact[a] <= @exact[b] + tax_parts_per_cent / 2
           and (@bills[a] > @bills[b] or @exact[a] <= @exact[b])
           and every c in 0..@bills.size {
             if @no_more[b][c] { @no_more[a][c] }
@@ -127,7 +146,7 @@ fn Payers.all(self) -> List<Size> {
   List.filled_by(@bills.size, at => at)
 }
 
-fn Payers.rounded_down(self, at: Size) -> Cents { Int(@exact[at] / whole) }
+fn Payers.rounded_down(self, at: Size) -> Cents { Int(@exact[at] / tax_parts_per_cent) }
 
 // Whether rounding down gives more tax to a division that runs no more than the other.
 fn Payers.is_inverted(self, small: Size, large: Size) -> Bool {
@@ -136,7 +155,7 @@ fn Payers.is_inverted(self, small: Size, large: Size) -> Bool {
 
 // The taxes rounded down, with a cent more for the larger division of each inverted pair.
 fn Payers.raised(self) -> List<Cents> {
-  claim @is_level(result) and @is_close(result)
+  claim @is_level(result) and @is_near_exact_taxes(result)
   claim every other: List<Cents> {
     if @is_rounding(other) { result.sum() <= other.sum() and @is_rounding(result) }
   }
@@ -154,18 +173,20 @@ fn Payers.raised(self) -> List<Cents> {
 
 // Or, if there aren't the cents for that, with one less for the smaller division.
 fn Payers.lowered(self) -> List<Cents> {
-  claim @is_level(result) and @is_close(result)
-  claim every at, tax in result { tax * whole <= @exact[at] }
+  claim @is_level(result) and @is_near_exact_taxes(result)
+  claim every at, tax in result { tax * tax_parts_per_cent <= @exact[at] }
 
   @all().map(at => @rounded_down(at) - Int(@all().any(large => @is_inverted(at, large))))
 }
 
 // Whoever is furthest below their exact tax, of those who may take a cent. The earlier wins a tie.
 fn Payers.next_to_pay(self, taxes: [Cents]) -> Size {
-  proved require @is_close(taxes) and taxes.sum() * whole < @exact.sum()
+  proved require @is_near_exact_taxes(taxes) and taxes.sum() * tax_parts_per_cent < @exact.sum()
   claim result < taxes.size and @owes_more(result, taxes) and @is_free(result, taxes)
   claim every other: List<Cents> {
-    if @is_rounding(other) and taxes.sum() < other.sum() { taxes[result] * whole < @exact[result] }
+    if @is_rounding(other) and taxes.sum() < other.sum() {
+      taxes[result] * tax_parts_per_cent < @exact[result]
+    }
   } by {
     someone_below_is_free(self, taxes, other)
   }
@@ -177,7 +198,9 @@ fn Payers.next_to_pay(self, taxes: [Cents]) -> Size {
   takers.max_by(at => @shortfall(at, taxes[at])) else panic("someone may take a cent")
 }
 
-fn Payers.shortfall(self, at: Size, tax: Cents) -> i128 { @exact[at] - i128(tax) * whole }
+fn Payers.shortfall(self, at: Size, tax: Cents) -> i128 {
+  @exact[at] - i128(tax) * tax_parts_per_cent
+}
 
 // Its tax has to be below its own exact one, or that of a division that runs no more. And it
 // mustn't already pay more than a division that runs no less.

@@ -25,7 +25,7 @@ proof fn cost_is_zero_just_if_idle(market: Market) {
 }
 
 // Scaling up rounds no bill below its hourly bill, so no group gets more than the whole excess.
-proof fn scaling_up_keeps_within(
+proof fn scaling_up_limits_savings(
   market: Market,
   hourly_bills: [Cents],
   total: Cents,
@@ -33,13 +33,13 @@ proof fn scaling_up_keeps_within(
 ) {
   spec cheapest = hourly_bills.sum()
 
-  require is_within(0, market, hourly_bills) and every bill in hourly_bills { bill >= 0 }
+  require savings_are_at_most(0, market, hourly_bills) and every bill in hourly_bills { bill >= 0 }
   require total >= cheapest and bills.size == hourly_bills.size and bills.sum() == total
   require every at in 0..bills.size {
     bills[at] >= 0 and sharing.is_in_proportion(bills[at], total, hourly_bills[at], cheapest)
   }
 
-  claim is_within(total - cheapest, market, bills)
+  claim savings_are_at_most(total - cheapest, market, bills)
 
   prove every at in 0..bills.size { bills[at] >= hourly_bills[at] } by {
     mul_monotonic(cheapest, total, hourly_bills[at])
@@ -47,10 +47,10 @@ proof fn scaling_up_keeps_within(
 }
 
 // If nobody runs anything, the whole bill is excess.
-proof fn idle_is_within(market: Market, hourly_bills: [Cents], bills: [Cents]) {
-  require is_within(0, market, hourly_bills) and every bill in hourly_bills { bill >= 0 }
+proof fn idling_limits_savings(market: Market, hourly_bills: [Cents], bills: [Cents]) {
+  require savings_are_at_most(0, market, hourly_bills) and every bill in hourly_bills { bill >= 0 }
   require every bill in bills { bill >= 0 }
-  claim is_within(bills.sum(), market, bills)
+  claim savings_are_at_most(bills.sum(), market, bills)
 }
 
 // Whether there's no weight on an idle division, and no more on one that never runs more.

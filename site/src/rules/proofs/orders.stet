@@ -54,11 +54,11 @@ proof fn orders_are_exact(ahead: Int, count: DivisionCount) {
     and factorial(8) == 40_320
 }
 
-spec fn is_within(small: Group, large: Group) -> Bool { small & large == small }
+spec fn is_subgroup(small: Group, large: Group) -> Bool { small & large == small }
 
 // What the division adds in those orders that begin with `joined`, and have just `ahead` before it.
 spec fn added_after(market: Market, joined: Group, ahead: Int, division: Position) -> Cents {
-  if not 0 <= ahead < 256 or not is_within(joined, ahead) or groups.has(ahead, division) {
+  if not 0 <= ahead < 256 or not is_subgroup(joined, ahead) or groups.has(ahead, division) {
     return 0
   }
 
@@ -158,8 +158,8 @@ proof fn someone_is_next(market: Market, joined: Group, ahead: Group, division: 
   count = market.division_count()
   prove every next in 0..count {
     if not groups.has(joined, next) {
-      is_within(groups.toggled(joined, next), ahead)
-          == (is_within(joined, ahead) and groups.has(ahead, next))
+      is_subgroup(groups.toggled(joined, next), ahead)
+          == (is_subgroup(joined, ahead) and groups.has(ahead, next))
         and groups.size(groups.toggled(joined, next)) == groups.size(joined) + 1
     }
   } by {
@@ -168,7 +168,7 @@ proof fn someone_is_next(market: Market, joined: Group, ahead: Group, division: 
 
   if ahead == joined {
     sum_of_one(count, division, next => added_by_next(market, joined, next, ahead, division))
-  } else if is_within(joined, ahead) and not groups.has(ahead, division) {
+  } else if is_subgroup(joined, ahead) and not groups.has(ahead, division) {
     between = groups.size(ahead) - groups.size(joined)
     each_adds = factorial(between - 1) * added_behind(market, ahead, division)
     sum_between(
@@ -192,8 +192,8 @@ proof fn joining_adds_one(group: Group, division: Position, count: DivisionCount
 
 proof fn within_after_joining(joined: Group, ahead: Group, next: Position) {
   require not groups.has(joined, next)
-  claim is_within(groups.toggled(joined, next), ahead)
-    == (is_within(joined, ahead) and groups.has(ahead, next))
+  claim is_subgroup(groups.toggled(joined, next), ahead)
+    == (is_subgroup(joined, ahead) and groups.has(ahead, next))
 }
 
 // A sum that has the same amount for each division that's in the larger group only.
@@ -204,7 +204,7 @@ proof fn sum_between(
   amount: Int,
   f: fn(Int) -> Int,
 ) {
-  require is_within(small, large) and large <= groups.everyone(count)
+  require is_subgroup(small, large) and large <= groups.everyone(count)
   require every at in 0..count {
     f(at) == if groups.has(large, at) and not groups.has(small, at) { amount } else { 0 }
   }
@@ -224,7 +224,7 @@ proof fn sum_between(
 }
 
 proof fn count_between(small: Group, large: Group, count: Int) {
-  require is_within(small, large) and 0 <= count <= 8
+  require is_subgroup(small, large) and 0 <= count <= 8
   decreases count
   claim range_list(0, count)
       .sum(at => Int(groups.is_member(large, at) and not groups.is_member(small, at)))
@@ -366,6 +366,6 @@ proof fn additions_add_up(market: Market, joined: Group, waiting: Int) {
 
 proof fn everyone_has_all(group: Group, count: DivisionCount) {
   require group <= groups.everyone(count)
-  claim is_within(group, groups.everyone(count)) and groups.size(groups.everyone(count)) == count
+  claim is_subgroup(group, groups.everyone(count)) and groups.size(groups.everyone(count)) == count
   claim groups.size(group) < count or group == groups.everyone(count)
 }

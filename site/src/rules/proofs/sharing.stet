@@ -68,14 +68,14 @@ proof fn scale_keeps_fraction(
   require part * times == per * other_part and all * times == per * other_all
   claim is_fraction(fraction, other_part, other_all)
 
-  scaling_keeps_order(part * whole, fraction * all, times)
+  scaling_keeps_order(part * parts_in_one, fraction * all, times)
 }
 
 // Each fraction gains less than one part by being rounded up.
 proof fn fractions_add_up(parts: [Int], market: Market, method: Method) {
   require parts.size == market.usage.rows.size and are_fractions(parts, market, method)
   require not market.usage.is_idle()
-  claim whole <= parts.sum() <= whole + 8
+  claim parts_in_one <= parts.sum() <= parts_in_one + 8
 
   all = measure_of_all(market, method)
   first_fractions_add_up(parts, market, method, all, parts.size)
@@ -92,7 +92,7 @@ proof fn first_fractions_add_up(
   require every at in 0..parts.size { is_fraction(parts[at], measure(market, method, at), all) }
   decreases count
 
-  spec exact = range_list(0, count).sum(at => measure(market, method, at)) * whole
+  spec exact = range_list(0, count).sum(at => measure(market, method, at)) * parts_in_one
   claim exact <= parts[..count].sum() * all <= exact + count * all
 
   if count > 0 {
@@ -154,9 +154,9 @@ proof fn split_follows_blend(
   fractions_add_up(peaks, market, :peak_use)
   fractions_add_up(values, market, :shapley)
   weights_add_up(stakes, blend, weights)
-  mean_is_between(totals.sum(), peaks.sum(), values.sum(), blend, whole, whole + 8)
+  mean_is_between(totals.sum(), peaks.sum(), values.sum(), blend, parts_in_one, parts_in_one + 8)
   prove every at in 0..parts.size {
-    is_near(parts[at], amount, exact_share(market, blend, at))
+    is_near_exact_share(parts[at], amount, exact_share(market, blend, at))
   } by {
     weight_is_near_share(market, stakes, blend, at)
     rounding_stays_near(
@@ -176,7 +176,8 @@ proof fn mean_is_between(a: Int, b: Int, c: Int, blend: Blend, low: Int, high: I
 
 // A weight counts hundredths of a part, and rounding up adds at most a hundred of those.
 spec fn is_weight_for(weight: Int, share: Ratio) -> Bool {
-  share.under > 0 and 0 <= weight * share.under - 100 * whole * share.over <= 100 * share.under
+  share.under > 0
+    and 0 <= weight * share.under - 100 * parts_in_one * share.over <= 100 * share.under
 }
 
 proof fn weight_is_near_share(market: Market, stakes: [Stake], blend: Blend, at: Int) {
@@ -229,17 +230,19 @@ spec fn scaled_excess(fraction: Int, part: Int, all: Int, second: Int, third: In
     0 <= result < all * second * third
   }
 
-  (fraction * all - part * whole) * second * third
+  (fraction * all - part * parts_in_one) * second * third
 }
 
 proof fn rounding_stays_near(part: Cents, amount: Cents, weight: Int, all: Int, share: Ratio) {
-  require 0 <= part <= amount and 0 <= weight <= all and 100 * whole <= all <= 100 * (whole + 8)
+  require 0 <= part <= amount
+    and 0 <= weight <= all
+    and 100 * parts_in_one <= all <= 100 * (parts_in_one + 8)
   require is_in_proportion(part, amount, weight, all) and is_weight_for(weight, share)
-  claim is_near(part, amount, share)
+  claim is_near_exact_share(part, amount, share)
 
   (over, under) = (share.over, share.under)
-  prove amount * weight < (part + 1) * 100 * whole + 800 * amount
-  scaling_keeps_order((part - 1) * 100 * whole, amount * weight, under)
+  prove amount * weight < (part + 1) * 100 * parts_in_one + 800 * amount
+  scaling_keeps_order((part - 1) * 100 * parts_in_one, amount * weight, under)
 }
 
 proof fn less_in_every_hour(less: [Int], more: [Int]) {

@@ -11,26 +11,27 @@ spec fn Payers.is_level(self, taxes: [Cents]) -> Bool {
 
 // Whether each tax is less than a cent and a half short, and at most the exact tax, rounded up, of
 // some division that runs no more.
-spec fn Payers.is_close(self, taxes: [Cents]) -> Bool {
+spec fn Payers.is_near_exact_taxes(self, taxes: [Cents]) -> Bool {
   taxes.size == @bills.size and every at in 0..@bills.size {
     taxes[at] >= 0
-      and @exact[at] - taxes[at] * whole < 3 * whole / 2
+      and @exact[at] - taxes[at] * tax_parts_per_cent < 3 * tax_parts_per_cent / 2
       and any small in 0..@bills.size {
-        @no_more[small][at] and (taxes[at] - 1) * whole < @exact[small]
+        @no_more[small][at] and (taxes[at] - 1) * tax_parts_per_cent < @exact[small]
       }
   }
 }
 
 // Whether the taxes are level, and each is the exact one rounded up or down.
 spec fn Payers.is_rounding(self, taxes: [Cents]) -> Bool {
-  @is_level(taxes)
-    and every at in 0..@bills.size { -whole < taxes[at] * whole - @exact[at] < whole }
+  @is_level(taxes) and every at in 0..@bills.size {
+    -tax_parts_per_cent < taxes[at] * tax_parts_per_cent - @exact[at] < tax_parts_per_cent
+  }
 }
 
 spec fn Payers.owes_more(self, at: Int, taxes: [Cents]) -> Bool {
-  0 <= at < taxes.size
-    and taxes.size == @bills.size
-    and any small in 0..@bills.size { @no_more[small][at] and taxes[at] * whole < @exact[small] }
+  0 <= at < taxes.size and taxes.size == @bills.size and any small in 0..@bills.size {
+    @no_more[small][at] and taxes[at] * tax_parts_per_cent < @exact[small]
+  }
 }
 
 // Whether this division could pay a cent more, and the taxes stay level.
@@ -42,7 +43,7 @@ spec fn Payers.is_free(self, at: Int, taxes: [Cents]) -> Bool {
 
 // Of the divisions that run no less than this one, whichever pays least is free.
 proof fn least_payer_is_free(payers: Payers, taxes: [Cents], at: Int) {
-  require 0 <= at < taxes.size and payers.is_close(taxes)
+  require 0 <= at < taxes.size and payers.is_near_exact_taxes(taxes)
   claim any free in 0..taxes.size {
     payers.no_more[at][free]
       and payers.is_free(free, taxes)
@@ -66,12 +67,13 @@ proof fn least_payer_is_free(payers: Payers, taxes: [Cents], at: Int) {
 }
 
 proof fn someone_may_take_a_cent(payers: Payers, taxes: [Cents]) {
-  require payers.is_close(taxes) and taxes.sum() * whole < payers.exact.sum()
+  require payers.is_near_exact_taxes(taxes)
+    and taxes.sum() * tax_parts_per_cent < payers.exact.sum()
   claim any at in 0..taxes.size { payers.owes_more(at, taxes) and payers.is_free(at, taxes) }
 
   scaled_sum_is_at_least(taxes, payers.exact)
   prove every at in 0..taxes.size {
-    if taxes[at] * whole < payers.exact[at] {
+    if taxes[at] * tax_parts_per_cent < payers.exact[at] {
       any free in 0..taxes.size {
         payers.owes_more(free, taxes) and payers.is_free(free, taxes)
       }
@@ -84,10 +86,10 @@ proof fn someone_may_take_a_cent(payers: Payers, taxes: [Cents]) {
 // If some rounding has more cents, a division can take one without going past its exact tax rounded
 // up.
 proof fn someone_below_is_free(payers: Payers, taxes: [Cents], other: [Cents]) {
-  require payers.is_close(taxes)
+  require payers.is_near_exact_taxes(taxes)
   claim if payers.is_rounding(other) and taxes.sum() < other.sum() {
     any at in 0..taxes.size {
-      taxes[at] * whole < payers.exact[at]
+      taxes[at] * tax_parts_per_cent < payers.exact[at]
         and payers.owes_more(at, taxes)
         and payers.is_free(at, taxes)
     }
@@ -114,8 +116,9 @@ proof fn scaled_sum(bills: [Cents], exact: [i128], units: Int) {
 }
 
 proof fn scaled_sum_is_at_most(taxes: [Cents], exact: [i128]) {
-  require taxes.size == exact.size and every at, tax in taxes { tax * whole <= exact[at] }
-  claim taxes.sum() * whole <= exact.sum()
+  require taxes.size == exact.size
+    and every at, tax in taxes { tax * tax_parts_per_cent <= exact[at] }
+  claim taxes.sum() * tax_parts_per_cent <= exact.sum()
 
   if taxes.size > 0 {
     scaled_sum_is_at_most(taxes[..taxes.size - 1], exact[..taxes.size - 1])
@@ -124,8 +127,8 @@ proof fn scaled_sum_is_at_most(taxes: [Cents], exact: [i128]) {
 
 proof fn scaled_sum_is_at_least(taxes: [Cents], exact: [i128]) {
   require taxes.size == exact.size
-  claim if every at, tax in taxes { tax * whole >= exact[at] } {
-    taxes.sum() * whole >= exact.sum()
+  claim if every at, tax in taxes { tax * tax_parts_per_cent >= exact[at] } {
+    taxes.sum() * tax_parts_per_cent >= exact.sum()
   }
 
   if taxes.size > 0 {
