@@ -2,6 +2,7 @@
 import ./blend { Blend, Percent }
 import ./exact_shares { Ratio, are_moved, exact_share, follows_blend, is_within_a_cent, moved }
 import ./exact_split
+import ./fairness { are_fair }
 import ./groups
 import ./hourly
 import ./market { Market, Usage }
@@ -25,20 +26,6 @@ pub spec fn savings_are_at_most(excess: Cents, market: Market, bills: [Cents]) -
   every group in 0..market.deals.size {
     groups.sum_over(group, bills) - market.deals[group].cost <= excess
   }
-}
-
-// The rules that any bills have to keep, however they were arrived at.
-pub spec fn are_fair(bills: [Cents], total: Cents, usage: Usage) -> Bool {
-  bills.size == usage.rows.size
-    and bills.sum() == total
-    and (every at in 0..bills.size {
-      bills[at] >= 0 and if usage.is_bystander(at) { bills[at] == 0 }
-    })
-    and every a in 0..bills.size {
-      every b in 0..bills.size {
-        if usage.runs_no_more(a, b) { bills[a] - bills[b] <= 1 }
-      }
-    }
 }
 
 pub fn adjust(market: Market, total: Cents, blend: Blend) -> Adjustment {

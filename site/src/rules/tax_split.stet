@@ -2,7 +2,7 @@
 //
 // Rounding each tax by itself wouldn't add up. Nor are largest remainders enough, since twins whose
 // bills are a cent apart could then pay two cents apart.
-import ./adjustment { are_fair }
+import ./fairness { are_fair }
 import ./market { Usage }
 import ./sales_tax { TaxRate, is_tax_to_nearest_cent, tax_on, tax_parts_per_cent }
 import ./tariff { Cents }
