@@ -105,8 +105,6 @@ pub fn values(market: Market) -> List<Int> {
       if rows[a] == rows[b] { result[a] == result[b] }
     }
   } by {
-    less_use_adds_less(market, a, b)
-
     // Neither runs more than the other, so neither is worth more.
     less_use_adds_less(market, a, b)
     less_use_adds_less(market, b, a)

@@ -60,12 +60,6 @@ pub fn stakes(market: Market) -> List<Stake> {
   claim result.size == rows.size and are_stakes_in(result, market)
   claim every a in 0..rows.size {
     every b in 0..rows.size {
-      if rows[a] == rows[b] { result[a] == result[b] }
-    }
-  }
-
-  claim every a in 0..rows.size {
-    every b in 0..rows.size {
       if market.usage.runs_no_more(a, b) { result[a].is_at_most(result[b]) }
     }
   }
@@ -87,12 +81,6 @@ pub fn stakes(market: Market) -> List<Stake> {
 fn fractions_by(market: Market, method: Method) -> List<Int> {
   spec rows = market.usage.rows
   claim result.size == rows.size and are_fractions(result, market, method)
-  claim every a in 0..rows.size {
-    every b in 0..rows.size {
-      if rows[a] == rows[b] { result[a] == result[b] }
-    }
-  }
-
   claim every a in 0..rows.size {
     every b in 0..rows.size {
       if market.usage.runs_no_more(a, b) { result[a] <= result[b] }
