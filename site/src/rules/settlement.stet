@@ -1,5 +1,5 @@
-// The divisions' bills, and the groups that would do better alone. The claims on `settle` are the
-// rules in SPEC.md.
+// The divisions' bills, and the groups that would do better alone. The claims on `settle` begin
+// with the three rules in SPEC.md, and the rest follow by subject.
 import ./adjustment { Adjustment, adjust }
 import ./blend { Blend }
 import ./exact_shares
@@ -12,43 +12,6 @@ import ./tax_split {
   add_up_and_keep_order, are_rounded_from_exact, are_under_a_cent_and_a_half_from_exact,
 }
 
-// A group whose members are billed more, between them, than their own contract would cost.
-pub data Breakaway { group: Group, billed: Cents, alone: Deal }
-
-pub fn Breakaway.saving(self) -> Cents {
-  claim @alone.cost + result == @billed
-
-  @billed - @alone.cost
-}
-
-pub spec fn has_no_repeats(all: [Breakaway]) -> Bool {
-  every later in 0..all.size {
-    every earlier in 0..later { all[earlier].group != all[later].group }
-  }
-}
-
-pub spec fn is_by_saving(all: [Breakaway]) -> Bool {
-  every later in 0..all.size {
-    every earlier in 0..later {
-      all[earlier].billed - all[earlier].alone.cost >= all[later].billed - all[later].alone.cost
-    }
-  }
-}
-
-// The provider's tax, and each division's part of it.
-pub data Tax { total: Cents, parts: List<Cents> }
-
-// `unused` has the part of each bill that pays for unused commitment. There's only a `tax` if its
-// rate is above 0, and every other figure is before tax.
-pub type Settlement {
-  pub readonly invoice: Invoice,
-  pub readonly bills: List<Cents>,
-  pub readonly unused: List<Cents>,
-  pub readonly breakaways: List<Breakaway>,
-  pub readonly adjustment: Adjustment?,
-  pub readonly tax: Tax?,
-}
-
 pub fn settle(
   market: Market,
   commitment: Commitment,
@@ -59,10 +22,52 @@ pub fn settle(
   spec usage = market.usage
   spec count = usage.rows.size
 
-  // The bills add up to the provider's bill to the cent, including unused commitment.
+  // ## The three rules in SPEC.md
+
+  // 1. The divisions' bills add up to the provider's bill to the cent, including unused
+  // commitment.
   claim result.invoice.total == market.tariff.charge(usage.company_load(), commitment)
   claim result.bills.size == count and result.bills.sum() == result.invoice.total
   claim result.unused.size == count and result.unused.sum() == result.invoice.unused
+
+  // 2. Divisions with identical usage pay within a cent of each other.
+  claim every a in 0..count {
+    every b in 0..count {
+      if usage.rows[a] == usage.rows[b] { result.bills[a] - result.bills[b] <= 1 }
+    }
+  }
+
+  // 3. Every group that would pay less on its own, with any commitment at all, is reported.
+  claim every group in 0..=usage.everyone() {
+    every own: Size {
+      if market.tariff.charge(usage.load_of(group), own) < groups.sum_over(group, result.bills) {
+        any found in result.breakaways { found.group == group }
+      }
+    }
+  }
+
+  // ## The bills
+
+  // An unadjusted bill is the division's share by the blend of the three methods, to within a cent
+  // and the allowance in `is_near_exact_share`.
+  claim is_adjusted or exact_shares.follows_blend(result.bills, result.invoice.total, market, blend)
+
+  // No division is paid to use servers at the others' expense.
+  claim every bill in result.bills { bill >= 0 }
+
+  // A division that never runs more than another doesn't pay more either, beyond the odd cent.
+  claim every a in 0..count {
+    every b in 0..count {
+      if usage.runs_no_more(a, b) { result.bills[a] - result.bills[b] <= 1 }
+    }
+  }
+
+  // A division that runs nothing pays nothing, unless nobody else runs anything either.
+  claim every at in 0..count {
+    if usage.is_bystander(at) { result.bills[at] == 0 }
+  }
+
+  // ## The waste
 
   // The waste is the price of the committed servers that stood idle, hour by hour.
   claim market.tariff.is_itemized(result.invoice, usage.company_load(), commitment)
@@ -77,11 +82,25 @@ pub fn settle(
     )
   }
 
-  // Each bill is the division's share by the blend of the three methods, to within a cent and the
-  // allowance in `is_near_exact_share`.
-  claim is_adjusted or exact_shares.follows_blend(result.bills, result.invoice.total, market, blend)
+  // The part of a bill that's put down to waste is never more than the bill.
+  claim every at in 0..count { 0 <= result.unused[at] <= result.bills[at] }
 
-  // Or else they're the adjusted bills, whose claims say how far they've moved.
+  // ## The groups that are reported
+
+  // Nobody is told to leave for a saving that they wouldn't get, or told of less than their best.
+  claim every found in result.breakaways {
+    1 <= found.group <= usage.everyone()
+      and found.billed == groups.sum_over(found.group, result.bills)
+      and is_best_deal(found.alone, market.tariff, usage.load_of(found.group))
+      and found.alone.cost < found.billed
+  }
+
+  // No group is reported twice, and those that would save most come first.
+  claim has_no_repeats(result.breakaways) and is_by_saving(result.breakaways)
+
+  // ## The adjustment
+
+  // Adjusted bills are those of `adjust`, whose claims say how far they've moved.
   claim (result.adjustment is not none) == is_adjusted
   claim if result.adjustment is some(adjusted) {
     result.bills == adjusted.bills
@@ -109,50 +128,7 @@ pub fn settle(
     result.breakaways.is_empty()
   }
 
-  // Divisions with identical usage pay within a cent of each other.
-  claim every a in 0..count {
-    every b in 0..count {
-      if usage.rows[a] == usage.rows[b] { result.bills[a] - result.bills[b] <= 1 }
-    }
-  }
-
-  // Every group that would pay less on its own, with any commitment at all, is reported.
-  claim every group in 0..=usage.everyone() {
-    every own: Size {
-      if market.tariff.charge(usage.load_of(group), own) < groups.sum_over(group, result.bills) {
-        any found in result.breakaways { found.group == group }
-      }
-    }
-  }
-
-  // Nobody is told to leave for a saving that they wouldn't get, or told of less than their best.
-  claim every found in result.breakaways {
-    1 <= found.group <= usage.everyone()
-      and found.billed == groups.sum_over(found.group, result.bills)
-      and is_best_deal(found.alone, market.tariff, usage.load_of(found.group))
-      and found.alone.cost < found.billed
-  }
-
-  // No group is reported twice, and those that would save most come first.
-  claim has_no_repeats(result.breakaways) and is_by_saving(result.breakaways)
-
-  // No division is paid to use servers at the others' expense.
-  claim every bill in result.bills { bill >= 0 }
-
-  // A division that never runs more than another doesn't pay more either, beyond the odd cent.
-  claim every a in 0..count {
-    every b in 0..count {
-      if usage.runs_no_more(a, b) { result.bills[a] - result.bills[b] <= 1 }
-    }
-  }
-
-  // A division that runs nothing pays nothing, unless nobody else runs anything either.
-  claim every at in 0..count {
-    if usage.is_bystander(at) { result.bills[at] == 0 }
-  }
-
-  // The part of a bill that's put down to waste is never more than the bill.
-  claim every at in 0..count { 0 <= result.unused[at] <= result.bills[at] }
+  // ## The tax
 
   // The provider's tax is on its whole bill, and the divisions' taxes add up to it.
   claim (result.tax is not none) == (tax_rate > 0)
@@ -215,6 +191,29 @@ pub fn settle(
   }
 
   Settlement { invoice, bills, unused, breakaways: leaving, adjustment: adjusted, tax }
+}
+
+// `unused` has the part of each bill that pays for unused commitment. There's only a `tax` if its
+// rate is above 0, and every other figure is before tax.
+pub type Settlement {
+  pub readonly invoice: Invoice,
+  pub readonly bills: List<Cents>,
+  pub readonly unused: List<Cents>,
+  pub readonly breakaways: List<Breakaway>,
+  pub readonly adjustment: Adjustment?,
+  pub readonly tax: Tax?,
+}
+
+// The provider's tax, and each division's part of it.
+pub data Tax { total: Cents, parts: List<Cents> }
+
+// A group whose members are billed more, between them, than their own contract would cost.
+pub data Breakaway { group: Group, billed: Cents, alone: Deal }
+
+pub fn Breakaway.saving(self) -> Cents {
+  claim @alone.cost + result == @billed
+
+  @billed - @alone.cost
 }
 
 // The brief's third rule again, for any divisions that someone picks, however groups are numbered.
@@ -286,6 +285,20 @@ pub proof fn tax_changes_nothing_else(
         and taxed.unused == untaxed.unused
         and taxed.breakaways == untaxed.breakaways
         and taxed.adjustment == untaxed.adjustment
+    }
+  }
+}
+
+pub spec fn has_no_repeats(all: [Breakaway]) -> Bool {
+  every later in 0..all.size {
+    every earlier in 0..later { all[earlier].group != all[later].group }
+  }
+}
+
+pub spec fn is_by_saving(all: [Breakaway]) -> Bool {
+  every later in 0..all.size {
+    every earlier in 0..later {
+      all[earlier].billed - all[earlier].alone.cost >= all[later].billed - all[later].alone.cost
     }
   }
 }
