@@ -12,7 +12,8 @@ import ./tariff { Cents }
 // `discount` is how far the bill is below the full price. Each `by_` field is the bill that one
 // method would give by itself, and `overpayment` is how far the bill is above that of the Shapley
 // value. `by_blend` and `by_hourly_prices` are only there if the bill was adjusted between them,
-// and `tax` and `with_tax` if it's taxed.
+// and `tax` if it's taxed. `pays` is the bill with any tax. It's a field, since a table can only
+// sort by those.
 pub data Line {
   key id: Position,
   name: Text,
@@ -28,12 +29,10 @@ pub data Line {
   by_blend: Cents?,
   by_hourly_prices: Cents?,
   tax: Cents?,
-  with_tax: Cents?,
+  pays: Cents,
 }
 
 pub Line is fields.Fields
-
-pub fn Line.pays(self) -> Cents { @with_tax else @bill }
 
 pub fn lines(divisions: [Division], market: Market, settled: Settlement) -> List<Line> {
   require divisions.size == settled.bills.size and divisions.size == market.division_count()
@@ -60,11 +59,9 @@ pub fn lines(divisions: [Division], market: Market, settled: Settlement) -> List
 
   claim every at, line in result {
     if settled.tax is some(levied) {
-      line.tax == levied.parts.get(at)
-        and line.with_tax == line.pays()
-        and line.pays() == line.bill + levied.parts[at]
+      line.tax == levied.parts.get(at) and line.pays == line.bill + levied.parts[at]
     } else {
-      line.tax is none and line.with_tax is none and line.pays() == line.bill
+      line.tax is none and line.pays == line.bill
     }
   }
 
@@ -105,6 +102,7 @@ pub fn lines(divisions: [Division], market: Market, settled: Settlement) -> List
   by_shapley = sharing.share(total, stakes, Blend.only(:shapley))
   List.filled_by(divisions.size, at => {
     full_price = market.tariff.list_price(market.usage.rows[at])
+    tax = settled.tax.map(it => it.parts[at])
     Line {
       id: divisions[at].id,
       name: divisions[at].name,
@@ -119,8 +117,8 @@ pub fn lines(divisions: [Division], market: Market, settled: Settlement) -> List
       overpayment: settled.bills[at] - by_shapley[at],
       by_blend: settled.adjustment.map(it => it.by_blend[at]),
       by_hourly_prices: settled.adjustment.map(it => it.by_hourly_prices[at]),
-      tax: settled.tax.map(it => it.parts[at]),
-      with_tax: settled.tax.map(it => settled.bills[at] + it.parts[at]),
+      tax,
+      pays: settled.bills[at] + (tax else 0),
     }
   })
 }

@@ -17,7 +17,7 @@ pub view Divisions() {
     </hgroup>
     <ul tabindex="-1">
       for position, division in state.divisions {
-        <Card division={division} pays={state.lines[position].pays()}/>
+        <Card division={division} pays={state.lines[position].pays}/>
       }
     </ul>
     <button disabled={state.current.is_full()} on.click={state.change(it => it.add_division())}>

@@ -10,7 +10,7 @@ pub view TaxTable() {
     data_table.column("name", "Division"),
     data_table.column("bill", "Before tax"),
     data_table.column("tax", "Tax"),
-    data_table.column("with_tax", "With tax"),
+    data_table.column("pays", "With tax"),
   ]
   live table = data_table.table(state.lines, line => "{line.id}", @columns)
 
@@ -27,7 +27,7 @@ view TaxCell(line: Line, field: Text) {
   match field {
     "bill" => "{dollars(line.bill)}"
     "tax" => if line.tax is some(amount) { "{dollars(amount)}" }
-    "with_tax" => <strong>{dollars(line.pays())}</strong>
+    "pays" => <strong>{dollars(line.pays)}</strong>
     else => <Name id={line.id} name={line.name}/>
   }
 }

@@ -5,7 +5,8 @@ import widgets/shortcuts { Command }
 import ../drag
 import ../rules/examples { Example }
 import ../state
-import ./files { FileButtons }
+import ./downloads { DownloadMenu }
+import ./file_opener { FileOpener }
 import ./replacing
 import ./usage_sheet { UsageSheet }
 
@@ -61,7 +62,8 @@ pub view Toolbar() {
     <button class="ghost" on.click={@is_editing = true}>
       <Icon name={icons.sheet}/>"Enter usage"
     </button>
-    <FileButtons/>
+    <FileOpener/>
+    <DownloadMenu/>
     <menus.Menu class="ghost">
       view label() { "Examples" <Icon name={icons.chevron_down}/> }
       for example in Example.all {

@@ -1,13 +1,10 @@
-// Reads and writes usage as CSV, with a column for each division and a row for each hour, and
-// writes the results.
+// Reads and writes usage as CSV, with a column for each division and a row for each hour.
 import csv
 import unicode
 import ./groups { max_divisions }
 import ./headings
 import ./scenario { Division, Servers }
-import ./settlement { Breakaway }
-import ./statement { Line }
-import ./tariff { Cents, Usd, max_hours }
+import ./tariff { max_hours }
 
 // Without this mark, Excel misreads names that aren't ASCII.
 pub const byte_order_mark = "\u{feff}"
@@ -194,57 +191,4 @@ pub fn write_usage(divisions: [Division]) -> Text {
   }
 
   out.take_text()
-}
-
-pub fn write_bills(lines: [Line]) -> Text {
-  var out = csv.Writer.for_people(',')
-  var labels: List<Text> = [
-    "Division", "Bill", "Of which waste", "At full price", "Discount", "On its own",
-    "By total use", "By peak use", "By Shapley value",
-  ]
-  if lines.any(line => line.by_blend is not none) {
-    labels.extend(["By the blend", "By hourly prices"])
-  }
-
-  if lines.any(line => line.tax is not none) { labels.extend(["Tax", "With tax"]) }
-  out.write_row(labels)
-  for line in lines {
-    ends =
-      [line.by_blend, line.by_hourly_prices, line.tax, line.with_tax].filter_map(amount => amount)
-    write_amounts(
-      edit out,
-      line.name,
-      [
-        line.bill, line.unused, line.full_price, line.discount, line.alone,
-        line.by_total_use, line.by_peak_use, line.by_shapley,
-      ] + ends,
-    )
-  }
-
-  out.take_text()
-}
-
-pub fn write_breakaways(breakaways: [Breakaway], divisions: [Division]) -> Text {
-  var out = csv.Writer.for_people(',')
-  out.write_row(["Group", "Billed now", "On its own", "Would save"])
-  for found in breakaways {
-    members = groups.members(found.group).map(member => divisions[member].name)
-    write_amounts(edit out, members.join(" + "), [found.billed, found.alone.cost, found.saving()])
-  }
-
-  out.take_text()
-}
-
-pub fn write_prices(load: [Int], prices: [Cents]) -> Text {
-  var out = csv.Writer.for_people(',')
-  out.write_row(["Hour", "Servers", "Price"])
-  for hour, servers in load {
-    out.write_row(["{hour}", "{servers}", "{Usd.units(prices[hour])}"])
-  }
-
-  out.take_text()
-}
-
-fn write_amounts(edit out: csv.Writer, label: Str, amounts: [Cents]) {
-  out.write_row(["{label}"] + amounts.map(amount => "{Usd.units(amount)}"))
 }
