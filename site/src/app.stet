@@ -2,7 +2,7 @@ import widgets/dialog
 import widgets/toasts
 import widgets/tooltips
 import ./rules/examples { Example }
-import ./rules/scenario { Scenario }
+import ./rules/opening
 import ./state
 import ./views/bills { BillsSection }
 import ./views/breakaways { BreakawaysSection }
@@ -15,7 +15,7 @@ import ./views/toolbar { Toolbar }
 
 // No example or file replaces the analyst's own work, unless they've agreed.
 claim before Example.scenario(_) { is_free_to_replace() }
-claim before Scenario.replace_usage(_, _) { is_free_to_replace() }
+claim before opening.open(_, _, _) { is_free_to_replace() }
 
 spec fn is_free_to_replace() -> Bool {
   dialog.confirm returned true or state.has_own_work returned false

@@ -6,9 +6,7 @@ import ./groups { Group, Position, max_divisions }
 import ./headings
 import ./market { Usage }
 import ./sales_tax { TaxRate }
-import ./tariff { Commitment, Tariff, max_hours, max_repeats, max_servers }
-
-const hours_in_a_month = 30 * 24
+import ./tariff { Commitment, Tariff, max_hours, max_servers }
 
 pub type Servers = Int where 0 <= it <= max_servers, "must be from 0 to 100,000"
 
@@ -121,16 +119,6 @@ pub fn Scenario.rename(edit self, id: Position, typed: Str) {
   }
 
   @divisions[at].name = name
-}
-
-// The old repeats would be wrong for a different number of hours, so those are fitted to a month.
-// allow(slow-guard): There are at most eight divisions to check.
-pub fn Scenario.replace_usage(edit self, divisions: [Division]) {
-  hours_before = @hours()
-  @divisions = divisions
-  if @hours() != hours_before {
-    @tariff.repeats = (hours_in_a_month / @hours()).clamp(1, max_repeats)
-  }
 }
 
 pub data Reading { hour: Size, servers: Servers }

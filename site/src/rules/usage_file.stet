@@ -40,25 +40,6 @@ pub fn Problem.message(self) -> Text {
 pub data LeftOut { columns: List<Text>, total_rows: Int, blank_rows: Int = 0 }
 pub data UsageFile { divisions: List<Division>, left_out: LeftOut }
 
-pub fn LeftOut.sentences(self) -> List<Text> {
-  var sentences = List<Text>()
-  if not @columns.is_empty() {
-    names = @columns.map(name => if name.is_empty() { "the unnamed first one" } else { "“{name}”" })
-    sentences.push("Left out {names.size.with_noun("column", "columns")}: {names.join(", ")}.")
-  }
-
-  if @total_rows > 0 {
-    sentences.push("Left out {@total_rows.with_noun("total row", "total rows")}.")
-  }
-
-  if @blank_rows > 0 {
-    sentences.push("Left out {@blank_rows.with_noun("blank row", "blank rows")}.")
-    sentences.push("An idle hour needs a 0 for each division.")
-  }
-
-  sentences
-}
-
 pub fn read_usage(text: Str) -> UsageFile {
   // In a file of one column, a blank line is an empty cell, so those are counted too.
   var reader =

@@ -183,33 +183,6 @@ test "no mark in a left-out column changes a sheet's usage" (_: u8) {
   expect read_usage(sheet.text(separator)).divisions == sheet.divisions
 }
 
-type RowKind = hour | total | blank
-
-test "every row is billed as an hour, or counted in the message" (more: List<RowKind>) {
-  (header, hour, total, blank) = sim.one_of([
-    ("Hour,A,B", "0,1,2", "Total,1,2", ",,"),
-    ("A;B;Time", "1;2;", ";;Total", ""),
-    ("A\tB", "1\t2", "", " \t"),
-    ("A", "1", "", ""),
-  ])
-  kinds = more.filter(kind => kind != :total or total != "") + [RowKind.hour]
-  var rows = kinds.map(kind => match kind {
-    :hour => "{hour}"
-    :total => "{total}"
-    :blank => "{blank}"
-  })
-
-  rows.swap(Sim.below(rows.size), rows.size - 1)
-  ending = sim.one_of(["\n", "\r\n"])
-  opened = read_usage("{header}{ending}{rows.join(ending)}{ending}")
-  expect opened.divisions[0].usage.size == kinds.count(kind => kind == :hour)
-  message = opened.left_out.sentences().join(" ")
-  for kind in [RowKind.total, RowKind.blank] {
-    count = kinds.count(other => other == kind)
-    expect message.contains("Left out {count} {kind.name} row") == (count > 0)
-  }
-}
-
 type Naming = rename(Text) | rename_like_a_heading | rename_like_a_table | duplicate | add | remove
 
 test "whatever names are given, what's written reads back" (steps: List<Naming>) {

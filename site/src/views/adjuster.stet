@@ -3,7 +3,7 @@ import extra/data_table
 import ../rules/statement { Line }
 import ../state
 import ./names { Name }
-import ./words { dollars }
+import ../rules/words { dollars }
 
 pub view Adjuster() {
   fn turn(is_on: Bool) { state.change(it => it.is_adjusted = is_on) }

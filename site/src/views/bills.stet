@@ -8,7 +8,7 @@ import ./blender { BlendSliders }
 import ./names { Name }
 import ./taxes { TaxTable }
 import ./verdict { Verdict }
-import ./words { dollars }
+import ../rules/words { dollars }
 
 pub view BillsSection() {
   <section class="panel" id="bills">

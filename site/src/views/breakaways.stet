@@ -8,7 +8,7 @@ import ../rules/tariff { Cents }
 import ../state
 import ./group_trial { GroupTrial }
 import ./names { Members }
-import ./words { dollars }
+import ../rules/words { dollars }
 
 const rows_in_a_page = 10
 

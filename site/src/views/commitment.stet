@@ -6,7 +6,7 @@ import ../state
 import ./contract { Contract, Receipt }
 import ./load_chart { LoadChart, OrderSwitch }
 import ./plot
-import ./words
+import ../rules/words
 
 pub view CommitmentSection() {
   <section class="panel" id="commitment">

@@ -4,7 +4,7 @@ import ../rules/sales_tax
 import ../state
 import ./commitment_field { CommitmentField }
 import ./entry { Entry }
-import ./words { dollars }
+import ../rules/words { dollars }
 
 pub view Contract() {
   // A field of numbers would refuse an entry without giving the limits, so this one holds text.

@@ -7,7 +7,7 @@ import ../rules/scenario { Division }
 import ../state
 import ./entry { Entry }
 import ./sketch { Sketch }
-import ./words
+import ../rules/words
 
 pub view Divisions() {
   <aside class="divisions" aria-label="Divisions">

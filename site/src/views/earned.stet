@@ -6,7 +6,7 @@ import ../rules/statement { Line }
 import ../state
 import ./names { Name }
 import ./plot
-import ./words { dollars, percent }
+import ../rules/words { dollars, percent }
 
 const ordinals = ["1st", "2nd", "3rd", "4th", "5th", "6th", "7th", "8th"]
 

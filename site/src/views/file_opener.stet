@@ -1,36 +1,23 @@
-// Opens usage from a CSV file.
+// Opens usage from a CSV file. What that does to the scenario is in rules/opening.stet.
 import browser
 import icons { Icon }
 import uploads
 import widgets/toasts
+import ../rules/opening
 import ../rules/usage_file
 import ../state
 import ./replacing
-import ./words
 
 action open_usage(file: File) {
   queue if running
 
   name = Files.name(file)
   text = await Files.read_text(file) else return refuse(name, "It isn't UTF-8 text.")
-  opened = usage_file.read_usage(text) catch problem { return refuse(name, problem.message()) }
+  usage = usage_file.read_usage(text) catch problem { return refuse(name, problem.message()) }
   replaced = await replacing.clear_way_for(name) else return
-  state.change(it => {
-    it.replace_usage(opened.divisions)
-
-    // An example's commitment isn't the analyst's contract.
-    if replaced == :example { it.commitment = none }
-  })
-
-  found = "{opened.divisions.size.with_noun("division", "divisions")} and {state.current.hours().with_noun("hour", "hours")}"
-  summary = "Opened {found}. Repeats per bill is {state.tariff.repeats}."
-  var cautions = opened.left_out.sentences()
-  if state.current.commitment is some(fixed) {
-    cautions.insert(0, "The commitment is still {words.servers(fixed)}.")
-  }
-
-  message = ([summary] + cautions).join(" ")
-  replacing.announce(message, kind: :success, is_lasting: not cautions.is_empty())
+  opened = opening.open(usage, state.current, replaced)
+  state.save(opened.scenario)
+  replacing.announce(opened.message, kind: :success, is_lasting: opened.has_caution)
 }
 
 fn refuse(name: Str, reason: Str) {

@@ -3,7 +3,7 @@ import ../rules/contribution
 import ../rules/groups
 import ../state
 import ./names
-import ./words { dollars, percent }
+import ../rules/words { dollars, percent }
 
 pub view Findings() {
   live leaders = contribution.deepest(state.contributions)

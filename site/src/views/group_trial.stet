@@ -4,7 +4,7 @@ import ../state
 import ./load_chart { LoadChart }
 import ./names { Name }
 import ./plot
-import ./words { dollars }
+import ../rules/words { dollars }
 
 // The choice is kept as ids, since positions shift when a division is removed.
 var chosen_ids: List<Position>? = none

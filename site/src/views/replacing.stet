@@ -2,9 +2,8 @@
 import widgets/dialog
 import widgets/toasts
 import ../drag
+import ../rules/opening { Replaced }
 import ../state
-
-pub type Replaced = example | work
 
 // Asks, unless there's only an example to lose, and gives none if the answer is no. Nothing is
 // saved during a pinch, so it waits for one to end.

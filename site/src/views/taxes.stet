@@ -3,7 +3,7 @@ import extra/data_table
 import ../rules/statement { Line }
 import ../state
 import ./names { Name }
-import ./words { dollars }
+import ../rules/words { dollars }
 
 pub view TaxTable() {
   live columns = [

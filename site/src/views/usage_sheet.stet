@@ -9,7 +9,7 @@ import widgets/dialog
 import ../rules/scenario { Servers }
 import ../state
 import ./toolbar { UndoButtons }
-import ./words
+import ../rules/words
 
 // A cell that has been cleared is none, and is saved as 0.
 type Cell = Servers?

@@ -2,7 +2,7 @@
 import ../state
 import ./blend_map { Remedy }
 import ./names
-import ./words { dollars }
+import ../rules/words { dollars }
 
 pub view Verdict() {
   live found = state.settled.breakaways
