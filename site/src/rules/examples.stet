@@ -22,21 +22,17 @@ pub fn Example.scenario(self) -> Scenario {
   }
 }
 
-const scenarios: List<Scenario> = Example.all.map(example => example.scenario())
+const scenarios: List<Scenario> = Example.all.map(example => renumbered(example.scenario()))
 
-// Any other scenario is someone's own work. The ids don't count, since they only pick the colors.
-pub fn is_example(candidate: Scenario) -> Bool {
-  scenarios.any(example => {
-    named(example) == named(candidate)
-      and example.tariff == candidate.tariff
-      and example.commitment == candidate.commitment
-      and example.blend == candidate.blend
-      and example.is_adjusted == candidate.is_adjusted
-      and example.tax_rate == candidate.tax_rate
-  })
+// Any other scenario is someone's own work.
+pub fn is_example(candidate: Scenario) -> Bool { scenarios.has(renumbered(candidate)) }
+
+// The ids only pick the colors, so they're put in order before two scenarios are compared.
+fn renumbered(original: Scenario) -> Scenario {
+  divisions =
+    List.filled_by(original.divisions.size, id => Division { ..original.divisions[id], id })
+  Scenario { ..original, divisions }
 }
-
-fn named(whole: Scenario) -> List<Named> { whole.divisions.map(it => (it.name, it.usage)) }
 
 type Named = (Text, List<Int>)
 
