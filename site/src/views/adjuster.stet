@@ -1,9 +1,9 @@
 // The switch that moves the blend's bills toward hourly prices, and how far they've moved.
 import extra/data_table
 import ../rules/statement { Line }
+import ../rules/words { dollars }
 import ../state
 import ./names { Name }
-import ../rules/words { dollars }
 
 pub view Adjuster() {
   fn turn(is_on: Bool) { state.change(it => it.is_adjusted = is_on) }

@@ -1,6 +1,7 @@
 // The blend, and the bills that it gives.
 import extra/data_table
 import ../rules/statement { Line }
+import ../rules/words { dollars }
 import ../state
 import ./adjuster { Adjuster, AdjustmentTable }
 import ./blend_map { BlendMap }
@@ -8,7 +9,6 @@ import ./blender { BlendSliders }
 import ./names { Name }
 import ./taxes { TaxTable }
 import ./verdict { Verdict }
-import ../rules/words { dollars }
 
 pub view BillsSection() {
   <section class="panel" id="bills">

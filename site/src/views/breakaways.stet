@@ -5,10 +5,10 @@ import extra/data_table { Query }
 import ../rules/groups { Group }
 import ../rules/settlement { Breakaway }
 import ../rules/tariff { Cents }
+import ../rules/words { dollars }
 import ../state
 import ./group_trial { GroupTrial }
 import ./names { Members }
-import ../rules/words { dollars }
 
 const rows_in_a_page = 10
 

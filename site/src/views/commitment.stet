@@ -2,11 +2,11 @@
 import icons { Icon }
 import ../drag
 import ../rules/tariff
+import ../rules/words
 import ../state
 import ./contract { Contract, Receipt }
 import ./load_chart { LoadChart, OrderSwitch }
 import ./plot
-import ../rules/words
 
 pub view CommitmentSection() {
   <section class="panel" id="commitment">

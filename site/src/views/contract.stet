@@ -1,10 +1,10 @@
 // The terms of the contract, and the provider's bill.
 import widgets/toasts
 import ../rules/sales_tax
+import ../rules/words { dollars }
 import ../state
 import ./commitment_field { CommitmentField }
 import ./entry { Entry }
-import ../rules/words { dollars }
 
 pub view Contract() {
   // A field of numbers would refuse an entry without giving the limits, so this one holds text.

@@ -4,10 +4,10 @@ import widgets/menus
 import widgets/toasts
 import ../rules/groups
 import ../rules/scenario { Division }
+import ../rules/words
 import ../state
 import ./entry { Entry }
 import ./sketch { Sketch }
-import ../rules/words
 
 pub view Divisions() {
   <aside class="divisions" aria-label="Divisions">

@@ -3,10 +3,10 @@ import extra/data_table
 import ../rules/contribution { Contribution }
 import ../rules/scenario { Division }
 import ../rules/statement { Line }
+import ../rules/words { dollars, percent }
 import ../state
 import ./names { Name }
 import ./plot
-import ../rules/words { dollars, percent }
 
 const ordinals = ["1st", "2nd", "3rd", "4th", "5th", "6th", "7th", "8th"]
 

@@ -1,9 +1,9 @@
 // The page's three answers, in brief.
 import ../rules/contribution
 import ../rules/groups
+import ../rules/words { dollars, percent }
 import ../state
 import ./names
-import ../rules/words { dollars, percent }
 
 pub view Findings() {
   live leaders = contribution.deepest(state.contributions)

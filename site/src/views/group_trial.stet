@@ -1,10 +1,10 @@
 // Shows how any one group would fare with a contract of its own.
 import ../rules/groups { Group, Position }
+import ../rules/words { dollars }
 import ../state
 import ./load_chart { LoadChart }
 import ./names { Name }
 import ./plot
-import ../rules/words { dollars }
 
 // The choice is kept as ids, since positions shift when a division is removed.
 var chosen_ids: List<Position>? = none

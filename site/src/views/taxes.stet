@@ -1,9 +1,9 @@
 // Each division's sales tax, and what it pays with that.
 import extra/data_table
 import ../rules/statement { Line }
+import ../rules/words { dollars }
 import ../state
 import ./names { Name }
-import ../rules/words { dollars }
 
 pub view TaxTable() {
   live columns = [

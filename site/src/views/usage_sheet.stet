@@ -7,9 +7,9 @@ import extra/data_table/clipboard_text
 import extra/data_table/grid
 import widgets/dialog
 import ../rules/scenario { Servers }
+import ../rules/words
 import ../state
 import ./toolbar { UndoButtons }
-import ../rules/words
 
 // A cell that has been cleared is none, and is saved as 0.
 type Cell = Servers?

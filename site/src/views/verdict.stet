@@ -1,8 +1,8 @@
 // Says in a sentence whether the bills keep everyone in the company's contract.
+import ../rules/words { dollars }
 import ../state
 import ./blend_map { Remedy }
 import ./names
-import ../rules/words { dollars }
 
 pub view Verdict() {
   live found = state.settled.breakaways
