@@ -1,8 +1,37 @@
 import test_tabs { BrowserTab, css, open_tab }
-import ./helpers { bills, cards, enter, open_small, open_with, provider_bill, receipt }
+import ./helpers {
+  bills, cards, choose_file, enter, messages, open_small, open_with, percents, provider_bill,
+  receipt,
+}
 import ./rules/companies { small_company }
 
 with test_tabs
+
+test "README.md's walk through one bill has the figures that the page shows" {
+  tab = open_tab("/")
+  choose_file(tab, "Day,Night,Core\n30,0,10\n0,20,10\n")
+  expect messages(tab) == ["Opened 3 divisions and 2 hours. Repeats per bill is 360."]
+
+  enter(tab, "On-demand price", "1.00")
+  enter(tab, "Committed price", "0.60")
+  enter(tab, "Repeats per bill", "10")
+  expect tab.value("Commitment") == "30" and provider_bill(tab) == "$460.00"
+  expect receipt(tab).amount("At full price") == "$700.00"
+
+  expect percents(tab) == ["50%", "30%", "20%"] and bills(tab) == ["$211.57", "$135.72", "$112.71"]
+  expect tab.texts(css("#bills td:nth-child(3)")) == ["$300.00", "$200.00", "$120.00"]
+  expect tab.texts(css("#earned td:not(:last-child)")) == [
+    "Day", "$197.14", "$230.00", "$220.00",
+    "Night", "$131.43", "$153.33", "$120.00",
+    "Core", "$131.43", "$76.67", "$120.00",
+  ]
+
+  expect tab.is_visible("Day + Night would save $7.29.")
+  expect tab.texts(css("#breakaways td"))[1..] == ["$347.29", "$340.00", "$7.29"]
+
+  tab.click("Keep everyone")
+  expect percents(tab) == ["0%", "0%", "100%"] and bills(tab) == ["$220.00", "$120.00", "$120.00"]
+}
 
 test "a company that runs nothing shares its commitment evenly" {
   var idle = small_company()
