@@ -1,6 +1,8 @@
 import json
 import test_tabs { BrowserTab, css, open_tab }
-import ../helpers { cheapest_switch, enter, open_small, open_with, provider_bill }
+import ../helpers {
+  bills, cheapest_switch, choose_file, enter, open_small, open_with, provider_bill,
+}
 import ../rules/companies { small_company }
 import ../rules/scenario { Scenario }
 
@@ -60,6 +62,61 @@ test "a commitment may have a thousands separator" {
   tab = open_tab("/")
   enter(tab, "Commitment", "1,200")
   expect not tab.is_checked(cheapest_switch) and provider_bill(tab) == "$259,200.00"
+}
+
+test "a commitment that's typed a second time holds, though it isn't spelled plainly" {
+  key = each("enter", "tab")
+  tab = open_tab("/")
+  tab.type("Commitment", "0404")
+  tab.press(key)
+  tab.click(cheapest_switch)
+  expect tab.is_checked(cheapest_switch)
+  tab.type("Commitment", "0404")
+  tab.press(key)
+  expect not tab.is_checked(cheapest_switch) and provider_bill(tab) == "$101,739.00"
+  enter(tab, "Committed price", "0.10")
+  expect tab.is_visible("404 servers") and provider_bill(tab) == "$43,563.00"
+}
+
+test "a commitment that's typed again after Undo is one step to undo" {
+  tab = open_tab("/")
+  enter(tab, "Commitment", "+404")
+  tab.click("Undo")
+  tab.type("Commitment", "+404")
+  tab.press("shift+enter")
+  expect not tab.is_checked(cheapest_switch)
+  tab.click("Undo")
+  expect tab.is_checked(cheapest_switch) and tab.is_disabled("Undo")
+}
+
+test "a commitment with a thousands separator holds when it's typed again" {
+  tab = open_tab("/")
+  choose_file(tab, "A,B\n1000,200\n1000,200\n1000,200\n1000,800")
+  expect tab.value("Commitment") == "1200" and provider_bill(tab) == "$313,200.00"
+  enter(tab, "Commitment", "1,200")
+  tab.click("Undo")
+  enter(tab, "Commitment", "1,200")
+  expect not tab.is_checked(cheapest_switch)
+  enter(tab, "Committed price", "0.10")
+  expect tab.is_visible("1,200 servers") and provider_bill(tab) == "$140,400.00"
+  expect bills(tab) == ["$91,000.00", "$49,400.00"]
+}
+
+test "passing through a commitment that was typed earlier doesn't fix it again" {
+  tab = open_tab("/")
+  enter(tab, "Commitment", "0404")
+  tab.click(cheapest_switch)
+  tab.click("Commitment")
+  tab.press("enter")
+  tab.press("tab")
+  expect tab.is_checked(cheapest_switch)
+}
+
+test "the figure that's shown is refused with a decimal point, however often it's typed" {
+  tab = open_tab("/")
+  for _ in 0..2 { enter(tab, "Commitment", "404.0") }
+  expect tab.value("Commitment") == "404.0" and tab.is_checked(cheapest_switch)
+  expect provider_bill(tab) == "$101,739.00" and tab.is_disabled("Undo")
 }
 
 test "a commitment that's too large stays in the field, and changes nothing" {
