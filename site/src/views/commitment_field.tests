@@ -1,9 +1,10 @@
 import json
+import random
 import test_tabs { BrowserTab, css, open_tab }
 import ../helpers {
   bills, cheapest_switch, choose_file, enter, open_small, open_with, provider_bill,
 }
-import ../rules/companies { small_company }
+import ../rules/companies { company_of, small_company }
 import ../rules/scenario { Scenario }
 
 with test_tabs
@@ -55,6 +56,14 @@ test "the figure that's typed again holds, though another tab has changed the co
   tab.type("Commitment", "30")
   tab.store(:local, "scenario", json.encode(Scenario { ..small_company(), commitment: 35 }))
   tab.press(each("enter", "tab"))
+  expect tab.value("Commitment") == "30" and saved_commitment(tab) == 30
+}
+
+test "a figure that's typed again holds, though another tab changed it after it was last entered" {
+  tab = open_small()
+  enter(tab, "Commitment", "30")
+  tab.store(:local, "scenario", json.encode(Scenario { ..small_company(), commitment: 35 }))
+  enter(tab, "Commitment", "30")
   expect tab.value("Commitment") == "30" and saved_commitment(tab) == 30
 }
 
@@ -194,4 +203,146 @@ test "a commitment that was typed and then dropped isn't entered" {
   tab.press("ctrl+z")
   tab.press(each("enter", "tab"))
   expect tab.is_checked(cheapest_switch) and tab.is_disabled("Undo")
+}
+
+// The runs below take many steps, and these are quicker to find than labels.
+const field = ".term:nth-child(5) input"
+const switch = ".follow input"
+
+// A text, and the figure that the field takes it for. One with no figure is refused.
+type Typing { text: Text, figure: Int? = none }
+
+// Each figure is the cheapest at one of the prices that the runs use, so that the field often shows
+// it while the switch is on.
+const typings: List<Typing> = [
+  Typing { text: "1200", figure: 1200 },
+  Typing { text: "1,200", figure: 1200 },
+  Typing { text: "01200", figure: 1200 },
+  Typing { text: "+1200", figure: 1200 },
+  Typing { text: " 1200 ", figure: 1200 },
+  Typing { text: "1800", figure: 1800 },
+  Typing { text: "1,800", figure: 1800 },
+  Typing { text: "1200.0" },
+  Typing { text: "800001" },
+  Typing { text: "" },
+]
+
+// What the page should hold: the scenario, those that Undo reaches, and any typing that hasn't been
+// entered. It knows nothing of what the field showed before, since that mustn't matter.
+type Model { past: List<Scenario>, now: Scenario, typing: Typing? }
+
+fn Model.save(edit self, changed: Scenario) {
+  if changed != @now { @past.push(replace(edit @now, changed)) }
+}
+
+fn Model.enter_typing(edit self) {
+  figure = @typing.take()?.figure else return
+  @save(Scenario { ..@now, commitment: figure })
+}
+
+fn Model.commitment(self) -> Int {
+  @now.commitment else (if @now.tariff.committed == 0.10 { 1800 } else { 1200 })
+}
+
+type Step =
+  | write(Typing)
+  | press(Text)
+  | drop_typing
+  | turn_switch
+  | change_price
+  | undo
+  | other_tab_sets(Int?)
+
+// Each step begins and ends with the cursor in the field.
+fn Model.follow(edit self, tab: BrowserTab, step: Step) {
+  match step {
+    :write(typing) => {
+      tab.type(css(field), typing.text)
+      @typing = typing
+    }
+    :press(key) => {
+      tab.press(key)
+      @enter_typing()
+    }
+    :drop_typing => if @typing.take() is not none { tab.press("ctrl+z") }
+    :turn_switch => {
+      tab.press_in(css(switch), "space")
+      @enter_typing()
+      commitment = if @now.commitment is none { some(@commitment()) } else { none }
+      @save(Scenario { ..@now, commitment })
+    }
+    :change_price => {
+      @enter_typing()
+      var changed = copy @now
+      changed.tariff.committed = if changed.tariff.committed == 0.10 { 0.60 } else { 0.10 }
+      enter(tab, "Committed price", "{changed.tariff.committed}")
+      @save(changed)
+    }
+    :undo => {
+      tab.press_in(css(switch), "ctrl+z")
+      @enter_typing()
+      if @past.pop() is some(earlier) { @now = earlier }
+    }
+    :other_tab_sets(commitment) => if commitment != @now.commitment {
+      @now.commitment = commitment
+      @past.clear()
+      tab.store(:local, "scenario", json.encode(@now))
+    }
+  }
+
+  tab.focus(css(field))
+}
+
+fn check_steps(steps: [Step]) {
+  company = company_of([("A", [1200, 1200, 1200, 1800])])
+  tab = open_with(company)
+  tab.focus(css(field))
+  var model = Model { past: [], now: company, typing: none }
+  for step in steps {
+    model.follow(tab, step)
+    expect saved_commitment(tab) == model.now.commitment
+    expect tab.is_checked(css(switch)) == (model.now.commitment is none)
+    expect tab.texts(css(".grip")) == ["{model.commitment().with_commas()} servers"]
+    expect tab.is_disabled(css("[aria-label=Undo]")) == model.past.is_empty()
+  }
+}
+
+test "only typing that's accepted and entered fixes the commitment, whatever the field showed" {
+  set_time_limit(180s)
+  var rng = random.new(each(0..10)), steps = List<Step>(), typing = typings[0]
+  keys: List<Text> = ["enter", "shift+enter", "tab"]
+  commitments: List<Int?> = [none, 1200, 1800]
+  for _ in 0..30 {
+    // A browser treats text that ends as it began differently, so half of it is typed again.
+    if rng.below(2) == 0 { typing = typings[rng.below(typings.size)] }
+    press = Step.press(keys[rng.below(keys.size)])
+    others: List<Step> = [
+      press,
+      :write(typings[rng.below(typings.size)]),
+      :drop_typing,
+      :turn_switch,
+      :change_price,
+      :undo,
+      :other_tab_sets(commitments[rng.below(commitments.size)]),
+    ]
+    for step in [Step.write(typing), press] {
+      if rng.below(3) == 0 { steps.push(others[rng.below(others.size)]) }
+      steps.push(step)
+    }
+  }
+
+  check_steps(steps)
+}
+
+test "any text that's entered again does what it did the first time" {
+  set_time_limit(180s)
+  (typing, key) = (each(typings), each("enter", "shift+enter", "tab"))
+  (write, press) = (Step.write(typing), Step.press(key))
+  check_steps([
+    write, press, :undo,
+    write, press, :undo,
+    write, :other_tab_sets(1800), press,
+    :write(typings[0]), write, press, :other_tab_sets(none),
+    write, press, :change_price,
+  ])
 }
