@@ -148,8 +148,9 @@ These are **only tested**:
   Ctrl+Shift+Z are compared with a model after each step.
 - That two fingers never change the scenario. Seven gestures are tried on each thing that can be
   dragged, in Chromium's touch emulation and not on a real phone.
-- How a drag is kept or dropped, where a paste lands, that a typed commitment holds, and which repeats
-  and commitment a file gets.
+- That a typed commitment holds, and a refused one changes nothing. Random runs of spellings, mistakes,
+  the switch, Undo and changes in another tab are compared with a model after each step.
+- How a drag is kept or dropped, where a paste lands, and which repeats and commitment a file gets.
 - The rest of CSV, how long its message stays, saving, undo, and all that the page draws. Page tests
   read the figures and charts back, and compare them with companies that were worked out by hand. One
   reads the names and figures of all 255 groups, and another follows
@@ -262,8 +263,11 @@ of saves.
 - In a name or a field of the contract, Ctrl+Z and Ctrl+Shift+Z are Undo and Redo, unless there's such
   typing. Then Ctrl+Z drops all of it and nothing else, and Ctrl+Shift+Z does nothing. Undo and Redo in
   the browser's own menus only drop that typing.
-- Entering a commitment that you've typed turns off *Use the cheapest commitment*, even if it's the
-  figure already shown. Passing through the field changes nothing.
+- Entering a commitment that you've typed, by Enter, Shift+Enter or leaving the field, fixes it at that
+  figure and turns off *Use the cheapest commitment*. That's so whatever the field showed before, and
+  however you spell it, as 1200, 1,200, 01200 or +1200. The field may keep your spelling.
+- That commitment holds until you change it, turn the switch on, undo it or replace your work. Passing
+  through the field changes nothing, and nor does an entry that it refuses, such as 1200.0.
 - A click on that switch enters what's being typed, and then turns the switch from what it showed. If
   it was on, it goes off at the typed figure, as one step to undo. If it was off, it goes on, and Undo
   goes back to the typed figure first.

@@ -5,6 +5,9 @@ import page
 import widgets/shortcuts
 import ../state
 
+// A figure, and the text that an input shows it as, such as 1200 or 1,200.
+type Spelling { figure: Int, text: Text }
+
 // `children` has one input, which shows a part of the scenario and saves it at `on.change`.
 //
 // The browser sends no change if the text ends as it began. To hear of that too, pass the `figure`
@@ -15,8 +18,8 @@ pub view Entry(children: view(), figure: Int? = none, on.retype: Int) {
   // What was last typed, until it's entered.
   var typed: Text? = none
 
-  // The figure that was showing when the typing began. The scenario's may have changed since.
-  var typed_over: Int? = none
+  // What was showing when the typing began. The scenario's figure may have changed since.
+  var typed_over: Spelling? = none
 
   // A new key draws the input afresh, from the scenario.
   var times_dropped = 0
@@ -36,6 +39,17 @@ pub view Entry(children: view(), figure: Int? = none, on.retype: Int) {
     @times_dropped += 1
   }
 
+  fn note_spelling(event: TextEvent) {
+    // Enter sends this event too, before the input has taken or refused its text.
+    if has_typing() or event.input_type == "insertLineBreak" { return }
+
+    // Retyped text stays until the input is left, even if another tab changes the figure.
+    text = input().value
+    if text != @typed_over?.text {
+      @typed_over = figure.map(it => Spelling { figure: it, text })
+    }
+  }
+
   fn note_typing(event: TextEvent) {
     // The browser's menus still offer its own undo and redo.
     if event.input_type.starts_with("history") { drop_typing() } else { @typed = input().value }
@@ -43,8 +57,8 @@ pub view Entry(children: view(), figure: Int? = none, on.retype: Int) {
 
   fn finish() {
     text = @typed.take() else return
-    number = @typed_over else return
-    if text == input().value and text == "{number}" { on.retype(number) }
+    shown = @typed_over else return
+    if text == input().value and text == shown.text { on.retype(shown.figure) }
   }
 
   fn press(event: KeyEvent) {
@@ -63,7 +77,7 @@ pub view Entry(children: view(), figure: Int? = none, on.retype: Int) {
     key={@times_dropped}
     role="presentation"
     style.display="contents"
-    on.beforeinput={if not has_typing() { @typed_over = figure }}
+    on.beforeinput={note_spelling(event)}
     on.input={note_typing(event)}
     on.keydown={press(event)}
     on.change={@typed = none}
