@@ -272,8 +272,12 @@ of saves.
   it was on, it goes off at the typed figure, as one step to undo. If it was off, it goes on, and Undo
   goes back to the typed figure first.
 
-**The limit:** a click elsewhere enters the typing first. If that makes the receipt taller, the
-controls below it move, and the click can miss. Only that switch is protected from this.
+**The limits:**
+
+- A click elsewhere enters the typing first. If that makes the receipt taller, the controls below it
+  move, and the click can miss. Only that switch is protected from this.
+- After you retype a field's own text and press Enter, a change from another tab may not show in that
+  field until you leave it. The bills follow that change at once.
 
 ### Dragging and touch
 
